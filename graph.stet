@@ -1,10 +1,14 @@
 // The heap's objects, the links between them, and the tracing that finds the dead ones.
 //
 // An object keeps its index for life. Its links are a run in one shared list, and the runs are in
-// order of allocation, so a collection closes the gaps by sliding them down.
+// order of allocation, so a collection closes the gaps by sliding them down. The young
+// objects are the last in that order, so a young collection only walks the end of it.
 
 // Object 0 is what an empty link points to. It's always marked, so tracing needs no test for it.
 const nothing: u32 = 0
+
+// A link's top bit says that it's in the remembered list, and the others are its target's index.
+const remembered_bit: u32 = 0x8000_0000
 
 const max_objects = 0x7fff_ffff
 const max_links = 0xffff_ffff
@@ -19,13 +23,24 @@ pub type Handle { internal readonly index: u32, generation: u32 }
 
 Handle is Equal
 
+// A young collection looks only at objects that have survived fewer than two collections.
+pub type Scope = young | full
+
+// It takes two collections to grow old. If it took one, the picture being worked on would grow old
+// at every collection, and only a full one would get it back.
+type Age = new | survivor | old
+
+// Old objects stay marked between collections, which is what stops a young one from tracing them.
 type Object {
   generation: u32 = 0,
   holds: u32 = 0,
   first_link: u32 = 0,
   link_count: u32 = 0,
+  age: Age = :new,
   is_marked: Bool = false,
 }
+
+type LinkSlot { owner: u32, slot: u32 }
 
 pub type Graph {
   objects: List<Object>,
@@ -33,11 +48,16 @@ pub type Graph {
   links: List<u32> = [],
   // The objects in use, oldest first.
   order: List<u32> = [],
+  // How many items at the start of order, and of links, belong to old objects.
+  old_count: Size = 0,
+  old_link_count: Size = 0,
+  // Every link from an old object to a young one is here, once.
+  remembered: List<LinkSlot> = [],
   // The marked objects whose links haven't been followed yet. It's kept to reuse its memory.
   unscanned: List<u32> = [],
 }
 
-pub fn Graph.new() -> Graph { Graph { objects: [Object { is_marked: true }] } }
+pub fn Graph.new() -> Graph { Graph { objects: [Object { age: :old, is_marked: true }] } }
 
 pub fn Graph.count(self) -> Size { @order.size }
 
@@ -85,7 +105,7 @@ pub fn Graph.link_count(self, handle: Handle) -> u32 {
 pub fn Graph.link(self, from: Handle, slot: Int) -> Handle? {
   require @has(from), 0 <= slot < @link_count(from)
 
-  index = @links[@objects[from.index].first_link + slot]
+  index = target_of(@links[@objects[from.index].first_link + slot])
   if index == nothing { none } else { Handle { index, generation: @objects[index].generation } }
 }
 
@@ -93,28 +113,59 @@ pub fn Graph.set_link(edit self, from: Handle, slot: Int, to: Handle?) {
   require @has(from), 0 <= slot < @link_count(from)
   require if to is some(target) { @has(target) }
 
-  @links[@objects[from.index].first_link + slot] = to?.index else nothing
+  index = to?.index else nothing
+  at = @objects[from.index].first_link + slot
+  @links[at] = index | (@links[at] & remembered_bit)
+  if @objects[from.index].age is :old and @objects[index].age is not :old {
+    @remember(LinkSlot { owner: from.index, slot: u32(slot) })
+  }
 }
 
-// Frees every object that no held object leads to.
-pub fn Graph.collect(edit self) {
-  @mark_held()
+fn target_of(link: u32) -> u32 { link & ~remembered_bit }
+
+fn Graph.position(self, place: LinkSlot) -> Int {
+  Int(@objects[place.owner].first_link) + place.slot
+}
+
+fn Graph.remember(edit self, place: LinkSlot) {
+  at = @position(place)
+  if (@links[at] & remembered_bit) != 0 { return }
+  @links[at] |= remembered_bit
+  @remembered.push(place)
+}
+
+// Frees every object in scope that no held object leads to. A young collection takes it that all
+// the old objects are alive.
+pub fn Graph.collect(edit self, scope: Scope) {
+  if scope is :full {
+    @mark_held(0)
+  } else {
+    @mark_held(@old_count)
+    for at in 0..@remembered.size { @mark(target_of(@links[@position(@remembered[at])])) }
+  }
+
   @trace()
+  @prune_remembered()
+  if scope is :full {
+    @old_count = 0
+    @old_link_count = 0
+  }
+
   @sweep()
 }
 
-fn Graph.mark_held(edit self) {
-  for index in @order {
+fn Graph.mark_held(edit self, start: Size) {
+  for index in @order[start..] {
     edit object = @objects[index]
     object.is_marked = object.holds > 0
-    if object.is_marked { @unscanned.push(index) }
+    if object.is_marked and object.link_count > 0 { @unscanned.push(index) }
   }
 }
 
 fn Graph.trace(edit self) {
   while @unscanned.pop() is some(index) {
     first = Int(@objects[index].first_link)
-    for at in first..first + @objects[index].link_count { @mark(@links[at]) }
+    for at in first..first + @objects[index].link_count { @mark(target_of(@links[at])) }
   }
 }
 
@@ -125,9 +176,28 @@ inline fn Graph.mark(edit self, index: u32) {
   if object.link_count > 0 { @unscanned.push(index) }
 }
 
+// Keeps just the links that will still lead from an old object to a young one after the sweep.
+fn Graph.prune_remembered(edit self) {
+  var kept = 0
+  for at in 0..@remembered.size {
+    place = @remembered[at]
+    position = @position(place)
+    target = target_of(@links[position])
+    if @objects[place.owner].is_marked and @objects[target].age is :new {
+      @remembered[kept] = place
+      kept += 1
+    } else {
+      @links[position] = target
+    }
+  }
+
+  @remembered.truncate(kept)
+}
+
+// Frees the unmarked objects from old_count on, and ages the others.
 fn Graph.sweep(edit self) {
-  var kept = 0, links_end = 0
-  for at in 0..@order.size {
+  var kept: Int = @old_count, links_end: Int = @old_link_count
+  for at in kept..@order.size {
     index = @order[at]
     edit object = @objects[index]
     if not object.is_marked {
@@ -144,8 +214,25 @@ fn Graph.sweep(edit self) {
     links_end += object.link_count
     @order[kept] = index
     kept += 1
+    if object.age is :new {
+      object.age = :survivor
+      continue
+    }
+
+    @old_count = kept
+    @old_link_count = links_end
+    if object.age is :survivor { @promote(index) }
   }
 
   @order.truncate(kept)
   @links.truncate(links_end)
+}
+
+// The sweep reaches the new objects last, so here they're exactly the ones that will stay young.
+fn Graph.promote(edit self, index: u32) {
+  @objects[index].age = :old
+  for slot in 0..@objects[index].link_count {
+    place = LinkSlot { owner: index, slot }
+    if @objects[target_of(@links[@position(place)])].age is :new { @remember(place) }
+  }
 }

@@ -7,11 +7,11 @@ test "a cycle lives while one of its objects is held, and then dies" {
   graph.set_link(a, 0, b)
   graph.set_link(b, 0, a)
   graph.drop(b)
-  graph.collect()
+  graph.collect(:full)
   expect graph.link(a, 0) == b and graph.link(b, 0) == a
 
   graph.drop(a)
-  graph.collect()
+  graph.collect(:full)
   expect not graph.has(a) and not graph.has(b) and graph.count() == 0
 }
 
@@ -19,28 +19,84 @@ test "a steady turnover of objects needs no more memory" {
   var graph = Graph.new()
   for _ in 0..100 {
     graph.drop(graph.allocate(3))
-    graph.collect()
+    graph.collect(:full)
   }
 
   expect graph.objects.size == 2 and graph.links.is_empty()
+}
+
+fn grow_old(edit graph: Graph) {
+  graph.collect(:young)
+  graph.collect(:young)
+}
+
+test "only a full collection frees an object that has survived two" {
+  var graph = Graph.new()
+  elder = graph.allocate(0)
+  graph.collect(:young)
+  survivor = graph.allocate(0)
+  graph.collect(:young)
+  graph.drop(elder)
+  graph.drop(survivor)
+  graph.collect(:young)
+  expect graph.has(elder) and not graph.has(survivor)
+  graph.collect(:full)
+  expect not graph.has(elder)
+}
+
+test "an old object's link keeps a young one alive, and is remembered only once" {
+  var graph = Graph.new()
+  album = graph.allocate(1)
+  grow_old(edit graph)
+  photo = graph.allocate(0)
+  for _ in 0..10 {
+    graph.set_link(album, 0, none)
+    graph.set_link(album, 0, photo)
+  }
+
+  graph.drop(photo)
+  expect graph.remembered.size == 1
+  grow_old(edit graph)
+  expect graph.has(photo) and graph.remembered.is_empty()
+}
+
+test "a link is remembered if its owner grows old before its target" {
+  var graph = Graph.new()
+  album = graph.allocate(1)
+  graph.collect(:young)
+  photo = graph.allocate(0)
+  graph.set_link(album, 0, photo)
+  graph.drop(photo)
+  graph.collect(each(Scope.all))
+  graph.collect(:young)
+  expect graph.has(photo)
 }
 
 // No generated test would get this far, so it starts just short of the limit.
 test "an index is retired before its generation can wrap around" {
   var graph = Graph.new()
   graph.drop(graph.allocate(0))
-  graph.collect()
+  graph.collect(:full)
   graph.objects[1].generation = last_generation - 1
   graph.drop(graph.allocate(0))
-  graph.collect()
+  graph.collect(:full)
   expect graph.allocate(0).index == 2
 }
 
 // The plain version never reuses a position, and its links are positions in its own list.
-data PlainObject { handle: Handle, holds: Int = 1, links: List<Int?>, is_freed: Bool = false }
+data PlainObject {
+  handle: Handle,
+  holds: Int = 1,
+  links: List<Int?>,
+  collections: Int = 0,
+  is_freed: Bool = false,
+}
 
-fn plain_collect(edit objects: List<PlainObject>) {
-  var reached = objects.map(object => object.holds > 0)
+fn plain_collect(edit objects: List<PlainObject>, scope: Scope) {
+  var reached = objects.map(object => {
+    object.holds > 0 or (scope is :young and object.collections >= 2 and not object.is_freed)
+  })
+
   for _ in objects {
     for at, object in objects {
       for link in object.links {
@@ -49,7 +105,10 @@ fn plain_collect(edit objects: List<PlainObject>) {
     }
   }
 
-  for at in 0..objects.size { objects[at].is_freed = not reached[at] }
+  for at in 0..objects.size {
+    objects[at].is_freed = not reached[at]
+    objects[at].collections += 1
+  }
 }
 
 fn expect_same(graph: Graph, objects: [PlainObject]) {
@@ -92,8 +151,9 @@ fn random_step(edit rng: random.Rng, edit graph: Graph, edit objects: List<Plain
       objects[at].links[slot] = target
     }
     else => {
-      graph.collect()
-      plain_collect(edit objects)
+      scope: Scope = if rng.below(4) == 0 { :full } else { :young }
+      graph.collect(scope)
+      plain_collect(edit objects, scope)
     }
   }
 }
