@@ -1,0 +1,200 @@
+// Counts the outside resources of each kind, and takes each one from open to released.
+
+// A resource is young until one of its views grows old. Either way it's open. It's closing once the
+// tool has taken it from the queue, and released when the tool says that it has closed it.
+pub table Stage | is_open: Bool | is_pending: Bool {
+  young         | true          | false
+  old           | true          | false
+  queued        | false         | true
+  closing       | false         | true
+  released      | false         | false
+}
+
+pub data Entry { kind: Size, amount: Size, views: Size, stage: Stage }
+
+pub data Account { limit: Size, total: Size = 0, young: Size = 0, old: Size = 0 }
+
+// The amount that's queued or closing.
+pub fn Account.pending(self) -> Int { @total - @young - @old }
+
+// A resource's id is its index in entries. An id is reused once the resource has been released and
+// has no views left.
+pub type Ledger {
+  pub readonly accounts: List<Account> = [],
+  pub readonly entries: List<Entry> = [],
+  pub readonly queue: Deque<u32> = Deque(),
+  // How many resources, of all kinds, are queued or closing.
+  pub readonly pending_count: Size = 0,
+  vacant: List<u32> = [],
+}
+  claim every kind, account in @accounts {
+    account.total == unreleased_amount(@entries, kind) and account.total <= account.limit
+  }
+
+  claim @pending_count == @entries.count(entry => entry.stage.is_pending)
+  claim every entry in @entries { entry.kind < @accounts.size }
+
+  // A resource that has lost its last view doesn't stay open.
+  claim every entry in @entries {
+    if entry.stage.is_open { entry.views > 0 }
+  }
+
+  // The queue has every queued resource, once, and nothing else.
+  claim every id in @queue { id < @entries.size and @entries[id].stage is :queued }
+  claim every i in 0..@queue.size {
+    every j in 0..i { @queue[i] != @queue[j] }
+  }
+  claim @queue.size == @entries.count(entry => entry.stage is :queued)
+
+  claim every id in @vacant { id < @entries.size and is_vacant(@entries[id]) }
+  claim every i in 0..@vacant.size {
+    every j in 0..i { @vacant[i] != @vacant[j] }
+  }
+
+pub spec fn unreleased_amount(entries: [Entry], kind: Int) -> Int {
+  entries.sum(entry => if entry.kind == kind and entry.stage is not :released {
+    entry.amount
+  } else {
+    0
+  })
+}
+
+// Whether all the entries that there were are unchanged, apart from this one.
+spec fn others_kept(before: [Entry], after: [Entry], id: Int) -> Bool {
+  after.size == max(before.size, id + 1)
+    and every at, entry in before { at == id or after[at] == entry }
+}
+
+// Whether this entry has moved to this stage, and nothing else has changed.
+spec fn moved(before: [Entry], after: [Entry], id: Int, stage: Stage) -> Bool {
+  0 <= id < before.size
+    and others_kept(before, after, id)
+    and after[id] == Entry { ..before[id], stage }
+}
+
+fn is_vacant(entry: Entry) -> Bool { entry.stage is :released and entry.views == 0 }
+
+pub fn Ledger.new() -> Ledger { Ledger {} }
+
+pub fn Ledger.add_kind(edit self, limit: Size) -> Size {
+  @accounts.push(Account { limit })
+  @accounts.size - 1
+}
+
+// How much has to be released before this amount fits. It fits if that isn't positive.
+pub fn Ledger.shortfall(self, kind: Size, amount: Size) -> Int {
+  @accounts[kind].total + amount - @accounts[kind].limit
+}
+
+// Records a new resource with one view, and returns its id.
+pub fn Ledger.open(edit self, kind: Size, amount: Size) -> u32 {
+  require @shortfall(kind, amount) <= 0
+
+  // It never takes the id of a resource that's unreleased or has a view.
+  claim result == old @entries.size or is_vacant((old @entries)[result])
+  claim @entries[result] == Entry { kind, amount, views: 1, stage: :young }
+  claim others_kept(old @entries, @entries, result)
+
+  @accounts[kind].total += amount
+  @accounts[kind].young += amount
+  entry = Entry { kind, amount, views: 1, stage: :young }
+  if @vacant.pop() is some(id) {
+    @entries[id] = entry
+    return id
+  }
+
+  @entries.push(entry)
+  u32(@entries.size - 1)
+}
+
+pub fn Ledger.add_view(edit self, id: u32) {
+  require @entries[id].stage.is_open
+  claim @accounts == old @accounts and others_kept(old @entries, @entries, id)
+  claim @entries[id] == Entry { ..(old @entries)[id], views: old @entries[id].views + 1 }
+
+  @entries[id].views += 1
+}
+
+// Queues the resource if that was its last view and it's still open.
+pub fn Ledger.remove_view(edit self, id: u32) {
+  require @entries[id].views > 0
+  spec was = old @entries[id]
+
+  claim others_kept(old @entries, @entries, id)
+  claim @entries[id] == Entry {
+    ..was,
+    views: was.views - 1,
+    stage: if was.views == 1 and was.stage.is_open { :queued } else { was.stage },
+  }
+
+  if @entries[id].views == 1 { _ = @close(id) }
+  @entries[id].views -= 1
+  if is_vacant(@entries[id]) { @vacant.push(id) }
+}
+
+// Notes that one of the resource's views has grown old.
+pub fn Ledger.promote(edit self, id: u32) {
+  claim if old @entries[id].stage is :young {
+    moved(old @entries, @entries, id, :old)
+  } else {
+    @entries == old @entries
+  }
+
+  edit entry = @entries[id]
+  if entry.stage is not :young { return }
+  entry.stage = :old
+  @accounts[entry.kind].young -= entry.amount
+  @accounts[entry.kind].old += entry.amount
+}
+
+// Queues the resource, or returns false if it's no longer open.
+pub fn Ledger.close(edit self, id: u32) -> Bool {
+  claim result == old @entries[id].stage.is_open
+  claim if result { moved(old @entries, @entries, id, :queued) } else { identical(self, old self) }
+
+  edit entry = @entries[id]
+  match entry.stage {
+    :young => @accounts[entry.kind].young -= entry.amount
+    :old => @accounts[entry.kind].old -= entry.amount
+    :queued | :closing | :released => return false
+  }
+
+  entry.stage = :queued
+  @queue.push_back(id)
+  @pending_count += 1
+  true
+}
+
+pub fn Ledger.start_release(edit self) -> u32? {
+  claim result == (old @queue).first()
+  claim if result is some(id) {
+    moved(old @entries, @entries, id, :closing)
+  } else {
+    @entries == old @entries
+  }
+
+  id = try @queue.pop_front()
+  prove every i in 0..@queue.size { @queue[i] == (old @queue)[i + 1] and @queue[i] != id }
+  @entries[id].stage = :closing
+  id
+}
+
+// Puts a resource that couldn't be closed at the back of the queue.
+pub fn Ledger.requeue(edit self, id: u32) {
+  require @entries[id].stage is :closing
+  claim moved(old @entries, @entries, id, :queued)
+
+  @entries[id].stage = :queued
+  @queue.push_back(id)
+}
+
+pub fn Ledger.finish_release(edit self, id: u32) {
+  require @entries[id].stage is :closing
+  claim moved(old @entries, @entries, id, :released)
+
+  edit entry = @entries[id]
+  entry.stage = :released
+  @accounts[entry.kind].total -= entry.amount
+  @pending_count -= 1
+  if entry.views == 0 { @vacant.push(id) }
+}

@@ -1,0 +1,49 @@
+test "a shared resource is counted once, until its release is finished" {
+  var ledger = Ledger.new()
+  kind = ledger.add_kind(100)
+  id = ledger.open(kind, 60)
+  ledger.add_view(id)
+  ledger.remove_view(id)
+  expect ledger.accounts[kind].total == 60 and ledger.start_release() is none
+
+  ledger.remove_view(id)
+  expect ledger.start_release() == id and ledger.start_release() is none
+  expect ledger.shortfall(kind, 50) == 10 and ledger.accounts[kind].pending() == 60
+
+  ledger.finish_release(id)
+  expect ledger.accounts[kind].total == 0 and ledger.pending_count == 0
+}
+
+test "a closed resource isn't queued again, and keeps its id while it has a view" {
+  var ledger = Ledger.new()
+  kind = ledger.add_kind(100)
+  id = ledger.open(kind, 60)
+  expect ledger.close(id) and not ledger.close(id)
+  expect ledger.start_release() == id
+  ledger.finish_release(id)
+  expect ledger.open(kind, 1) != id
+
+  ledger.remove_view(id)
+  expect ledger.start_release() is none
+  expect ledger.open(kind, 1) == id
+}
+
+test "a resource's weight moves to the old side once, however many of its views grow old" {
+  var ledger = Ledger.new()
+  kind = ledger.add_kind(100)
+  id = ledger.open(kind, 60)
+  _ = ledger.open(kind, 5)
+  ledger.promote(id)
+  ledger.promote(id)
+  expect ledger.accounts[kind] == Account { limit: 100, total: 65, young: 5, old: 60 }
+}
+
+test "a resource that couldn't be closed waits behind the others" {
+  var ledger = Ledger.new()
+  kind = ledger.add_kind(100)
+  first = ledger.open(kind, 1)
+  second = ledger.open(kind, 1)
+  expect ledger.close(first) and ledger.close(second) and ledger.start_release() == first
+  ledger.requeue(first)
+  expect ledger.start_release() == second and ledger.start_release() == first
+}
