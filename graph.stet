@@ -10,6 +10,8 @@ const nothing: u32 = 0
 // A link's top bit says that it's in the remembered list, and the others are its target's index.
 const remembered_bit: u32 = 0x8000_0000
 
+const no_resource: u32 = 0xffff_ffff
+
 const max_objects = 0x7fff_ffff
 const max_links = 0xffff_ffff
 
@@ -36,11 +38,15 @@ type Object {
   holds: u32 = 0,
   first_link: u32 = 0,
   link_count: u32 = 0,
+  resource: u32 = no_resource,
   age: Age = :new,
   is_marked: Bool = false,
 }
 
 type LinkSlot { owner: u32, slot: u32 }
+
+// What a collection did to views. Each list has a resource's id once for each such view of it.
+pub data Swept { died: List<u32> = [], promoted: List<u32> = [] }
 
 pub type Graph {
   objects: List<Object>,
@@ -55,6 +61,8 @@ pub type Graph {
   remembered: List<LinkSlot> = [],
   // The marked objects whose links haven't been followed yet. It's kept to reuse its memory.
   unscanned: List<u32> = [],
+  // A full collection has run and nothing has been let go since, so another would find nothing.
+  pub readonly is_settled: Bool = false,
 }
 
 pub fn Graph.new() -> Graph { Graph { objects: [Object { age: :old, is_marked: true }] } }
@@ -66,11 +74,18 @@ pub fn Graph.has(self, handle: Handle) -> Bool {
 }
 
 // Returns a new object, which is held once and whose links are empty.
-pub fn Graph.allocate(edit self, link_count: u32) -> Handle {
+pub fn Graph.allocate(edit self, link_count: u32, resource: u32? = none) -> Handle {
   if @links.size + link_count > max_links { panic("the heap has no room for more links") }
   index = @vacant.pop() else { @add_object() }
   generation = @objects[index].generation
-  @objects[index] = Object { generation, holds: 1, first_link: u32(@links.size), link_count }
+  @objects[index] = Object {
+    generation,
+    holds: 1,
+    first_link: u32(@links.size),
+    link_count,
+    resource: resource else no_resource,
+  }
+
   @links.grow_by(link_count, nothing)
   @order.push(index)
   Handle { index, generation }
@@ -94,6 +109,15 @@ pub fn Graph.drop(edit self, handle: Handle) {
   edit object = @objects[handle.index]
   if object.holds == 0 { panic("an object was dropped more often than it was held") }
   object.holds -= 1
+  if object.holds == 0 { @is_settled = false }
+}
+
+// The id of the resource that the object is a view of.
+pub fn Graph.resource(self, handle: Handle) -> u32? {
+  require @has(handle)
+
+  id = @objects[handle.index].resource
+  if id == no_resource { none } else { id }
 }
 
 pub fn Graph.link_count(self, handle: Handle) -> u32 {
@@ -116,6 +140,7 @@ pub fn Graph.set_link(edit self, from: Handle, slot: Int, to: Handle?) {
   index = to?.index else nothing
   at = @objects[from.index].first_link + slot
   @links[at] = index | (@links[at] & remembered_bit)
+  @is_settled = false
   if @objects[from.index].age is :old and @objects[index].age is not :old {
     @remember(LinkSlot { owner: from.index, slot: u32(slot) })
   }
@@ -136,7 +161,7 @@ fn Graph.remember(edit self, place: LinkSlot) {
 
 // Frees every object in scope that no held object leads to. A young collection takes it that all
 // the old objects are alive.
-pub fn Graph.collect(edit self, scope: Scope) {
+pub fn Graph.collect(edit self, scope: Scope) -> ignorable Swept {
   if scope is :full {
     @mark_held(0)
   } else {
@@ -149,6 +174,7 @@ pub fn Graph.collect(edit self, scope: Scope) {
   if scope is :full {
     @old_count = 0
     @old_link_count = 0
+    @is_settled = true
   }
 
   @sweep()
@@ -195,12 +221,14 @@ fn Graph.prune_remembered(edit self) {
 }
 
 // Frees the unmarked objects from old_count on, and ages the others.
-fn Graph.sweep(edit self) {
+fn Graph.sweep(edit self) -> Swept {
+  var swept = Swept {}
   var kept: Int = @old_count, links_end: Int = @old_link_count
   for at in kept..@order.size {
     index = @order[at]
     edit object = @objects[index]
     if not object.is_marked {
+      if object.resource != no_resource { swept.died.push(object.resource) }
       object.generation += 1
       if object.generation < last_generation { @vacant.push(index) }
       continue
@@ -221,11 +249,14 @@ fn Graph.sweep(edit self) {
 
     @old_count = kept
     @old_link_count = links_end
-    if object.age is :survivor { @promote(index) }
+    if object.age is :old { continue }
+    if object.resource != no_resource { swept.promoted.push(object.resource) }
+    @promote(index)
   }
 
   @order.truncate(kept)
   @links.truncate(links_end)
+  swept
 }
 
 // The sweep reaches the new objects last, so here they're exactly the ones that will stay young.
