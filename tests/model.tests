@@ -1,0 +1,164 @@
+// Runs random scripts on the collector, beside a plain record of what each script did. The record
+// doesn't know when collections happen, so it checks the rules whatever the schedule is.
+import ballast { CloseFirst, Collector, Handle, Kind, Refused, Release }
+import random
+
+// An object's value, and a resource's item, is its position in the record.
+type Studio = Collector<Int, Int>
+
+data Object { handle: Handle, holds: Int = 1, links: List<Int?>, resource: Int? }
+data Resource { kind: Int, amount: Size, is_closed: Bool = false, releases: Int = 0 }
+
+data Record { kinds: List<Kind>, objects: List<Object> = [], resources: List<Resource> = [] }
+
+const limits: List<Size> = [40, 12]
+
+fn Record.reachable(self) -> List<Int> {
+  var found = List.filled_by(@objects.size, at => at).filter(at => @objects[at].holds > 0), done = 0
+  while done < found.size {
+    for link in @objects[found[done]].links {
+      if link is some(target) { found.push_unique(target) }
+    }
+
+    done += 1
+  }
+
+  found
+}
+
+fn Record.is_in_use(self, id: Int) -> Bool {
+  not @resources[id].is_closed and @reachable().any(at => @objects[at].resource == id)
+}
+
+fn Record.total(self, kind: Int) -> Int {
+  @resources.filter(each => each.kind == kind and each.releases == 0).sum(each => Int(each.amount))
+}
+
+fn Record.add(edit self, handle: Handle, links: u32, resource: Int?) {
+  @objects.push(Object { handle, links: List<Int?>.filled(links, none), resource })
+}
+
+fn Record.note_release(edit self, id: Int) {
+  expect not @is_in_use(id) and @resources[id].releases == 0
+  @resources[id].releases += 1
+}
+
+fn expect_same(heap: Studio, record: Record) {
+  for index, kind in record.kinds {
+    expect heap.usage(kind).total == record.total(index) and record.total(index) <= limits[index]
+  }
+
+  for at in record.reachable() {
+    object = record.objects[at]
+    expect heap.has(object.handle) and heap.value(object.handle) == at
+    for slot, link in object.links {
+      expect heap.link(object.handle, slot) == link.map(target => record.objects[target].handle)
+    }
+
+    if object.resource is some(id) and not record.resources[id].is_closed {
+      expect heap.item(object.handle) == id
+    } else {
+      expect heap.item(object.handle) is none
+    }
+  }
+}
+
+fn request(edit heap: Studio, edit record: Record, kind: Int, amount: Size, links: u32) {
+  id = record.resources.size
+  fits = record.total(kind) + amount <= limits[kind]
+  handle = heap.request(record.kinds[kind], amount, record.objects.size, () => id, links) catch e {
+    has_garbage = any at in 0..id {
+      record.resources[at].releases == 0 and not record.is_in_use(at)
+    }
+
+    expect not fits and (e is Refused { .. }) == not has_garbage
+    expect (e is CloseFirst {}) == has_garbage
+    return
+  }
+
+  expect fits
+  record.resources.push(Resource { kind, amount })
+  record.add(handle, links, id)
+}
+
+fn use_object(edit rng: random.Rng, edit heap: Studio, edit record: Record) {
+  reachable = record.reachable()
+  if reachable.is_empty() { return }
+  at = reachable[rng.below(reachable.size)]
+  object = record.objects[at]
+  open_id = if object.resource is some(id) and record.is_in_use(id) { some(id) } else { none }
+  match rng.below(16) {
+    0 => {
+      heap.hold(object.handle)
+      record.objects[at].holds += 1
+    }
+    1 => {
+      expect heap.close(object.handle) == (open_id is not none)
+      if open_id is some(id) { record.resources[id].is_closed = true }
+    }
+    2..=3 => {
+      view = heap.share(object.handle, record.objects.size, links: 1) catch _ {
+        expect open_id is none
+        return
+      }
+
+      expect open_id is not none
+      record.add(view, 1, open_id)
+    }
+    4..=8 => if not object.links.is_empty() {
+      slot = rng.below(object.links.size)
+      target = reachable.get(rng.below(reachable.size + 1))
+      heap.set_link(object.handle, slot, target.map(other => record.objects[other].handle))
+      record.objects[at].links[slot] = target
+    }
+    else => if object.holds > 0 {
+      heap.drop(object.handle)
+      record.objects[at].holds -= 1
+    }
+  }
+}
+
+// Takes one step of a script, leaving the release queue alone.
+fn step(edit rng: random.Rng, edit heap: Studio, edit record: Record) {
+  links = u32(rng.below(3))
+  match rng.below(24) {
+    0..=4 => request(edit heap, edit record, rng.below(2), rng.below(14), links)
+    5..=6 => record.add(heap.allocate(record.objects.size, links), links, none)
+    7 => heap.collect(if rng.below(4) == 0 { :full } else { :young })
+    else => use_object(edit rng, edit heap, edit record)
+  }
+
+  expect_same(heap, record)
+}
+
+test "every rule holds through a random script with a slow closer" (seed: u32) {
+  var rng = random.new(seed), heap = Studio.new()
+  var record = Record { kinds: limits.map(limit => heap.add_kind("units", limit)) }
+  var closing = List<Release<Int>>()
+  for _ in 0..200 {
+    step(edit rng, edit heap, edit record)
+    if rng.below(3) == 0 and heap.next_release() is some(release) { closing.push(release) }
+
+    // Releases end in any order, and some have to be tried again.
+    if rng.below(3) == 0 and not closing.is_empty() {
+      release = closing.remove(rng.below(closing.size))
+      if rng.below(5) == 0 {
+        heap.put_back(release)
+      } else {
+        record.note_release(heap.complete(release))
+      }
+    }
+  }
+
+  for release in take closing { heap.put_back(release) }
+  for edit object in record.objects {
+    for _ in 0..object.holds { heap.drop(object.handle) }
+    object.holds = 0
+  }
+
+  heap.collect(:full)
+  while heap.next_release() is some(release) { record.note_release(heap.complete(release)) }
+  expect record.resources.all(resource => resource.releases == 1)
+  expect record.objects.all(object => not heap.has(object.handle))
+  expect_same(heap, record)
+}
