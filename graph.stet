@@ -28,6 +28,9 @@ Handle is Equal
 // A young collection looks only at objects that have survived fewer than two collections.
 pub type Scope = young | full
 
+// An amount of memory or of a resource, by the age of the objects that own it.
+pub data Load { young: Int, old: Int }
+
 // It takes two collections to grow old. If it took one, the picture being worked on would grow old
 // at every collection, and only a full one would get it back.
 type Age = new | survivor | old

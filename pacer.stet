@@ -1,0 +1,91 @@
+// Decides when one kind of pressure calls for a collection, and which one. Each kind of resource
+// has a pacer, and so does the memory of the objects themselves.
+import ./graph { Load, Scope }
+
+pub type Step = Size where it >= 1
+
+const max_full_factor = 4
+
+// Old things can die while nothing grows old. So a full collection is also due once young ones have
+// recovered this many times its allowance.
+const turnover_factor = 16
+
+// What one collection did to a pacer's load.
+pub data Outcome { scope: Scope, before: Load, freed: Load, after: Load }
+
+pub type Pacer {
+  step: Step,
+  ceiling: Int,
+  // How far the young load may grow before a young collection.
+  pub readonly young_allowance: Int,
+  was_young_poor: Bool = false,
+  full_factor: Int = 1,
+  // The lowest that each load has been since a collection last looked at it.
+  floor: Load = Load { young: 0, old: 0 },
+  // What young collections have recovered since the last full one, while something was old.
+  turnover: Int = 0,
+}
+  // Backing off never turns collections off, and success never makes them constant.
+  claim @step <= @young_allowance <= @ceiling and 1 <= @full_factor <= max_full_factor
+
+// The young allowance starts at step, and backs off as far as ceiling.
+pub fn Pacer.new(step: Step, ceiling: Int) -> Pacer {
+  Pacer { step, ceiling: max(ceiling, step), young_allowance: step }
+}
+
+// How far the old load may grow before a full collection. It scales with the load, so that loading
+// a large project takes few of them.
+pub fn Pacer.full_allowance(self) -> Int { max(Int(@step), @floor.old / 2) * @full_factor }
+
+// Returns the collection that this load calls for, if any.
+pub fn Pacer.due(edit self, load: Load) -> Scope? {
+  @lower_floor(load)
+  allowance = @full_allowance()
+  if load.old - @floor.old >= allowance { return :full }
+  if load.old > 0 and @turnover >= allowance * turnover_factor { return :full }
+  if load.young - @floor.young >= @young_allowance { :young } else { none }
+}
+
+// Closing a resource by hand takes its pressure away.
+fn Pacer.lower_floor(edit self, load: Load) {
+  @floor = Load { young: min(@floor.young, load.young), old: min(@floor.old, load.old) }
+}
+
+// Whether to try a young collection before a full one, for a request that's short by this much.
+pub fn Pacer.expects_young_to_free(self, load: Load, shortfall: Int) -> Bool {
+  load.young >= shortfall and not @was_young_poor
+}
+
+// Backs off after a poor collection, and comes back after a good one. A poor one only counts if
+// this pacer asked for it, since otherwise there may have been next to nothing for it to find.
+pub fn Pacer.learn(edit self, outcome: Outcome, did_ask: Bool) {
+  Outcome { scope, before, freed, after } = outcome
+  @lower_floor(before)
+
+  // A full collection also shows what a young one would have found.
+  if is_good(freed.young, before.young) {
+    @young_allowance = max(@young_allowance / 2, @step)
+    @was_young_poor = false
+  } else if did_ask and scope is :young {
+    @young_allowance = min(@young_allowance * 2, @ceiling)
+    @was_young_poor = true
+  }
+
+  @floor.young = after.young
+  if scope is :young {
+    @turnover = if before.old > 0 { @turnover + freed.young } else { 0 }
+    return
+  }
+
+  if is_good(freed.old, before.old - @floor.old) {
+    @full_factor = max(@full_factor / 2, 1)
+  } else if did_ask {
+    @full_factor = min(@full_factor * 2, max_full_factor)
+  }
+
+  @floor.old = after.old
+  @turnover = 0
+}
+
+// A good collection recovers at least a quarter of what had built up.
+fn is_good(freed: Int, built_up: Int) -> Bool { freed > 0 and freed * 4 >= built_up }

@@ -1,0 +1,78 @@
+fn load(young: Int, old: Int) -> Load { Load { young, old } }
+
+// A young collection that frees this much of 100.
+fn young_outcome(freed: Int, old: Int = 0) -> Outcome {
+  Outcome {
+    scope: :young,
+    before: load(100, old),
+    freed: load(freed, 0),
+    after: load(100 - freed, old),
+  }
+}
+
+fn full_outcome(old: Int, freed: Int) -> Outcome {
+  Outcome { scope: :full, before: load(0, old), freed: load(0, freed), after: load(0, old - freed) }
+}
+
+test "the collection that's due depends on where the load has grown" {
+  var pacer = Pacer.new(100, 800)
+  expect pacer.due(load(99, 99)) is none
+  expect pacer.due(load(100, 99)) == :young
+  expect pacer.due(load(0, 100)) == :full and pacer.due(load(100, 100)) == :full
+}
+
+test "what survived a collection doesn't bring on another, unless it's closed and replaced" {
+  var pacer = Pacer.new(100, 800)
+  pacer.learn(young_outcome(50), true)
+  expect pacer.due(load(149, 0)) is none and pacer.due(load(150, 0)) == :young
+  expect pacer.due(load(0, 0)) is none and pacer.due(load(100, 0)) == :young
+}
+
+test "poor young collections double the allowance up to its ceiling, and good ones halve it" {
+  var pacer = Pacer.new(100, 500), allowances = List<Int>()
+  for freed in [0, 24, 0, 0, 25, 100, 100] {
+    pacer.learn(young_outcome(freed), true)
+    allowances.push(pacer.young_allowance)
+  }
+
+  expect allowances == [200, 400, 500, 500, 250, 125, 100]
+}
+
+test "a poor collection that something else asked for isn't held against this pacer" {
+  var pacer = Pacer.new(100, 800)
+  pacer.learn(young_outcome(0), false)
+  pacer.learn(full_outcome(10, 0), false)
+  expect pacer.young_allowance == 100 and pacer.full_allowance() == 100
+  expect pacer.expects_young_to_free(load(100, 0), 100)
+}
+
+test "full collections back off too, and come back" {
+  var pacer = Pacer.new(100, 800), allowances = List<Int>()
+  for (old, freed) in [(100, 0), (300, 0), (1000, 0), (3000, 2000), (2000, 1000)] {
+    pacer.learn(full_outcome(old, freed), true)
+    allowances.push(pacer.full_allowance())
+  }
+
+  expect allowances == [200, 600, 2000, 1000, 500]
+}
+
+test "enough young turnover brings on a full collection, if anything is old" {
+  var pacer = Pacer.new(100, 800)
+  old = each(0, 50)
+  for _ in 0..16 {
+    expect pacer.due(load(0, old)) is none
+    pacer.learn(young_outcome(100, old), true)
+  }
+
+  expect (pacer.due(load(0, old)) == :full) == (old > 0)
+}
+
+test "at the limit, a young collection has to be able to help, and to have helped last time" {
+  var pacer = Pacer.new(100, 800)
+  expect pacer.expects_young_to_free(load(30, 0), 30)
+  expect not pacer.expects_young_to_free(load(29, 500), 30)
+  pacer.learn(young_outcome(0), true)
+  expect not pacer.expects_young_to_free(load(30, 0), 30)
+  pacer.learn(Outcome { ..young_outcome(100), scope: :full }, true)
+  expect pacer.expects_young_to_free(load(30, 0), 30)
+}
