@@ -7,11 +7,20 @@
 
 pub module
 
-import ./graph { Graph }
+import hint
+import ./graph { Graph, Load }
 import ./ledger { Ledger }
+import ./pacer { Outcome, Pacer }
 
 pub type Handle = graph.Handle
 pub type Scope = graph.Scope
+pub type Step = pacer.Step
+
+// A kind's default step is this fraction of its limit.
+const steps_per_limit = 16
+
+// The objects' own memory has no limit to back off to, so it backs off to this many steps.
+const max_heap_steps = 16
 
 // One kind of resource, in the collector that returned it.
 pub type Kind { index: Size }
@@ -27,7 +36,11 @@ pub data Usage {
   old: Size,
   // In the release queue, or taken from it and not yet completed.
   releasing: Size,
+  // How far the young amount may grow between collections. It rises while they release little.
+  allowance: Int,
 }
+
+pub data Stats { objects: Size, young_collections: Int, full_collections: Int }
 
 // A resource that you have to close. It counts against its kind's limit until you pass it to
 // complete.
@@ -56,6 +69,9 @@ NotOpen is Shown {
   fn text(self) -> Text { "the object has no open resource" }
 }
 
+// What brought on a collection.
+type Cause = caller | heap | resources(Size)
+
 // Each object has a Value, such as a crop's rectangle. It's plain so that nothing heavy can hide in
 // it. A handle in a Value or an Item keeps nothing alive, so use a link for that. Each resource has
 // an Item, which is the buffer or the file, or whatever you need in order to close it.
@@ -68,15 +84,32 @@ pub type Collector<Value: Plain, Item: Owned> {
   values: List<Value>,
   // By a resource's id. An item is here while it's open or queued.
   items: List<Item?>,
+  // By a kind's index.
   kind_names: List<Text>,
+  pacers: List<Pacer>,
+  heap_pacer: Pacer,
+  young_collections: Int = 0,
+  full_collections: Int = 0,
 }
 
-pub fn Collector.new() -> Collector<Value, Item> {
-  Collector { graph: Graph.new(), ledger: Ledger.new(), values: [], items: [], kind_names: [] }
+// The objects themselves bring on a young collection after about heap_step bytes of new ones.
+pub fn Collector.new(heap_step: Step = 1 << 20) -> Collector<Value, Item> {
+  Collector {
+    graph: Graph.new(),
+    ledger: Ledger.new(),
+    values: [],
+    items: [],
+    kind_names: [],
+    pacers: [],
+    heap_pacer: Pacer.new(heap_step, heap_step * max_heap_steps),
+  }
 }
 
 // Adds a kind of resource, in a unit of your choice. The name is for messages, as in "pixel bytes".
-pub fn Collector.add_kind(edit self, take name: Text, limit: Size) -> Kind {
+// The step is how much may build up before a young collection, while those are paying off. By
+// default it's a sixteenth of the limit.
+pub fn Collector.add_kind(edit self, take name: Text, limit: Size, step: Step? = none) -> Kind {
+  @pacers.push(Pacer.new(step else max(limit / steps_per_limit, 1), limit))
   @kind_names.push(name)
   Kind { index: @ledger.add_kind(limit) }
 }
@@ -88,10 +121,20 @@ pub fn Collector.usage(self, kind: Kind) -> Usage {
     young: account.young,
     old: account.old,
     releasing: account.pending(),
+    allowance: @pacers[kind.index].young_allowance,
   }
 }
 
-// Returns a new object that owns no resource. It's held once, and its links are empty.
+pub fn Collector.stats(self) -> Stats {
+  Stats {
+    objects: @graph.count(),
+    young_collections: @young_collections,
+    full_collections: @full_collections,
+  }
+}
+
+// Returns a new object that owns no resource. It's held once, and its links are empty. Like
+// every call that returns a new object, this may collect.
 pub fn Collector.allocate(edit self, take value: Value, links: u32 = 0) -> Handle {
   @add_object(value, links, none)
 }
@@ -99,6 +142,9 @@ pub fn Collector.allocate(edit self, take value: Value, links: u32 = 0) -> Handl
 fn Collector.add_object(edit self, take value: Value, links: u32, resource: u32?) -> Handle {
   handle = @graph.allocate(links, resource)
   put_or_push(edit @values, Int(handle.index) - 1, value)
+
+  // This comes last, so that a new view is already keeping its resource open.
+  if @heap_pacer.due(@graph.load()) is some(scope) { @run_collection(scope, :heap) }
   handle
 }
 
@@ -148,12 +194,31 @@ pub fn Collector.request<Value: Plain, Item: Owned, E>(
 }
 
 fn Collector.make_room(edit self, kind: Size, amount: Size) fails CloseFirst | Refused {
-  shortfall = @ledger.shortfall(kind, amount)
-  if shortfall <= 0 { return }
-  if @ledger.accounts[kind].pending() < shortfall and not @graph.is_settled { @collect(:full) }
+  if @ledger.shortfall(kind, amount) <= 0 {
+    if @pacers[kind].due(@load(kind)) is some(scope) { @run_collection(scope, :resources(kind)) }
+    return
+  }
+
+  if @needed_from_collection(kind, amount) is some(needed)
+      and @pacers[kind].expects_young_to_free(@load(kind), needed) {
+    @run_collection(:young, :resources(kind))
+  }
+
+  if @needed_from_collection(kind, amount) is not none { @run_collection(:full, :resources(kind)) }
   if @ledger.pending_count > 0 { fail CloseFirst {} }
   account = @ledger.accounts[kind]
   fail Refused { kind_name: @kind_names[kind], amount, in_use: account.total, limit: account.limit }
+}
+
+// How much a collection would have to find for this amount to fit. It's none if the pending
+// releases are enough, or if there's nothing to find.
+fn Collector.needed_from_collection(self, kind: Size, amount: Size) -> Int? {
+  needed = @ledger.shortfall(kind, amount) - @ledger.accounts[kind].pending()
+  if needed > 0 and not @graph.is_settled { needed } else { none }
+}
+
+fn Collector.load(self, kind: Size) -> Load {
+  Load { young: @ledger.accounts[kind].young, old: @ledger.accounts[kind].old }
 }
 
 // Returns another view of the same resource, held once. It weighs nothing more, and it keeps the
@@ -185,11 +250,34 @@ pub fn Collector.close_all(edit self) {
 }
 
 // Collects now. You needn't call this, but an idle moment is a good time for a full collection.
-pub fn Collector.collect(edit self, scope: Scope) {
+pub fn Collector.collect(edit self, scope: Scope) { @run_collection(scope, :caller) }
+
+fn Collector.run_collection(edit self, scope: Scope, cause: Cause) {
+  hint.no_inline()
+  if scope is :young { @young_collections += 1 } else { @full_collections += 1 }
+
+  heap_before = @graph.load()
   swept = @graph.collect(scope)
+  heap_outcome = Outcome { scope, before: heap_before, freed: swept.freed, after: @graph.load() }
+  @heap_pacer.learn(heap_outcome, did_ask: cause == :heap)
+
+  // Deaths go in before promotions, so that what was freed can be told from what only grew old.
+  before = @loads()
   for id in swept.died { @ledger.remove_view(id) }
+  left = @loads()
   for id in swept.promoted { @ledger.promote(id) }
+  for kind in 0..@pacers.size {
+    freed = Load {
+      young: before[kind].young - left[kind].young,
+      old: before[kind].old - left[kind].old,
+    }
+
+    outcome = Outcome { scope, before: before[kind], freed, after: @load(kind) }
+    @pacers[kind].learn(outcome, did_ask: cause == :resources(kind))
+  }
 }
+
+fn Collector.loads(self) -> List<Load> { List.filled_by(@pacers.size, kind => @load(kind)) }
 
 // Takes the resource that has been in the release queue longest.
 pub fn Collector.next_release(edit self) -> Release<Item>? {

@@ -23,7 +23,7 @@ test "a cropped scan is counted once, and released when its last view dies" {
 
   heap.drop(crop)
   heap.collect(:full)
-  expect heap.usage(pixels) == Usage { total: 100, young: 0, old: 0, releasing: 100 }
+  expect heap.usage(pixels) is Usage { total: 100, young: 0, old: 0, releasing: 100, .. }
   expect drain(edit heap) == ["scan"] and heap.usage(pixels).total == 0
 }
 
@@ -111,4 +111,135 @@ test "close_all queues each resource that's still open" {
   heap.close(load(edit heap, files, 1, "b"))
   heap.close_all()
   expect drain(edit heap) == ["b", "a"] and heap.usage(files).total == 0
+}
+
+// Loads this many scans of 10 units, and drops each one when it's `lifetime` scans old. Returns the
+// highest total.
+fn churn(edit heap: Studio, kind: Kind, count: Int, lifetime: Int) -> Int {
+  var held = Deque<Handle>(), peak = 0
+  for _ in 0..count {
+    held.push_back(load(edit heap, kind, 10, "scan"))
+    peak = max(peak, heap.usage(kind).total)
+    _ = drain(edit heap)
+    if held.size > lifetime and held.pop_front() is some(oldest) { heap.drop(oldest) }
+  }
+
+  peak
+}
+
+test "short-lived scans come back by young collections, far below the limit" {
+  var heap = Studio.new()
+  pixels = heap.add_kind("pixel bytes", 10_000, step: 50)
+  expect churn(edit heap, pixels, 500, lifetime: 1) <= 70
+  expect heap.stats() is Stats { young_collections: 99, full_collections: 0, .. }
+}
+
+test "scans that die old come back by full collections, far below the limit" {
+  var heap = Studio.new()
+  pixels = heap.add_kind("pixel bytes", 10_000, step: 50)
+  var peak = 0
+  for _ in 0..100 {
+    scan = load(edit heap, pixels, 10, "scan")
+    heap.collect(:young)
+    heap.collect(:young)
+    heap.drop(scan)
+    peak = max(peak, heap.usage(pixels).total)
+    _ = drain(edit heap)
+  }
+
+  expect peak == 60 and heap.stats().full_collections == 19
+}
+
+test "it backs off while every scan is kept, and comes back when they die young again" {
+  var heap = Studio.new()
+  pixels = heap.add_kind("pixel bytes", 100_000, step: 50)
+  _ = churn(edit heap, pixels, 1000, lifetime: 1000)
+
+  // Collecting at every step would have taken 200.
+  expect heap.stats().young_collections + heap.stats().full_collections <= 10
+  expect heap.usage(pixels).allowance >= 1600
+
+  _ = churn(edit heap, pixels, 2000, lifetime: 1)
+  expect heap.usage(pixels).allowance == 50
+}
+
+test "a dropped project comes back even if nothing else ever grows old" {
+  var heap = Studio.new()
+  pixels = heap.add_kind("pixel bytes", 10_000, step: 50)
+  project = load(edit heap, pixels, 400, "project")
+  heap.collect(:full)
+  heap.collect(:full)
+  heap.drop(project)
+  _ = churn(edit heap, pixels, 400, lifetime: 0)
+  expect heap.usage(pixels).old == 0
+}
+
+test "one kind backs off without slowing another" {
+  var heap = Studio.new()
+  pixels = heap.add_kind("pixel bytes", 100_000, step: 50)
+  files = heap.add_kind("scratch bytes", 100_000, step: 50)
+  _ = churn(edit heap, pixels, 200, lifetime: 200)
+  expect heap.usage(pixels).allowance > 50
+  expect churn(edit heap, files, 200, lifetime: 1) <= 70
+}
+
+test "at the limit, young garbage takes a young collection and old garbage a full one" {
+  var heap = Studio.new()
+  pixels = heap.add_kind("pixel bytes", 100, step: 100)
+  heap.drop(load(edit heap, pixels, 60, "young"))
+  expect load(edit heap, pixels, 60, "old") fails CloseFirst {}
+  expect heap.stats() is Stats { young_collections: 1, full_collections: 0, .. }
+
+  // The queue already has enough, so asking again collects nothing.
+  expect load(edit heap, pixels, 60, "old") fails CloseFirst {}
+  expect drain(edit heap) == ["young"]
+  elder = load(edit heap, pixels, 60, "old")
+  heap.collect(:young)
+  heap.collect(:young)
+  heap.drop(elder)
+  expect load(edit heap, pixels, 60, "next") fails CloseFirst {}
+  expect heap.stats() is Stats { young_collections: 3, full_collections: 1, .. }
+}
+
+test "repeating a refused request doesn't repeat its full collection" {
+  var heap = Studio.new()
+  pixels = heap.add_kind("pixel bytes", 100)
+  for _ in 0..5 {
+    expect load(edit heap, pixels, 101, "too large") fails Refused { .. }
+  }
+
+  expect heap.stats() is Stats { young_collections: 0, full_collections: 1, .. }
+}
+
+test "a script that closes its own scans causes no collections" {
+  var heap = Studio.new()
+  pixels = heap.add_kind("pixel bytes", 1000, step: 50)
+  for _ in 0..100 {
+    heap.close(load(edit heap, pixels, 40, "scan"))
+    _ = drain(edit heap)
+  }
+
+  expect heap.stats() is Stats { young_collections: 0, full_collections: 0, .. }
+}
+
+test "objects that own nothing are collected too" {
+  var heap = Studio.new(heap_step: 3200)
+  for n in 0..5000 {
+    heap.drop(heap.allocate(n))
+    expect heap.stats().objects <= 101
+  }
+
+  expect heap.stats().full_collections == 0
+}
+
+test "sharing from a view that nothing holds doesn't lose the buffer" {
+  var heap = Studio.new(heap_step: 1)
+  pixels = heap.add_kind("pixel bytes", 100)
+  var view = load(edit heap, pixels, 100, "scan")
+  for n in 0..20 {
+    heap.drop(view)
+    view = heap.share(view, n)
+  }
+
+  expect drain(edit heap) == [] and heap.item(view) == "scan"
 }

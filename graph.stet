@@ -48,8 +48,8 @@ type Object {
 
 type LinkSlot { owner: u32, slot: u32 }
 
-// What a collection did to views. Each list has a resource's id once for each such view of it.
-pub data Swept { died: List<u32> = [], promoted: List<u32> = [] }
+// What a collection did. Each list has a resource's id once for each such view of it.
+pub data Swept { freed: Load, died: List<u32> = [], promoted: List<u32> = [] }
 
 pub type Graph {
   objects: List<Object>,
@@ -71,6 +71,17 @@ pub type Graph {
 pub fn Graph.new() -> Graph { Graph { objects: [Object { age: :old, is_marked: true }] } }
 
 pub fn Graph.count(self) -> Size { @order.size }
+
+// About how many bytes an object takes, with its place in order and a small value, and a link.
+const object_bytes = 32
+const link_bytes = 4
+
+pub fn Graph.load(self) -> Load {
+  Load {
+    young: (@order.size - @old_count) * object_bytes + (@links.size - @old_link_count) * link_bytes,
+    old: @old_count * object_bytes + @old_link_count * link_bytes,
+  }
+}
 
 pub fn Graph.has(self, handle: Handle) -> Bool {
   @objects.get(handle.index) is some(object) and object.generation == handle.generation
@@ -225,13 +236,15 @@ fn Graph.prune_remembered(edit self) {
 
 // Frees the unmarked objects from old_count on, and ages the others.
 fn Graph.sweep(edit self) -> Swept {
-  var swept = Swept {}
+  var swept = Swept { freed: Load { young: 0, old: 0 } }
   var kept: Int = @old_count, links_end: Int = @old_link_count
   for at in kept..@order.size {
     index = @order[at]
     edit object = @objects[index]
     if not object.is_marked {
       if object.resource != no_resource { swept.died.push(object.resource) }
+      bytes = object_bytes + Int(object.link_count) * link_bytes
+      if object.age is :old { swept.freed.old += bytes } else { swept.freed.young += bytes }
       object.generation += 1
       if object.generation < last_generation { @vacant.push(index) }
       continue

@@ -132,8 +132,11 @@ fn step(edit rng: random.Rng, edit heap: Studio, edit record: Record) {
 }
 
 test "every rule holds through a random script with a slow closer" (seed: u32) {
-  var rng = random.new(seed), heap = Studio.new()
-  var record = Record { kinds: limits.map(limit => heap.add_kind("units", limit)) }
+  var rng = random.new(seed), heap = Studio.new(heap_step: each(1, 300, 1 << 20))
+  var record = Record {
+    kinds: limits.map(limit => heap.add_kind("units", limit, step: 1 + rng.below(limit))),
+  }
+
   var closing = List<Release<Int>>()
   for _ in 0..200 {
     step(edit rng, edit heap, edit record)
