@@ -176,8 +176,9 @@ pub fn Collector.set_link(edit self, from: Handle, slot: Int, to: Handle?) {
   @graph.set_link(from, slot, to)
 }
 
-// Makes room for a resource, calls open to create it, and returns its first view, held once. It
-// calls open only if there's room, and counts nothing if open fails.
+// Collects if that's due, calls open to create a resource, and returns its first view, held once.
+// It calls open only if there's room, and counts nothing if open fails. Even a request that's
+// granted may have queued releases.
 pub fn Collector.request<Value: Plain, Item: Owned, E>(
   edit self,
   kind: Kind,
@@ -186,14 +187,32 @@ pub fn Collector.request<Value: Plain, Item: Owned, E>(
   open: fn() -> Item fails E,
   links: u32 = 0,
 ) -> Handle fails CloseFirst | Refused | E {
-  @make_room(kind.index, amount)
+  @collect_for(kind.index, amount)
   item = open()
   id = @ledger.open(kind.index, amount)
   put_or_push(edit @items, id, some(item))
   @add_object(value, links, id)
 }
 
-fn Collector.make_room(edit self, kind: Size, amount: Size) fails CloseFirst | Refused {
+// Collects as request would, and passes every queued resource to close. If it succeeds, then a
+// request for this amount is granted. It fails with CloseFirst only while you hold a Release.
+pub fn Collector.make_room<Value: Plain, Item: Owned, E>(
+  edit self,
+  kind: Kind,
+  amount: Size,
+  close: fn(edit Item) fails E,
+) fails CloseFirst | Refused | E {
+  // Asking twice is enough, since the first time either queued enough or ran a full collection.
+  @collect_for(kind.index, amount) catch CloseFirst {} {
+    @close_queued(close)
+    @collect_for(kind.index, amount)
+  }
+
+  @close_queued(close)
+}
+
+// Runs the collections that a request calls for, and then fails unless it fits.
+fn Collector.collect_for(edit self, kind: Size, amount: Size) fails CloseFirst | Refused {
   if @ledger.shortfall(kind, amount) <= 0 {
     if @pacers[kind].due(@load(kind)) is some(scope) { @run_collection(scope, :resources(kind)) }
     return
@@ -286,7 +305,7 @@ pub fn Collector.next_release(edit self) -> Release<Item>? {
 }
 
 // Says that you've closed the resource, so that it no longer counts. Returns what's left of it.
-pub fn Collector.complete(edit self, take release: Release<Item>) -> ignorable Item {
+pub fn Collector.complete(edit self, take release: Release<Item>) -> Item {
   Release { item, id } = take release
   @ledger.finish_release(id)
   item
@@ -297,4 +316,19 @@ pub fn Collector.put_back(edit self, take release: Release<Item>) {
   Release { item, id } = take release
   @ledger.requeue(id)
   @items[id] = item
+}
+
+// Passes each queued resource to close, and completes it. If close fails, that resource is put back
+// and the failure is passed on.
+pub fn Collector.close_queued<Value: Plain, Item: Owned, E>(edit self, close: fn(edit Item) fails E)
+    fails E {
+  while @next_release() is some(next) {
+    var release = next
+    close(edit release.item) catch e {
+      @put_back(release)
+      fail e
+    }
+
+    _ = @complete(release)
+  }
 }

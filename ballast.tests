@@ -113,6 +113,42 @@ test "close_all queues each resource that's still open" {
   expect drain(edit heap) == ["b", "a"] and heap.usage(files).total == 0
 }
 
+test "make_room closes a dead scan before the next is opened" {
+  var heap = Studio.new(), closed = List<Text>()
+
+  // One limit is reached, and the other only has its step passed.
+  pixels = heap.add_kind("pixel bytes", each(100, 1000))
+  heap.drop(load(edit heap, pixels, 100, "old"))
+  heap.make_room(pixels, 100, (edit name) => closed.push(name))
+  expect closed == ["old"] and heap.usage(pixels).total == 0
+}
+
+test "make_room completes the full collection's releases before it refuses" {
+  var heap = Studio.new(), closed = List<Text>()
+  pixels = heap.add_kind("pixel bytes", 100, step: 100)
+  _ = load(edit heap, pixels, 60, "kept")
+  heap.drop(load(edit heap, pixels, 10, "dead"))
+  expect heap.make_room(pixels, 50, (edit name) => closed.push(name)) fails Refused {
+    in_use: 60,
+    ..,
+  }
+
+  expect closed == ["dead"]
+}
+
+test "a resource that fails to close still counts, and is offered again" {
+  var heap = Studio.new()
+  files = heap.add_kind("scratch files", 2)
+  _ = load(edit heap, files, 1, "busy")
+  _ = load(edit heap, files, 1, "idle")
+  heap.close_all()
+  expect heap.close_queued((edit name) => if name == "busy" {
+    fail DiskError {}
+  }) fails DiskError {}
+
+  expect heap.usage(files).total == 2 and drain(edit heap) == ["idle", "busy"]
+}
+
 // Loads this many scans of 10 units, and drops each one when it's `lifetime` scans old. Returns the
 // highest total.
 fn churn(edit heap: Studio, kind: Kind, count: Int, lifetime: Int) -> Int {

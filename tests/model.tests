@@ -118,6 +118,27 @@ fn use_object(edit rng: random.Rng, edit heap: Studio, edit record: Record) {
   }
 }
 
+// Unless a release is still out, make_room fails only if what's really in use leaves no room.
+fn make_room(edit heap: Studio, edit record: Record, kind: Int, amount: Size, is_closing: Bool) {
+  var in_use = 0
+  for id, resource in record.resources {
+    if resource.kind == kind and record.is_in_use(id) { in_use += resource.amount }
+  }
+
+  target = record.kinds[kind]
+  heap.make_room(target, amount, (edit id) => record.note_release(id)) catch e {
+    if is_closing {
+      expect e is CloseFirst {} and record.total(kind) + amount > limits[kind]
+    } else {
+      expect e is Refused { .. } and in_use + amount > limits[kind]
+    }
+
+    return
+  }
+
+  expect record.total(kind) + amount <= limits[kind]
+}
+
 // Takes one step of a script, leaving the release queue alone.
 fn step(edit rng: random.Rng, edit heap: Studio, edit record: Record) {
   links = u32(rng.below(3))
@@ -139,6 +160,10 @@ test "every rule holds through a random script with a slow closer" (seed: u32) {
 
   var closing = List<Release<Int>>()
   for _ in 0..200 {
+    if rng.below(10) == 0 {
+      make_room(edit heap, edit record, rng.below(2), rng.below(14), not closing.is_empty())
+    }
+
     step(edit rng, edit heap, edit record)
     if rng.below(3) == 0 and heap.next_release() is some(release) { closing.push(release) }
 
