@@ -1,0 +1,101 @@
+// Runs the collector on large heaps, checks what it keeps, and prints how long each job took.
+import ballast { Collector, Handle }
+import random
+
+type Studio = Collector<Int, Int>
+
+const scan_bytes = 100_000_000
+
+data Wrong { what: Text }
+
+fn check(holds: Bool, what: Str) {
+  if not holds { fail Wrong { what } }
+}
+
+fn report(job: Str, heap: Studio, start: MonotonicTime, count: Int) {
+  nanoseconds = (Clock.monotonic() - start).micros() * 1000 / count
+  stats = heap.stats()
+  Console.print(
+    "{job}: {nanoseconds} ns each, {stats.young_collections} young, {stats.full_collections} full"
+  )
+}
+
+fn short_lived_objects(count: Int) {
+  var heap = Studio.new()
+  start = Clock.monotonic()
+  for n in 0..count { heap.drop(heap.allocate(n, links: 2)) }
+  report("short-lived objects", heap, start, count)
+  check(heap.stats().objects < 100_000, "garbage piled up")
+}
+
+// Returns the head of a chain of objects. Each one's second link is to a random earlier one.
+fn build_chain(edit heap: Studio, count: Int) -> Handle {
+  var rng = random.new(1), chain: List<Handle> = [heap.allocate(0)]
+  for n in 1..count {
+    next = heap.allocate(n, links: 2)
+    heap.set_link(next, 0, chain[n - 1])
+    heap.set_link(next, 1, chain[rng.below(n)])
+    heap.drop(chain[n - 1])
+    chain.push(next)
+  }
+
+  chain[count - 1]
+}
+
+fn long_chain(count: Int) {
+  var heap = Studio.new()
+  start = Clock.monotonic()
+  head = build_chain(edit heap, count)
+  report("objects that are all kept", heap, start, count)
+
+  full_start = Clock.monotonic()
+  heap.collect(:full)
+  report("objects in one full collection", heap, full_start, count)
+  check(heap.stats().objects == count, "the chain lost an object")
+  heap.drop(head)
+  heap.collect(:full)
+  check(heap.stats().objects == 0, "the chain outlived its head")
+}
+
+// Young collections have to stay quick, however large the old heap and the album in it are.
+fn scans_beside_old_heap(old_count: Int, count: Int) {
+  var heap = Studio.new(), released = 0, peak = 0
+  pixels = heap.add_kind("pixel bytes", 40 * scan_bytes)
+  _ = build_chain(edit heap, old_count)
+  album = heap.allocate(0, links: u32(old_count))
+  heap.collect(:full)
+  heap.collect(:full)
+
+  start = Clock.monotonic()
+  for n in 0..count {
+    heap.make_room(pixels, scan_bytes, (edit _item) => { released += 1 })
+    scan = heap.request(pixels, scan_bytes, n, () => n)
+    crop = heap.share(scan, n)
+    heap.set_link(album, 0, crop)
+    heap.drop(scan)
+    heap.drop(crop)
+    peak = max(peak, heap.usage(pixels).total)
+  }
+
+  report("cropped scans beside an old heap", heap, start, count)
+  check(peak <= 4 * scan_bytes, "dead scans piled up")
+  check(heap.usage(pixels).total == (count - released) * scan_bytes, "the total is wrong")
+}
+
+fn many_resources(count: Int) {
+  var heap = Studio.new(), released = 0
+  tiles = heap.add_kind("tiles", count)
+  start = Clock.monotonic()
+  held = List.filled_by(count, n => heap.request(tiles, 1, n, () => n))
+  for tile in held { heap.drop(tile) }
+  heap.make_room(tiles, count, (edit _item) => { released += 1 })
+  report("resources that are all open at once", heap, start, count)
+  check(released == count, "a tile wasn't released once")
+}
+
+fn main() {
+  short_lived_objects(50_000_000)
+  long_chain(5_000_000)
+  scans_beside_old_heap(1_000_000, 1_000_000)
+  many_resources(2_000_000)
+}
