@@ -88,6 +88,8 @@ pub type Collector<Value: Plain, Item: Owned> {
   kind_names: List<Text>,
   pacers: List<Pacer>,
   heap_pacer: Pacer,
+  // Until the young objects take this many bytes, heap_pacer has nothing to say.
+  heap_quiet_until: Int = 0,
   young_collections: Int = 0,
   full_collections: Int = 0,
 }
@@ -144,8 +146,16 @@ fn Collector.add_object(edit self, take value: Value, links: u32, resource: u32?
   put_or_push(edit @values, Int(handle.index) - 1, value)
 
   // This comes last, so that a new view is already keeping its resource open.
-  if @heap_pacer.due(@graph.load()) is some(scope) { @run_collection(scope, :heap) }
+  if @graph.load().young >= @heap_quiet_until { @pace_heap() }
   handle
+}
+
+fn Collector.pace_heap(edit self) {
+  hint.no_inline()
+  match @heap_pacer.due(@graph.load()) {
+    some(scope) => @run_collection(scope, :heap)
+    none => @heap_quiet_until = @heap_pacer.young_trigger()
+  }
 }
 
 fn put_or_push<T: Owned>(edit list: List<T>, at: Int, take value: T) {
@@ -279,6 +289,7 @@ fn Collector.run_collection(edit self, scope: Scope, cause: Cause) {
   swept = @graph.collect(scope)
   heap_outcome = Outcome { scope, before: heap_before, freed: swept.freed, after: @graph.load() }
   @heap_pacer.learn(heap_outcome, did_ask: cause == :heap)
+  @heap_quiet_until = 0
 
   // Deaths go in before promotions, so that what was freed can be told from what only grew old.
   before = @loads()

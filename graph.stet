@@ -100,7 +100,13 @@ pub fn Graph.allocate(edit self, link_count: u32, resource: u32? = none) -> Hand
     resource: resource else no_resource,
   }
 
-  @links.grow_by(link_count, nothing)
+  // For a few links, pushing is quicker than the call that grow_by makes.
+  if link_count <= 8 {
+    for _ in 0..link_count { @links.push(nothing) }
+  } else {
+    @links.grow_by(link_count, nothing)
+  }
+
   @order.push(index)
   Handle { index, generation }
 }

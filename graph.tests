@@ -127,7 +127,7 @@ fn random_step(edit rng: random.Rng, edit graph: Graph, edit objects: List<Plain
   in_use = List.filled_by(objects.size, at => at).filter(at => not objects[at].is_freed)
   choice = rng.below(20)
   if choice < 4 or in_use.is_empty() {
-    link_count = rng.below(4)
+    link_count = if rng.below(16) == 0 { 9 } else { rng.below(4) }
     handle = graph.allocate(u32(link_count))
     objects.push(PlainObject { handle, links: List<Int?>.filled(link_count, none) })
     return

@@ -37,13 +37,16 @@ pub fn Pacer.new(step: Step, ceiling: Int) -> Pacer {
 // a large project takes few of them.
 pub fn Pacer.full_allowance(self) -> Int { max(Int(@step), @floor.old / 2) * @full_factor }
 
+// The young load at which a young collection is due.
+pub fn Pacer.young_trigger(self) -> Int { @floor.young + @young_allowance }
+
 // Returns the collection that this load calls for, if any.
 pub fn Pacer.due(edit self, load: Load) -> Scope? {
   @lower_floor(load)
   allowance = @full_allowance()
   if load.old - @floor.old >= allowance { return :full }
   if load.old > 0 and @turnover >= allowance * turnover_factor { return :full }
-  if load.young - @floor.young >= @young_allowance { :young } else { none }
+  if load.young >= @young_trigger() { :young } else { none }
 }
 
 // Closing a resource by hand takes its pressure away.
