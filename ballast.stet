@@ -197,6 +197,13 @@ pub fn Collector.request<Value: Plain, Item: Owned, E>(
   open: fn() -> Item fails E,
   links: u32 = 0,
 ) -> Handle fails CloseFirst | Refused | E {
+  claim if fails Refused {
+    @is_exhausted() and @ledger.shortfall(kind.index, amount) > 0
+  }
+
+  claim if fails CloseFirst { @ledger.shortfall(kind.index, amount) > 0 }
+  claim @total(kind) == (old self).total(kind) + if succeeds { amount } else { 0 }
+
   @collect_for(kind.index, amount)
   item = open()
   id = @ledger.open(kind.index, amount)
@@ -212,6 +219,12 @@ pub fn Collector.make_room<Value: Plain, Item: Owned, E>(
   amount: Size,
   close: fn(edit Item) fails E,
 ) fails CloseFirst | Refused | E {
+  claim if fails Refused {
+    @is_exhausted() and @ledger.shortfall(kind.index, amount) > 0
+  }
+
+  claim if succeeds { @ledger.shortfall(kind.index, amount) <= 0 }
+
   // Asking twice is enough, since the first time either queued enough or ran a full collection.
   @collect_for(kind.index, amount) catch CloseFirst {} {
     @close_queued(close)
@@ -223,6 +236,13 @@ pub fn Collector.make_room<Value: Plain, Item: Owned, E>(
 
 // Runs the collections that a request calls for, and then fails unless it fits.
 fn Collector.collect_for(edit self, kind: Size, amount: Size) fails CloseFirst | Refused {
+  claim succeeds == (old @ledger.shortfall(kind, amount) <= 0)
+  claim @ledger.shortfall(kind, amount) == old @ledger.shortfall(kind, amount)
+  claim if fails Refused { @is_exhausted() }
+
+  // It never says to wait for nothing.
+  claim if fails CloseFirst { @ledger.pending_count > 0 }
+
   if @ledger.shortfall(kind, amount) <= 0 {
     if @pacers[kind].due(@load(kind)) is some(scope) { @run_collection(scope, :resources(kind)) }
     return
@@ -254,6 +274,8 @@ fn Collector.load(self, kind: Size) -> Load {
 // resource open but not the first view alive.
 pub fn Collector.share(edit self, view: Handle, take value: Value, links: u32 = 0) -> Handle
     fails NotOpen {
+  claim ledger.same_totals(old @ledger.accounts, @ledger.accounts)
+
   id = @open_resource(view) else fail NotOpen {}
   @ledger.add_view(id)
   @add_object(value, links, id)
@@ -282,6 +304,9 @@ pub fn Collector.close_all(edit self) {
 pub fn Collector.collect(edit self, scope: Scope) { @run_collection(scope, :caller) }
 
 fn Collector.run_collection(edit self, scope: Scope, cause: Cause) {
+  claim @graph.is_settled == (scope is :full or old @graph.is_settled)
+  claim ledger.same_totals(old @ledger.accounts, @ledger.accounts)
+
   hint.no_inline()
   if scope is :young { @young_collections += 1 } else { @full_collections += 1 }
 
@@ -293,9 +318,19 @@ fn Collector.run_collection(edit self, scope: Scope, cause: Cause) {
 
   // Deaths go in before promotions, so that what was freed can be told from what only grew old.
   before = @loads()
-  for id in swept.died { @ledger.remove_view(id) }
+  for id in swept.died {
+    invariant ledger.same_totals(old @ledger.accounts, @ledger.accounts)
+
+    @ledger.remove_view(id)
+  }
+
   left = @loads()
-  for id in swept.promoted { @ledger.promote(id) }
+  for id in swept.promoted {
+    invariant ledger.same_totals(old @ledger.accounts, @ledger.accounts)
+
+    @ledger.promote(id)
+  }
+
   for kind in 0..@pacers.size {
     freed = Load {
       young: before[kind].young - left[kind].young,
@@ -333,7 +368,12 @@ pub fn Collector.put_back(edit self, take release: Release<Item>) {
 // and the failure is passed on.
 pub fn Collector.close_queued<Value: Plain, Item: Owned, E>(edit self, close: fn(edit Item) fails E)
     fails E {
+  claim if succeeds { @ledger.queue.is_empty() }
+  claim ledger.totals_only_fell(old @ledger.accounts, @ledger.accounts)
+
   while @next_release() is some(next) {
+    invariant ledger.totals_only_fell(old @ledger.accounts, @ledger.accounts)
+
     var release = next
     close(edit release.item) catch e {
       @put_back(release)
@@ -342,4 +382,13 @@ pub fn Collector.close_queued<Value: Plain, Item: Owned, E>(edit self, close: fn
 
     _ = @complete(release)
   }
+}
+
+// The claims above are written in terms of these definitions.
+
+spec fn Collector.total(self, kind: Kind) -> Int { @ledger.accounts[kind.index].total }
+
+// A full collection has run since anything was last let go, and every release has been completed.
+spec fn Collector.is_exhausted(self) -> Bool {
+  @graph.is_settled and every entry in @ledger.entries { not entry.stage.is_pending }
 }

@@ -67,8 +67,15 @@ pub type Graph {
   // A full collection has run and nothing has been let go since, so another would find nothing.
   pub readonly is_settled: Bool = false,
 }
+  claim every pub method except [collect] {
+    if @is_settled { old @is_settled }
+  }
 
-pub fn Graph.new() -> Graph { Graph { objects: [Object { age: :old, is_marked: true }] } }
+pub fn Graph.new() -> Graph {
+  claim not result.is_settled
+
+  Graph { objects: [Object { age: :old, is_marked: true }] }
+}
 
 pub fn Graph.count(self) -> Size { @order.size }
 
@@ -125,6 +132,7 @@ pub fn Graph.hold(edit self, handle: Handle) {
 
 pub fn Graph.drop(edit self, handle: Handle) {
   require @has(handle)
+  claim if @objects[handle.index].holds == 0 { not @is_settled }
 
   edit object = @objects[handle.index]
   if object.holds == 0 { panic("an object was dropped more often than it was held") }
@@ -156,6 +164,7 @@ pub fn Graph.link(self, from: Handle, slot: Int) -> Handle? {
 pub fn Graph.set_link(edit self, from: Handle, slot: Int, to: Handle?) {
   require @has(from), 0 <= slot < @link_count(from)
   require if to is some(target) { @has(target) }
+  claim not @is_settled
 
   index = to?.index else nothing
   at = @objects[from.index].first_link + slot
@@ -182,6 +191,8 @@ fn Graph.remember(edit self, place: LinkSlot) {
 // Frees every object in scope that no held object leads to. A young collection takes it that all
 // the old objects are alive.
 pub fn Graph.collect(edit self, scope: Scope) -> ignorable Swept {
+  claim @is_settled == (scope is :full or old @is_settled)
+
   if scope is :full {
     @mark_held(0)
   } else {

@@ -31,6 +31,7 @@ pub type Ledger {
     account.total == unreleased_amount(@entries, kind) and account.total <= account.limit
   }
 
+  claim every kind, account in @accounts { account.pending() == pending_amount(@entries, kind) }
   claim @pending_count == @entries.count(entry => entry.stage.is_pending)
   claim every entry in @entries { entry.kind < @accounts.size }
 
@@ -57,6 +58,22 @@ pub spec fn unreleased_amount(entries: [Entry], kind: Int) -> Int {
   } else {
     0
   })
+}
+
+spec fn pending_amount(entries: [Entry], kind: Int) -> Int {
+  entries.sum(entry => if entry.kind == kind and entry.stage.is_pending { entry.amount } else { 0 })
+}
+
+pub spec fn same_totals(before: [Account], after: [Account]) -> Bool {
+  after.size == before.size and every kind, account in before {
+    after[kind].total == account.total and after[kind].limit == account.limit
+  }
+}
+
+pub spec fn totals_only_fell(before: [Account], after: [Account]) -> Bool {
+  after.size == before.size and every kind, account in before {
+    after[kind].total <= account.total and after[kind].limit == account.limit
+  }
 }
 
 // Whether all the entries that there were are unchanged, apart from this one.
