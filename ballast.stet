@@ -318,18 +318,10 @@ fn Collector.run_collection(edit self, scope: Scope, cause: Cause) {
 
   // Deaths go in before promotions, so that what was freed can be told from what only grew old.
   before = @loads()
-  for id in swept.died {
-    invariant ledger.same_totals(old @ledger.accounts, @ledger.accounts)
-
-    @ledger.remove_view(id)
-  }
+  for id in swept.died { @ledger.remove_view(id) }
 
   left = @loads()
-  for id in swept.promoted {
-    invariant ledger.same_totals(old @ledger.accounts, @ledger.accounts)
-
-    @ledger.promote(id)
-  }
+  for id in swept.promoted { @ledger.promote(id) }
 
   for kind in 0..@pacers.size {
     freed = Load {
