@@ -76,8 +76,9 @@ type Cause = caller | heap | resources(Size)
 // it. A handle in a Value or an Item keeps nothing alive, so use a link for that. Each resource has
 // an Item, which is the buffer or the file, or whatever you need in order to close it.
 //
-// Apart from has, a method that's given the handle of a collected object panics.
-pub type Collector<Value: Plain, Item: Owned> {
+// Apart from has, a method that's given the handle of a collected object panics. A collector is
+// unique, because a copy of it would release each resource a second time.
+pub unique type Collector<Value: Plain, Item: Owned> {
   graph: Graph,
   ledger: Ledger,
   // By a handle's index, less one.

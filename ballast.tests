@@ -149,6 +149,31 @@ test "a resource that fails to close still counts, and is offered again" {
   expect heap.usage(files).total == 2 and drain(edit heap) == ["idle", "busy"]
 }
 
+unique type Descriptor { number: Int }
+
+test "an item may be a value that can't be copied" {
+  var heap = Collector<Int, Descriptor>.new(), closed = List<Int>()
+  files = heap.add_kind("open files", 1)
+  heap.drop(heap.request(files, 1, 0, () => Descriptor { number: 3 }))
+  heap.make_room(files, 1, (edit file) => closed.push(file.number))
+  expect closed == [3]
+}
+
+test "the smallest and largest amounts and steps work" {
+  largest: Size = 1 << 56
+  size: Size = each(0, 1, largest)
+  step: Step = each(1, largest)
+  var heap = Studio.new(heap_step: step), released = 0
+  kind = heap.add_kind("units", size, step)
+  for _ in 0..300 {
+    heap.make_room(kind, size, (edit _name) => { released += 1 })
+    heap.drop(load(edit heap, kind, size, "everything"))
+  }
+
+  heap.collect(:full)
+  expect released + drain(edit heap).size == 300 and heap.usage(kind).total == 0
+}
+
 // Loads this many scans of 10 units, and drops each one when it's `lifetime` scans old. Returns the
 // highest total.
 fn churn(edit heap: Studio, kind: Kind, count: Int, lifetime: Int) -> Int {
