@@ -204,6 +204,7 @@ pub fn Collector.request<Value: Plain, Item: Owned, E>(
 
   claim if fails CloseFirst { @ledger.shortfall(kind.index, amount) > 0 }
   claim @total(kind) == (old self).total(kind) + if succeeds { amount } else { 0 }
+  claim if fails { ledger.same_totals(old @ledger.accounts, @ledger.accounts) }
 
   @collect_for(kind.index, amount)
   item = open()
@@ -238,7 +239,7 @@ pub fn Collector.make_room<Value: Plain, Item: Owned, E>(
 // Runs the collections that a request calls for, and then fails unless it fits.
 fn Collector.collect_for(edit self, kind: Size, amount: Size) fails CloseFirst | Refused {
   claim succeeds == (old @ledger.shortfall(kind, amount) <= 0)
-  claim @ledger.shortfall(kind, amount) == old @ledger.shortfall(kind, amount)
+  claim ledger.same_totals(old @ledger.accounts, @ledger.accounts)
   claim if fails Refused { @is_exhausted() }
 
   // It never says to wait for nothing.
