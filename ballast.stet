@@ -7,7 +7,6 @@
 
 pub module
 
-import hint
 import ./graph { Graph, Load }
 import ./ledger { Ledger }
 import ./pacer { Outcome, Pacer }
@@ -152,7 +151,6 @@ fn Collector.add_object(edit self, take value: Value, links: u32, resource: u32?
 }
 
 fn Collector.pace_heap(edit self) {
-  hint.no_inline()
   match @heap_pacer.due(@graph.load()) {
     some(scope) => @run_collection(scope, :heap)
     none => @heap_quiet_until = @heap_pacer.young_trigger()
@@ -309,7 +307,6 @@ fn Collector.run_collection(edit self, scope: Scope, cause: Cause) {
   claim @graph.is_settled == (scope is :full or old @graph.is_settled)
   claim ledger.same_totals(old @ledger.accounts, @ledger.accounts)
 
-  hint.no_inline()
   if scope is :young { @young_collections += 1 } else { @full_collections += 1 }
 
   heap_before = @graph.load()
