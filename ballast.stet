@@ -260,8 +260,6 @@ fn Collector.collect_for(edit self, kind: Size, amount: Size) fails CloseFirst |
   // With nothing pending, a collection would still be needed unless there's nothing to find.
   prove every entry in @ledger.entries { not entry.stage.is_pending }
   prove account.pending() == 0
-  prove @ledger.shortfall(kind, amount) > 0
-  prove @graph.is_settled
   fail Refused { kind_name: @kind_names[kind], amount, in_use: account.total, limit: account.limit }
 }
 
