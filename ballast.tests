@@ -304,3 +304,8 @@ test "sharing from a view that nothing holds doesn't lose the buffer" {
 
   expect drain(edit heap) == [] and heap.item(view) == "scan"
 }
+
+test "the failures explain themselves" {
+  expect "{CloseFirst {}}" == "there's no room until the pending releases are completed"
+  expect "{NotOpen {}}" == "the object has no open resource"
+}

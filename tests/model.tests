@@ -51,6 +51,7 @@ fn expect_same(heap: Studio, record: Record) {
   for at in record.reachable() {
     object = record.objects[at]
     expect heap.has(object.handle) and heap.value(object.handle) == at
+    expect heap.link_count(object.handle) == object.links.size
     for slot, link in object.links {
       expect heap.link(object.handle, slot) == link.map(target => record.objects[target].handle)
     }
