@@ -293,6 +293,20 @@ test "objects that own nothing are collected too" {
   expect heap.stats().full_collections == 0
 }
 
+test "objects that own nothing and die old bring on a full collection" {
+  var heap = Studio.new(heap_step: 3200)
+  for _ in 0..2 {
+    held = List.filled_by(50, n => heap.allocate(n))
+    heap.collect(:young)
+    heap.collect(:young)
+    for object in held { heap.drop(object) }
+  }
+
+  expect heap.stats() is Stats { objects: 100, full_collections: 0, .. }
+  _ = heap.allocate(0)
+  expect heap.stats() is Stats { objects: 1, full_collections: 1, .. }
+}
+
 test "sharing from a view that nothing holds doesn't lose the buffer" {
   var heap = Studio.new(heap_step: 1)
   pixels = heap.add_kind("pixel bytes", 100)
