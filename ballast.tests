@@ -113,6 +113,21 @@ test "close_all queues each resource that's still open" {
   expect drain(edit heap) == ["b", "a"] and heap.usage(files).total == 0
 }
 
+test "close_all queues old resources too, and those of every kind" {
+  var heap = Studio.new()
+  files = heap.add_kind("scratch files", 10)
+  pixels = heap.add_kind("pixel bytes", 1000)
+  _ = load(edit heap, files, 1, "old")
+  heap.collect(:young)
+  heap.collect(:young)
+  heap.drop(load(edit heap, pixels, 10, "dead"))
+  expect heap.usage(files).old == 1 and heap.usage(pixels).young == 10
+
+  heap.close_all()
+  expect drain(edit heap) == ["old", "dead"]
+  expect heap.usage(files).total == 0 and heap.usage(pixels).total == 0
+}
+
 test "make_room closes a dead scan before the next is opened" {
   var heap = Studio.new(), closed = List<Text>()
 
@@ -224,6 +239,24 @@ test "it backs off while every scan is kept, and comes back when they die young 
   expect heap.usage(pixels).allowance == 50
 }
 
+test "a kind's allowance starts at a sixteenth of its limit, and backs off as far as the limit" {
+  var heap = Studio.new(), allowances = List<Int>()
+  pixels = heap.add_kind("pixel bytes", 1600)
+
+  // Each round keeps an allowance's worth open through the collection that it brings on.
+  for _ in 0..7 {
+    allowance = heap.usage(pixels).allowance
+    allowances.push(allowance)
+    scan = load(edit heap, pixels, allowance, "scan")
+    heap.make_room(pixels, 0, (edit _name) => {})
+    heap.close(scan)
+    heap.make_room(pixels, 1600, (edit _name) => {})
+  }
+
+  expect allowances == [100, 200, 400, 800, 1600, 1600, 1600]
+  expect heap.stats() is Stats { young_collections: 7, full_collections: 0, .. }
+}
+
 test "a dropped project comes back even if nothing else ever grows old" {
   var heap = Studio.new()
   pixels = heap.add_kind("pixel bytes", 10_000, step: 50)
@@ -291,6 +324,44 @@ test "objects that own nothing are collected too" {
   }
 
   expect heap.stats().full_collections == 0
+}
+
+// Makes objects until one brings on a collection, and returns them, still held.
+fn allocate_until_collection(edit heap: Studio, links: u32 = 0) -> List<Handle> {
+  before = heap.stats()
+  var made = List<Handle>()
+  while heap.stats() == Stats { ..before, objects: before.objects + made.size } {
+    made.push(heap.allocate(0, links))
+  }
+
+  made
+}
+
+test "the objects' own step is 1 MiB, at 32 bytes an object and 4 a link" {
+  (links, count) = each((u32(0), 32_768), (u32(8), 16_384), (u32(1016), 256))
+  var heap = Studio.new()
+  expect allocate_until_collection(edit heap, links).size == count
+}
+
+test "the objects' own pacer backs off to 16 steps, and comes back" {
+  var heap = Studio.new(heap_step: 320), waits = List<Int>()
+  for _ in 0..6 {
+    kept = allocate_until_collection(edit heap)
+    waits.push(kept.size)
+
+    // They grow old before they go, so that clearing the heap says nothing about young objects.
+    heap.collect(:young)
+    for object in kept { heap.drop(object) }
+    heap.collect(:full)
+  }
+
+  expect waits == [10, 20, 40, 80, 160, 160]
+
+  // Once objects die young again, it's soon back to a collection for every ten.
+  for n in 0..300 { heap.drop(heap.allocate(n)) }
+  before = heap.stats().young_collections
+  for n in 0..100 { heap.drop(heap.allocate(n)) }
+  expect heap.stats().young_collections == before + 10
 }
 
 test "objects that own nothing and die old bring on a full collection" {
