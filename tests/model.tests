@@ -1,15 +1,35 @@
 // Runs random scripts on the collector, beside a plain record of what each script did. The record
 // doesn't know when collections happen, so it checks the rules whatever the schedule is.
-import ballast { CloseFirst, Collector, Handle, Kind, Refused, Release }
+import ballast { CloseFirst, Collector, Handle, Kind, Refused, Release, Step }
 import random
 
 // An object's value, and a resource's item, is its position in the record.
 type Studio = Collector<Int, Int>
 
-data Object { handle: Handle, holds: Int = 1, links: List<Int?>, resource: Int? }
-data Resource { kind: Int, amount: Size, is_closed: Bool = false, releases: Int = 0 }
+// How many collections had run when an object was made. A request may collect both before and after
+// it makes its view, and from outside those look the same, so there it can be one of two numbers.
+data Birth { earliest: Int, latest: Int }
 
-data Record { kinds: List<Kind>, objects: List<Object> = [], resources: List<Resource> = [] }
+data Object { handle: Handle, holds: Int = 1, links: List<Int?>, resource: Int?, birth: Birth }
+
+data Resource {
+  kind: Int,
+  amount: Size,
+  is_closed: Bool = false,
+  releases: Int = 0,
+  // Whether a view has survived two collections, by its latest birth and by its earliest.
+  is_old: Bool = false,
+  may_be_old: Bool = false,
+}
+
+data DiskError {}
+
+data Record {
+  kinds: List<Kind>,
+  paces_objects: Bool,
+  objects: List<Object> = [],
+  resources: List<Resource> = [],
+}
 
 const limits: List<Size> = [40, 12]
 
@@ -34,8 +54,16 @@ fn Record.total(self, kind: Int) -> Int {
   @resources.filter(each => each.kind == kind and each.releases == 0).sum(each => Int(each.amount))
 }
 
-fn Record.add(edit self, handle: Handle, links: u32, resource: Int?) {
-  @objects.push(Object { handle, links: List<Int?>.filled(links, none), resource })
+fn Record.add(edit self, handle: Handle, links: u32, resource: Int?, birth: Birth) {
+  @objects.push(Object { handle, links: List<Int?>.filled(links, none), resource, birth })
+}
+
+fn collections(heap: Studio) -> Int {
+  heap.stats().young_collections + heap.stats().full_collections
+}
+
+fn birth_now(heap: Studio) -> Birth {
+  Birth { earliest: collections(heap), latest: collections(heap) }
 }
 
 fn Record.note_release(edit self, id: Int) {
@@ -43,10 +71,35 @@ fn Record.note_release(edit self, id: Int) {
   @resources[id].releases += 1
 }
 
-fn expect_same(heap: Studio, record: Record) {
-  for index, kind in record.kinds {
-    expect heap.usage(kind).total == record.total(index) and record.total(index) <= limits[index]
+// A resource is open until it's closed or its last view is collected, and then it's releasing.
+fn expect_same_usage(heap: Studio, edit record: Record) {
+  var has_view = List.filled(record.resources.size, false)
+  for object in record.objects {
+    if object.resource is some(id) and heap.has(object.handle) {
+      has_view[id] = true
+      if collections(heap) >= object.birth.latest + 2 { record.resources[id].is_old = true }
+      if collections(heap) >= object.birth.earliest + 2 { record.resources[id].may_be_old = true }
+    }
   }
+
+  for index, kind in record.kinds {
+    var open = 0, old = 0, may_be_old = 0
+    for id, resource in record.resources {
+      if resource.kind != index or resource.is_closed or not has_view[id] { continue }
+      open += resource.amount
+      if resource.is_old { old += resource.amount }
+      if resource.may_be_old { may_be_old += resource.amount }
+    }
+
+    usage = heap.usage(kind)
+    expect usage.total == record.total(index) and record.total(index) <= limits[index]
+    expect usage.releasing == record.total(index) - open
+    expect usage.young + usage.old == open and old <= usage.old <= may_be_old
+  }
+}
+
+fn expect_same(heap: Studio, edit record: Record) {
+  expect_same_usage(heap, edit record)
 
   for at in record.reachable() {
     object = record.objects[at]
@@ -64,22 +117,38 @@ fn expect_same(heap: Studio, record: Record) {
   }
 }
 
-fn request(edit heap: Studio, edit record: Record, kind: Int, amount: Size, links: u32) {
+fn request(edit rng: random.Rng, edit heap: Studio, edit record: Record, links: u32) {
+  kind = rng.below(2)
+  amount: Size = rng.below(14)
+  can_open = rng.below(8) > 0
   id = record.resources.size
   fits = record.total(kind) + amount <= limits[kind]
-  handle = heap.request(record.kinds[kind], amount, record.objects.size, () => id, links) catch e {
+  before = collections(heap)
+  var opened = 0
+  handle = heap.request(record.kinds[kind], amount, record.objects.size, () => {
+    opened += 1
+    if not can_open { fail DiskError {} }
+    id
+  }, links) catch e {
+    if e is DiskError {} {
+      expect fits and opened == 1
+      return
+    }
+
     has_garbage = any at in 0..id {
       record.resources[at].releases == 0 and not record.is_in_use(at)
     }
 
-    expect not fits and (e is Refused { .. }) == not has_garbage
+    expect not fits and opened == 0 and (e is Refused { .. }) == not has_garbage
     expect (e is CloseFirst {}) == has_garbage
     return
   }
 
-  expect fits
+  expect fits and can_open and opened == 1
   record.resources.push(Resource { kind, amount })
-  record.add(handle, links, id)
+  latest = collections(heap)
+  earliest = if record.paces_objects { max(before, latest - 1) } else { latest }
+  record.add(handle, links, id, Birth { earliest, latest })
 }
 
 fn use_object(edit rng: random.Rng, edit heap: Studio, edit record: Record) {
@@ -98,13 +167,14 @@ fn use_object(edit rng: random.Rng, edit heap: Studio, edit record: Record) {
       if open_id is some(id) { record.resources[id].is_closed = true }
     }
     2..=3 => {
+      birth = birth_now(heap)
       view = heap.share(object.handle, record.objects.size, links: 1) catch _ {
         expect open_id is none
         return
       }
 
       expect open_id is not none
-      record.add(view, 1, open_id)
+      record.add(view, 1, open_id, birth)
     }
     4..=8 => if not object.links.is_empty() {
       slot = rng.below(object.links.size)
@@ -119,15 +189,26 @@ fn use_object(edit rng: random.Rng, edit heap: Studio, edit record: Record) {
   }
 }
 
-// Unless a release is still out, make_room fails only if what's really in use leaves no room.
-fn make_room(edit heap: Studio, edit record: Record, kind: Int, amount: Size, is_closing: Bool) {
+// A closer that sometimes fails.
+fn Record.close(edit self, edit rng: random.Rng, id: Int) {
+  expect not @is_in_use(id) and @resources[id].releases == 0
+  if rng.below(6) == 0 { fail DiskError {} }
+  @note_release(id)
+}
+
+// Unless a release is still out or the closer fails, make_room fails only if what's really in use
+// leaves no room.
+fn make_room(edit rng: random.Rng, edit heap: Studio, edit record: Record, is_closing: Bool) {
+  kind = rng.below(2)
+  amount: Size = rng.below(14)
   var in_use = 0
   for id, resource in record.resources {
     if resource.kind == kind and record.is_in_use(id) { in_use += resource.amount }
   }
 
   target = record.kinds[kind]
-  heap.make_room(target, amount, (edit id) => record.note_release(id)) catch e {
+  heap.make_room(target, amount, (edit id) => record.close(edit rng, id)) catch e {
+    if e is DiskError {} { return }
     if is_closing {
       expect e is CloseFirst {} and record.total(kind) + amount > limits[kind]
     } else {
@@ -140,29 +221,45 @@ fn make_room(edit heap: Studio, edit record: Record, kind: Int, amount: Size, is
   expect record.total(kind) + amount <= limits[kind]
 }
 
-// Takes one step of a script, leaving the release queue alone.
+fn close_all(edit heap: Studio, edit record: Record) {
+  heap.close_all()
+  for edit resource in record.resources { resource.is_closed = true }
+}
+
+// Takes one step of a script, without taking from the release queue.
 fn step(edit rng: random.Rng, edit heap: Studio, edit record: Record) {
   links = u32(rng.below(3))
   match rng.below(24) {
-    0..=4 => request(edit heap, edit record, rng.below(2), rng.below(14), links)
-    5..=6 => record.add(heap.allocate(record.objects.size, links), links, none)
+    0..=4 => request(edit rng, edit heap, edit record, links)
+    5..=6 => {
+      birth = birth_now(heap)
+      record.add(heap.allocate(record.objects.size, links), links, none, birth)
+    }
+    8 if rng.below(6) == 0 => close_all(edit heap, edit record)
     7 => heap.collect(if rng.below(4) == 0 { :full } else { :young })
     else => use_object(edit rng, edit heap, edit record)
   }
 
-  expect_same(heap, record)
+  expect_same(heap, edit record)
 }
 
 test "every rule holds through a random script with a slow closer" (seed: u32) {
-  var rng = random.new(seed), heap = Studio.new(heap_step: each(1, 300, 1 << 20))
+  heap_step: Step = each(1, 300, 1 << 20)
+  var rng = random.new(seed), heap = Studio.new(heap_step)
   var record = Record {
     kinds: limits.map(limit => heap.add_kind("units", limit, step: 1 + rng.below(limit))),
+    paces_objects: heap_step < 1 << 20,
   }
 
   var closing = List<Release<Int>>()
   for _ in 0..200 {
     if rng.below(10) == 0 {
-      make_room(edit heap, edit record, rng.below(2), rng.below(14), not closing.is_empty())
+      make_room(edit rng, edit heap, edit record, not closing.is_empty())
+      expect_same(heap, edit record)
+    }
+
+    if rng.below(30) == 0 {
+      heap.close_queued((edit id) => record.close(edit rng, id)) catch DiskError {} {}
     }
 
     step(edit rng, edit heap, edit record)
@@ -180,6 +277,14 @@ test "every rule holds through a random script with a slow closer" (seed: u32) {
   }
 
   for release in take closing { heap.put_back(release) }
+
+  // A tool may exit while it still holds its objects, and has to get every resource back.
+  if rng.below(2) == 0 {
+    close_all(edit heap, edit record)
+    heap.close_queued((edit id) => record.note_release(id))
+    expect record.resources.all(resource => resource.releases == 1)
+  }
+
   for edit object in record.objects {
     for _ in 0..object.holds { heap.drop(object.handle) }
     object.holds = 0
@@ -189,5 +294,5 @@ test "every rule holds through a random script with a slow closer" (seed: u32) {
   while heap.next_release() is some(release) { record.note_release(heap.complete(release)) }
   expect record.resources.all(resource => resource.releases == 1)
   expect record.objects.all(object => not heap.has(object.handle))
-  expect_same(heap, record)
+  expect_same(heap, edit record)
 }
