@@ -117,6 +117,11 @@ pub fn Collector.add_kind(edit self, take name: Text, limit: Size, step: Step? =
 }
 
 pub fn Collector.usage(self, kind: Kind) -> Usage {
+  claim result.total == ledger.unreleased_amount(@ledger.entries, kind.index)
+  claim result.young == ledger.amount_at(@ledger.entries, kind.index, :young)
+  claim result.old == ledger.amount_at(@ledger.entries, kind.index, :old)
+  claim result.releasing == ledger.pending_amount(@ledger.entries, kind.index)
+
   account = @ledger.accounts[kind.index]
   Usage {
     total: account.total,

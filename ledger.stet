@@ -32,6 +32,11 @@ pub type Ledger {
   }
 
   claim every kind, account in @accounts { account.pending() == pending_amount(@entries, kind) }
+  claim every kind, account in @accounts {
+    account.young == amount_at(@entries, kind, :young)
+      and account.old == amount_at(@entries, kind, :old)
+  }
+
   claim @pending_count == @entries.count(entry => entry.stage.is_pending)
   claim every entry in @entries { entry.kind < @accounts.size }
 
@@ -60,7 +65,11 @@ pub spec fn unreleased_amount(entries: [Entry], kind: Int) -> Int {
   })
 }
 
-spec fn pending_amount(entries: [Entry], kind: Int) -> Int {
+pub spec fn amount_at(entries: [Entry], kind: Int, stage: Stage) -> Int {
+  entries.sum(entry => if entry.kind == kind and entry.stage == stage { entry.amount } else { 0 })
+}
+
+pub spec fn pending_amount(entries: [Entry], kind: Int) -> Int {
   entries.sum(entry => if entry.kind == kind and entry.stage.is_pending { entry.amount } else { 0 })
 }
 
