@@ -44,6 +44,7 @@ type Object {
   resource: u32 = no_resource,
   age: Age = :new,
   is_marked: Bool = false,
+  is_in_use: Bool = false,
 }
 
 type LinkSlot { owner: u32, slot: u32 }
@@ -91,7 +92,9 @@ pub fn Graph.load(self) -> Load {
 }
 
 pub fn Graph.has(self, handle: Handle) -> Bool {
-  @objects.get(handle.index) is some(object) and object.generation == handle.generation
+  @objects.get(handle.index) is some(object)
+    and object.is_in_use
+    and object.generation == handle.generation
 }
 
 // Returns a new object, which is held once and whose links are empty.
@@ -105,6 +108,7 @@ pub fn Graph.allocate(edit self, link_count: u32, resource: u32? = none) -> Hand
     first_link: u32(@links.size),
     link_count,
     resource: resource else no_resource,
+    is_in_use: true,
   }
 
   // For a few links, pushing is quicker than the call that grow_by makes.
@@ -262,6 +266,7 @@ fn Graph.sweep(edit self) -> Swept {
       if object.resource != no_resource { swept.died.push(object.resource) }
       bytes = object_bytes + Int(object.link_count) * link_bytes
       if object.age is :old { swept.freed.old += bytes } else { swept.freed.young += bytes }
+      object.is_in_use = false
       object.generation += 1
       if object.generation < last_generation { @vacant.push(index) }
       continue

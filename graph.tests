@@ -25,6 +25,16 @@ test "a steady turnover of objects needs no more memory" {
   expect graph.objects.size == 2 and graph.links.is_empty()
 }
 
+// Linking to such a handle would leave a link to whatever takes that index next.
+test "another graph's handle never refers to a vacant index" {
+  var graph = Graph.new(), other = Graph.new()
+  graph.drop(graph.allocate(0))
+  graph.collect(:full)
+  other.drop(other.allocate(0))
+  other.collect(:full)
+  expect not graph.has(other.allocate(0))
+}
+
 fn grow_old(edit graph: Graph) {
   graph.collect(:young)
   graph.collect(:young)
