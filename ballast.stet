@@ -93,6 +93,19 @@ pub unique type Collector<Value: Plain, Item: Owned> {
   young_collections: Int = 0,
   full_collections: Int = 0,
 }
+  claim @graph.is_valid()
+
+  // No call collects an object that was reachable when it began.
+  claim every pub method except [value, item] {
+    every handle: Handle {
+      if (old self).is_reachable(handle) { @has(handle) }
+    }
+  }
+
+  // Only these three change its holds or its links.
+  claim every pub method except [value, item, hold, drop, set_link] {
+    @graph.keeps_reachable(old @graph)
+  }
 
 // The objects themselves bring on a young collection after about heap_step bytes of new ones.
 pub fn Collector.new(heap_step: Step = 1 << 20) -> Collector<Value, Item> {
@@ -243,6 +256,7 @@ pub fn Collector.make_room<Value: Plain, Item: Owned, E>(
 fn Collector.collect_for(edit self, kind: Size, amount: Size) fails CloseFirst | Refused {
   claim succeeds == (old @ledger.shortfall(kind, amount) <= 0)
   claim ledger.same_totals(old @ledger.accounts, @ledger.accounts)
+  claim @graph.keeps_reachable(old @graph)
   claim if fails Refused { @is_exhausted() }
 
   // It never says to wait for nothing.
@@ -313,6 +327,7 @@ pub fn Collector.close_all(edit self) {
 pub fn Collector.collect(edit self, scope: Scope) { @run_collection(scope, :caller) }
 
 fn Collector.run_collection(edit self, scope: Scope, cause: Cause) {
+  claim @graph.keeps_reachable(old @graph)
   claim @graph.is_settled == (scope is :full or old @graph.is_settled)
   claim ledger.same_totals(old @ledger.accounts, @ledger.accounts)
 
@@ -385,6 +400,9 @@ pub fn Collector.close_queued<Value: Plain, Item: Owned, E>(edit self, close: fn
 }
 
 // The claims above are written in terms of these definitions.
+
+// The object is held, or a chain of links leads to it from one that is.
+spec fn Collector.is_reachable(self, handle: Handle) -> Bool { @graph.is_reachable(handle) }
 
 spec fn Collector.total(self, kind: Kind) -> Int { @ledger.accounts[kind.index].total }
 

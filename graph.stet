@@ -3,6 +3,11 @@
 // An object keeps its index for life. Its links are a run in one shared list, and the runs are in
 // order of allocation, so a collection closes the gaps by sliding them down. The young
 // objects are the last in that order, so a young collection only walks the end of it.
+//
+// proofs/graph.stet says what makes a graph valid.
+part proofs/graph
+
+import ./reach { Node }
 
 // Object 0 is what an empty link points to. It's always marked, so tracing needs no test for it.
 const nothing: u32 = 0
@@ -45,6 +50,8 @@ type Object {
   age: Age = :new,
   is_marked: Bool = false,
   is_in_use: Bool = false,
+  // Its position in order.
+  rank: ProofOnly<Int> = proof_only(0),
 }
 
 type LinkSlot { owner: u32, slot: u32 }
@@ -67,15 +74,20 @@ pub type Graph {
   unscanned: List<u32> = [],
   // A full collection has run and nothing has been let go since, so another would find nothing.
   pub readonly is_settled: Bool = false,
+  // The holds and links that the caller has made, by index. A collection never changes it.
+  pub readonly nodes: ProofOnly<List<Node>>,
 }
   claim every pub method except [collect] {
     if @is_settled { old @is_settled }
   }
 
 pub fn Graph.new() -> Graph {
-  claim not result.is_settled
+  claim result.is_valid() and not result.is_settled
 
-  Graph { objects: [Object { age: :old, is_marked: true }] }
+  Graph {
+    objects: [Object { age: :old, is_marked: true }],
+    nodes: proof_only([Node { is_held: false, targets: [] }]),
+  }
 }
 
 pub fn Graph.count(self) -> Size { @order.size }
@@ -99,6 +111,10 @@ pub fn Graph.has(self, handle: Handle) -> Bool {
 
 // Returns a new object, which is held once and whose links are empty.
 pub fn Graph.allocate(edit self, link_count: u32, resource: u32? = none) -> Handle {
+  proved require @is_valid()
+  claim @is_valid() and @keeps_reachable(old self)
+  claim @is_reachable(result) and @holds(result) == 1 and not (old self).is_in_use(result.index)
+
   if @links.size + link_count > max_links { panic("the heap has no room for more links") }
   index = @vacant.pop() else { @add_object() }
   generation = @objects[index].generation
@@ -109,7 +125,15 @@ pub fn Graph.allocate(edit self, link_count: u32, resource: u32? = none) -> Hand
     link_count,
     resource: resource else no_resource,
     is_in_use: true,
+    rank: proof_only(@order.size),
   }
+
+  @nodes = proof_only(
+    @nodes.with_item_at(index, Node {
+      is_held: true,
+      targets: range_list(0, link_count).map(_ => 0),
+    })
+  )
 
   // For a few links, pushing is quicker than the call that grow_by makes.
   if link_count <= 8 {
@@ -119,29 +143,42 @@ pub fn Graph.allocate(edit self, link_count: u32, resource: u32? = none) -> Hand
   }
 
   @order.push(index)
+  proof reachable_is_in_use(old self)
+  proof reach.stays_reachable(old @nodes, @nodes)
+  proof reach.held_is_reachable(@nodes, index)
   Handle { index, generation }
 }
 
 fn Graph.add_object(edit self) -> u32 {
   if @objects.size > max_objects { panic("the heap has no room for more objects") }
   @objects.push(Object {})
+  @nodes = proof_only(@nodes + [Node { is_held: false, targets: [] }])
   u32(@objects.size - 1)
 }
 
 pub fn Graph.hold(edit self, handle: Handle) {
   require @has(handle)
+  proved require @is_valid()
+  claim @is_valid() and @is_reachable(handle)
+  claim @has_changed_only_holds(old self, handle, 1)
 
   @objects[handle.index].holds += 1
+  @nodes = proof_only(with_hold(@nodes, handle.index, true))
+  proof reach.held_is_reachable(@nodes, handle.index)
 }
 
 pub fn Graph.drop(edit self, handle: Handle) {
   require @has(handle)
+  proved require @is_valid()
+  claim @is_valid() and @has_changed_only_holds(old self, handle, -1)
   claim if @objects[handle.index].holds == 0 { not @is_settled }
 
   edit object = @objects[handle.index]
   if object.holds == 0 { panic("an object was dropped more often than it was held") }
   object.holds -= 1
-  if object.holds == 0 { @is_settled = false }
+  if object.holds > 0 { return }
+  @is_settled = false
+  @nodes = proof_only(with_hold(@nodes, handle.index, false))
 }
 
 // The id of the resource that the object is a view of.
@@ -160,20 +197,33 @@ pub fn Graph.link_count(self, handle: Handle) -> u32 {
 
 pub fn Graph.link(self, from: Handle, slot: Int) -> Handle? {
   require @has(from), 0 <= slot < @link_count(from)
+  proved require @is_valid()
+  claim (result?.index else nothing) == @nodes[from.index].targets[slot]
+  claim if result is some(to) {
+    @has(to) and if @is_reachable(from) { @is_reachable(to) }
+  }
 
   index = target_of(@links[@objects[from.index].first_link + slot])
+  prove index == @nodes[from.index].targets[slot]
+  prove if index != nothing and @is_reachable(from) { reach.is_reachable(@nodes, index) } by {
+    reach.target_is_reachable(@nodes, from.index, index)
+  }
+
   if index == nothing { none } else { Handle { index, generation: @objects[index].generation } }
 }
 
 pub fn Graph.set_link(edit self, from: Handle, slot: Int, to: Handle?) {
   require @has(from), 0 <= slot < @link_count(from)
   require if to is some(target) { @has(target) }
-  claim not @is_settled
+  proved require @is_valid()
+  claim @is_valid() and not @is_settled and identical(@objects, old @objects)
+  claim @nodes == with_link(old @nodes, from.index, slot, to?.index else nothing)
 
   index = to?.index else nothing
   at = @objects[from.index].first_link + slot
   @links[at] = index | (@links[at] & remembered_bit)
   @is_settled = false
+  @nodes = proof_only(with_link(@nodes, from.index, slot, index))
   if @objects[from.index].age is :old and @objects[index].age is not :old {
     @remember(LinkSlot { owner: from.index, slot: u32(slot) })
   }
@@ -186,6 +236,12 @@ fn Graph.position(self, place: LinkSlot) -> Int {
 }
 
 fn Graph.remember(edit self, place: LinkSlot) {
+  proved require @has_indexes() and @has_runs() and @has_links()
+  proved require @is_in_use(place.owner) and place.slot < @objects[place.owner].link_count
+  claim @has_links() and @links.size == old @links.size
+  claim only_adds(old @remembered, @remembered, @objects, place.owner)
+  claim is_listed(@remembered, place.owner, place.slot)
+
   at = @position(place)
   if (@links[at] & remembered_bit) != 0 { return }
   @links[at] |= remembered_bit
@@ -195,13 +251,16 @@ fn Graph.remember(edit self, place: LinkSlot) {
 // Frees every object in scope that no held object leads to. A young collection takes it that all
 // the old objects are alive.
 pub fn Graph.collect(edit self, scope: Scope) -> ignorable Swept {
+  proved require @is_valid()
+  claim @is_valid() and @keeps_reachable(old self)
   claim @is_settled == (scope is :full or old @is_settled)
+  claim if scope is :full { @has_no_garbage() }
 
   if scope is :full {
     @mark_held(0)
   } else {
     @mark_held(@old_count)
-    for at in 0..@remembered.size { @mark(target_of(@links[@position(@remembered[at])])) }
+    @mark_remembered()
   }
 
   @trace()
@@ -212,25 +271,99 @@ pub fn Graph.collect(edit self, scope: Scope) -> ignorable Swept {
     @is_settled = true
   }
 
-  @sweep()
+  swept = @sweep()
+  proof reachable_is_in_use(self)
+  swept
 }
 
 fn Graph.mark_held(edit self, start: Size) {
-  for index in @order[start..] {
+  proved require @is_valid() and (start == 0 or start == @old_count)
+  claim only_marks_differ(old @objects, @objects) and @is_marking()
+  claim every index, object in @objects {
+    if object.is_in_use {
+      object.is_marked == (object.rank < start or object.holds > 0)
+        and if object.is_marked and object.rank >= start { @is_traced(index) }
+    }
+  }
+
+  for at in start..@order.size {
+    invariant only_marks_differ(old @objects, @objects) and @will_scan_only_marked()
+    invariant every index, object in @objects {
+      if object.is_in_use and start <= object.rank < at {
+        object.is_marked == (object.holds > 0)
+          and if object.is_marked and object.link_count > 0 { @unscanned.has(u32(index)) }
+      } else {
+        object.is_marked == (old @objects)[index].is_marked
+      }
+    }
+
+    invariant every index in @unscanned { @objects[index].rank < at }
+
+    index = @order[at]
     edit object = @objects[index]
     object.is_marked = object.holds > 0
     if object.is_marked and object.link_count > 0 { @unscanned.push(index) }
   }
 }
 
+fn Graph.mark_remembered(edit self) {
+  proved require @is_marking()
+  claim @is_marking() and @has_marked_more(old self)
+  claim every place in @remembered { @is_marked(@target(place)) }
+
+  for at in 0..@remembered.size {
+    invariant @is_marking() and @has_marked_more(old self)
+    invariant every done in 0..at { @is_marked(@target(@remembered[done])) }
+
+    @mark(target_of(@links[@position(@remembered[at])]))
+  }
+}
+
 fn Graph.trace(edit self) {
+  proved require @is_marking() and @is_all_traced()
+  claim @is_marking() and @is_all_traced() and @unscanned.is_empty()
+  claim marks_only_grew(old @objects, @objects)
+  claim if (old self).marks_only_reachable() { @marks_only_reachable() }
+
   while @unscanned.pop() is some(index) {
-    first = Int(@objects[index].first_link)
-    for at in first..first + @objects[index].link_count { @mark(target_of(@links[at])) }
+    invariant @is_marking() and @is_all_traced() and marks_only_grew(old @objects, @objects)
+    invariant if (old self).marks_only_reachable() { @marks_only_reachable() }
+
+    @scan(index)
+  }
+}
+
+inline fn Graph.scan(edit self, index: u32) {
+  proved require @is_marking() and @is_in_use(index) and @is_marked(index)
+  claim @is_marking() and @has_marked_more(old self)
+  claim every target in @nodes[index].targets { @is_marked(target) }
+  claim if (old self).marks_only_reachable() { @marks_only_reachable() }
+
+  first = Int(@objects[index].first_link)
+  for slot in 0..@objects[index].link_count {
+    invariant @is_marking() and @has_marked_more(old self)
+    invariant every done in 0..slot { @is_marked(@nodes[index].targets[done]) }
+    invariant if (old self).marks_only_reachable() { @marks_only_reachable() }
+
+    target = target_of(@links[first + slot])
+    prove target == @nodes[index].targets[slot]
+    prove if target != nothing and reach.is_reachable(@nodes, index) {
+      reach.is_reachable(@nodes, target)
+    } by {
+      reach.target_is_reachable(@nodes, index, target)
+    }
+
+    @mark(target)
   }
 }
 
 inline fn Graph.mark(edit self, index: u32) {
+  proved require @is_marking() and (index == nothing or @is_in_use(index))
+  claim @is_marking() and @has_marked_more(old self) and @is_marked(index)
+  claim every other, object in @objects {
+    other == index or object.is_marked == (old @objects)[other].is_marked
+  }
+
   edit object = @objects[index]
   if object.is_marked { return }
   object.is_marked = true
@@ -239,8 +372,33 @@ inline fn Graph.mark(edit self, index: u32) {
 
 // Keeps just the links that will still lead from an old object to a young one after the sweep.
 fn Graph.prune_remembered(edit self) {
+  proved require @has_layout() and @remembers_young_targets()
+  claim @has_layout() and @links.size == old @links.size
+  claim @remembers_new_targets(@objects)
+  claim every place in @remembered { @is_marked(place.owner) }
+
   var kept = 0
   for at in 0..@remembered.size {
+    invariant kept <= at
+      and @remembered.size == old @remembered.size
+      and @links.size == old @links.size
+    invariant @remembered[at..] == (old @remembered)[at..]
+    invariant @remembered[..kept]
+      == (old @remembered)[..at].filter(place => @stays_remembered(place))
+    invariant every index, object in @objects {
+      if object.is_in_use {
+        every slot, target in @nodes[index].targets {
+          is_link(
+            @links[object.first_link + slot],
+            target,
+            is_listed(old @remembered, index, slot)
+              and (not is_listed((old @remembered)[..at], index, slot)
+                or (object.is_marked and @age(target) is :new)),
+          )
+        }
+      }
+    }
+
     place = @remembered[at]
     position = @position(place)
     target = target_of(@links[position])
@@ -257,9 +415,20 @@ fn Graph.prune_remembered(edit self) {
 
 // Frees the unmarked objects from old_count on, and ages the others.
 fn Graph.sweep(edit self) -> Swept {
+  proved require @is_ready_to_sweep()
+  claim @is_valid() and @objects.size == old @objects.size
+  claim every index, object in old @objects { is_swept(object, @objects[index]) }
+
   var swept = Swept { freed: Load { young: 0, old: 0 } }
   var kept: Int = @old_count, links_end: Int = @old_link_count
   for at in kept..@order.size {
+    invariant @has_indexes() and @has_runs() and @has_links()
+    invariant @has_swept_objects(old self, at)
+    invariant @has_swept_order(old self, at, kept)
+    invariant @has_swept_links(old self, at, links_end)
+    invariant @remembers_only_old_owners() and @remembers_new_targets(old @objects)
+    invariant every place in @remembered { @is_marked(place.owner) }
+
     index = @order[at]
     edit object = @objects[index]
     if not object.is_marked {
@@ -278,6 +447,7 @@ fn Graph.sweep(edit self) -> Swept {
     }
 
     links_end += object.link_count
+    object.rank = proof_only(kept)
     @order[kept] = index
     kept += 1
     if object.age is :new {
@@ -289,7 +459,8 @@ fn Graph.sweep(edit self) -> Swept {
     @old_link_count = links_end
     if object.age is :old { continue }
     if object.resource != no_resource { swept.promoted.push(object.resource) }
-    @promote(index)
+    object.age = :old
+    @remember_new_targets(index)
   }
 
   @order.truncate(kept)
@@ -298,10 +469,71 @@ fn Graph.sweep(edit self) -> Swept {
 }
 
 // The sweep reaches the new objects last, so here they're exactly the ones that will stay young.
-fn Graph.promote(edit self, index: u32) {
-  @objects[index].age = :old
+fn Graph.remember_new_targets(edit self, index: u32) {
+  proved require @has_indexes() and @has_runs() and @has_links() and @is_in_use(index)
+  claim @has_links() and @links.size == old @links.size
+  claim only_adds(old @remembered, @remembered, @objects, index)
+  claim every slot, target in @nodes[index].targets {
+    if @age(target) is :new { is_listed(@remembered, index, slot) }
+  }
+
   for slot in 0..@objects[index].link_count {
+    invariant @has_links() and @links.size == old @links.size
+    invariant only_adds(old @remembered, @remembered, @objects, index)
+    invariant every done in 0..slot {
+      if @age(@nodes[index].targets[done]) is :new { is_listed(@remembered, index, done) }
+    }
+
     place = LinkSlot { owner: index, slot }
     if @objects[target_of(@links[@position(place)])].age is :new { @remember(place) }
+  }
+}
+
+// The claims that callers rely on are written in terms of these definitions.
+
+pub spec fn Graph.is_in_use(self, index: Int) -> Bool {
+  0 <= index < @objects.size and @objects[index].is_in_use
+}
+
+pub spec fn Graph.holds(self, handle: Handle) -> Int {
+  if @has(handle) { @objects[handle.index].holds } else { 0 }
+}
+
+// The object is held, or a chain of links leads to it from one that is.
+pub spec fn Graph.is_reachable(self, handle: Handle) -> Bool {
+  @has(handle) and reach.is_reachable(@nodes, handle.index)
+}
+
+// Every object that was reachable still is, and has the same handle, holds, links and resource.
+pub spec fn Graph.keeps_reachable(self, before: Graph) -> Bool {
+  before.nodes.size == before.objects.size <= @objects.size == @nodes.size
+    and every index, was in before.objects {
+      if reach.is_reachable(before.nodes, index) {
+        reach.is_reachable(@nodes, index)
+          and @nodes[index] == before.nodes[index]
+          and is_same_object(was, @objects[index])
+          and @objects[index].holds == was.holds
+      }
+    }
+}
+
+spec fn is_same_object(before: Object, after: Object) -> Bool {
+  after.is_in_use == before.is_in_use
+    and after.generation == before.generation
+    and after.resource == before.resource
+}
+
+pub spec fn Graph.has_changed_only_holds(self, before: Graph, handle: Handle, change: Int) -> Bool {
+  before.nodes.size == before.objects.size == @objects.size == @nodes.size
+    and every index, was in before.objects {
+      is_same_object(was, @objects[index])
+        and @nodes[index].targets == before.nodes[index].targets
+        and @objects[index].holds == was.holds + if index == handle.index { change } else { 0 }
+    }
+}
+
+pub spec fn Graph.has_no_garbage(self) -> Bool {
+  every index, object in @objects {
+    if object.is_in_use { reach.is_reachable(@nodes, index) }
   }
 }
