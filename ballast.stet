@@ -324,10 +324,16 @@ pub fn Collector.close_all(edit self) {
 }
 
 // Collects now. You needn't call this, but an idle moment is a good time for a full collection.
-pub fn Collector.collect(edit self, scope: Scope) { @run_collection(scope, :caller) }
+pub fn Collector.collect(edit self, scope: Scope) {
+  claim if scope is :full {
+    every handle: Handle { @has(handle) == (old self).is_reachable(handle) }
+  }
+
+  @run_collection(scope, :caller)
+}
 
 fn Collector.run_collection(edit self, scope: Scope, cause: Cause) {
-  claim @graph.keeps_reachable(old @graph)
+  claim @graph.keeps_reachable(old @graph) and @graph.has_only_freed(old @graph)
   claim @graph.is_settled == (scope is :full or old @graph.is_settled)
   claim ledger.same_totals(old @ledger.accounts, @ledger.accounts)
 
@@ -406,7 +412,10 @@ spec fn Collector.is_reachable(self, handle: Handle) -> Bool { @graph.is_reachab
 
 spec fn Collector.total(self, kind: Kind) -> Int { @ledger.accounts[kind.index].total }
 
-// A full collection has run since anything was last let go, and every release has been completed.
+// A full collection has run since anything was last let go, every object that's left is reachable,
+// and every release has been completed.
 spec fn Collector.is_exhausted(self) -> Bool {
-  @graph.is_settled and every entry in @ledger.entries { not entry.stage.is_pending }
+  @graph.is_settled
+    and @graph.has_no_garbage()
+    and every entry in @ledger.entries { not entry.stage.is_pending }
 }

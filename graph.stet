@@ -165,6 +165,7 @@ pub fn Graph.hold(edit self, handle: Handle) {
   @objects[handle.index].holds += 1
   @nodes = proof_only(with_hold(@nodes, handle.index, true))
   proof reach.held_is_reachable(@nodes, handle.index)
+  proof reach.stays_reachable(old @nodes, @nodes)
 }
 
 pub fn Graph.drop(edit self, handle: Handle) {
@@ -252,7 +253,7 @@ fn Graph.remember(edit self, place: LinkSlot) {
 // the old objects are alive.
 pub fn Graph.collect(edit self, scope: Scope) -> ignorable Swept {
   proved require @is_valid()
-  claim @is_valid() and @keeps_reachable(old self)
+  claim @is_valid() and @keeps_reachable(old self) and @has_only_freed(old self)
   claim @is_settled == (scope is :full or old @is_settled)
   claim if scope is :full { @has_no_garbage() }
 
@@ -416,7 +417,7 @@ fn Graph.prune_remembered(edit self) {
 // Frees the unmarked objects from old_count on, and ages the others.
 fn Graph.sweep(edit self) -> Swept {
   proved require @is_ready_to_sweep()
-  claim @is_valid() and @objects.size == old @objects.size
+  claim @is_well_formed() and @objects.size == old @objects.size
   claim every index, object in old @objects { is_swept(object, @objects[index]) }
 
   var swept = Swept { freed: Load { young: 0, old: 0 } }
@@ -514,6 +515,15 @@ pub spec fn Graph.keeps_reachable(self, before: Graph) -> Bool {
           and is_same_object(was, @objects[index])
           and @objects[index].holds == was.holds
       }
+    }
+}
+
+// Nothing has been made or brought back, and no hold or link has changed.
+pub spec fn Graph.has_only_freed(self, before: Graph) -> Bool {
+  @nodes == before.nodes
+    and @objects.size == before.objects.size
+    and every index, object in @objects {
+      if object.is_in_use { is_same_object(before.objects[index], object) }
     }
 }
 

@@ -2,6 +2,10 @@
 part of graph
 
 pub spec fn Graph.is_valid(self) -> Bool {
+  @is_well_formed() and if @is_settled { @has_no_garbage() }
+}
+
+spec fn Graph.is_well_formed(self) -> Bool {
   @has_layout()
     and @has_ages()
     and @remembers_young_targets()
