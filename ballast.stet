@@ -8,7 +8,7 @@
 pub module
 
 import ./graph { Graph, Load }
-import ./ledger { Ledger }
+import ./ledger { Account, Ledger }
 import ./pacer { Outcome, Pacer }
 
 pub type Handle = graph.Handle
@@ -95,6 +95,10 @@ pub unique type Collector<Value: Plain, Item: Owned> {
 }
   claim @graph.is_valid()
 
+  // A resource's count of views is the number of its objects that haven't been collected.
+  claim @ledger.entries.size <= graph.no_resource
+  claim every id in 0..graph.no_resource { @graph.view_count(id) == @ledger.views(id) }
+
   // No call collects an object that was reachable when it began.
   claim every pub method except [value, item] {
     every handle: Handle {
@@ -156,11 +160,11 @@ pub fn Collector.stats(self) -> Stats {
 // Returns a new object that owns no resource. It's held once, and its links are empty. Like
 // every call that returns a new object, this may collect.
 pub fn Collector.allocate(edit self, take value: Value, links: u32 = 0) -> Handle {
-  @add_object(value, links, none)
+  @finish_object(@graph.allocate(links), value)
 }
 
-fn Collector.add_object(edit self, take value: Value, links: u32, resource: u32?) -> Handle {
-  handle = @graph.allocate(links, resource)
+// Gives a new object its value, and collects if the objects' own memory calls for it.
+fn Collector.finish_object(edit self, handle: Handle, take value: Value) -> Handle {
   put_or_push(edit @values, Int(handle.index) - 1, value)
 
   // This comes last, so that a new view is already keeping its resource open.
@@ -226,7 +230,7 @@ pub fn Collector.request<Value: Plain, Item: Owned, E>(
   item = open()
   id = @ledger.open(kind.index, amount)
   put_or_push(edit @items, id, some(item))
-  @add_object(value, links, id)
+  @finish_object(@graph.allocate(links, id), value)
 }
 
 // Collects as request would, and passes every queued resource to close. If it succeeds, then a
@@ -289,9 +293,9 @@ fn Collector.needed_from_collection(self, kind: Size, amount: Size) -> Int? {
   if needed > 0 and not @graph.is_settled { needed } else { none }
 }
 
-fn Collector.load(self, kind: Size) -> Load {
-  Load { young: @ledger.accounts[kind].young, old: @ledger.accounts[kind].old }
-}
+fn Collector.load(self, kind: Size) -> Load { load_of(@ledger.accounts[kind]) }
+
+fn load_of(account: Account) -> Load { Load { young: account.young, old: account.old } }
 
 // Returns another view of the same resource, held once. It weighs nothing more, and it keeps the
 // resource open but not the first view alive.
@@ -301,7 +305,7 @@ pub fn Collector.share(edit self, view: Handle, take value: Value, links: u32 = 
 
   id = @open_resource(view) else fail NotOpen {}
   @ledger.add_view(id)
-  @add_object(value, links, id)
+  @finish_object(@graph.allocate(links, id), value)
 }
 
 fn Collector.open_resource(self, view: Handle) -> u32? {
@@ -346,10 +350,18 @@ fn Collector.run_collection(edit self, scope: Scope, cause: Cause) {
   @heap_quiet_until = 0
 
   // Deaths go in before promotions, so that what was freed can be told from what only grew old.
-  before = @loads()
-  for id in swept.died { @ledger.remove_view(id) }
+  before = @ledger.accounts.map(load_of)
+  for at, id in swept.died {
+    invariant @ledger.entries.size == old @ledger.entries.size
+    invariant every other in 0..graph.no_resource {
+      @ledger.views(other) + swept.died[..at].count(each => each == other)
+        == (old @ledger).views(other)
+    }
 
-  left = @loads()
+    @ledger.remove_view(id)
+  }
+
+  left = @ledger.accounts.map(load_of)
   for id in swept.promoted { @ledger.promote(id) }
 
   for kind in 0..@pacers.size {
@@ -362,8 +374,6 @@ fn Collector.run_collection(edit self, scope: Scope, cause: Cause) {
     @pacers[kind].learn(outcome, did_ask: cause == :resources(kind))
   }
 }
-
-fn Collector.loads(self) -> List<Load> { List.filled_by(@pacers.size, kind => @load(kind)) }
 
 // Takes the resource that has been in the release queue longest.
 pub fn Collector.next_release(edit self) -> Release<Item>? {

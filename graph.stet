@@ -15,7 +15,8 @@ const nothing: u32 = 0
 // A link's top bit says that it's in the remembered list, and the others are its target's index.
 const remembered_bit: u32 = 0x8000_0000
 
-const no_resource: u32 = 0xffff_ffff
+// A resource's id has to be less than this.
+pub const no_resource: u32 = 0xffff_ffff
 
 const max_objects = 0x7fff_ffff
 const max_links = 0xffff_ffff
@@ -83,6 +84,7 @@ pub type Graph {
 
 pub fn Graph.new() -> Graph {
   claim result.is_valid() and not result.is_settled
+  claim every id in 0..no_resource { result.view_count(id) == 0 }
 
   Graph {
     objects: [Object { age: :old, is_marked: true }],
@@ -114,7 +116,12 @@ pub fn Graph.allocate(edit self, link_count: u32, resource: u32? = none) -> Hand
   proved require @is_valid()
   claim @is_valid() and @keeps_reachable(old self)
   claim @is_reachable(result) and @holds(result) == 1 and not (old self).is_in_use(result.index)
+  claim @resource(result) == resource
+  claim every id in 0..no_resource {
+    @view_count(id) == (old self).view_count(id) + Int(resource is some(viewed) and viewed == id)
+  }
 
+  if resource == no_resource { panic("the heap has no room for more resources") }
   if @links.size + link_count > max_links { panic("the heap has no room for more links") }
   index = @vacant.pop() else { @add_object() }
   generation = @objects[index].generation
@@ -160,7 +167,7 @@ pub fn Graph.hold(edit self, handle: Handle) {
   require @has(handle)
   proved require @is_valid()
   claim @is_valid() and @is_reachable(handle)
-  claim @has_changed_only_holds(old self, handle, 1)
+  claim @has_changed_only_holds(old self, handle, 1) and @has_same_views(old self)
 
   @objects[handle.index].holds += 1
   @nodes = proof_only(with_hold(@nodes, handle.index, true))
@@ -171,7 +178,8 @@ pub fn Graph.hold(edit self, handle: Handle) {
 pub fn Graph.drop(edit self, handle: Handle) {
   require @has(handle)
   proved require @is_valid()
-  claim @is_valid() and @has_changed_only_holds(old self, handle, -1)
+  claim @is_valid()
+  claim @has_changed_only_holds(old self, handle, -1) and @has_same_views(old self)
   claim if @objects[handle.index].holds == 0 { not @is_settled }
 
   edit object = @objects[handle.index]
@@ -256,6 +264,7 @@ pub fn Graph.collect(edit self, scope: Scope) -> ignorable Swept {
   claim @is_valid() and @keeps_reachable(old self) and @has_only_freed(old self)
   claim @is_settled == (scope is :full or old @is_settled)
   claim if scope is :full { @has_no_garbage() }
+  claim @has_lost_views(old self, result.died)
 
   if scope is :full {
     @mark_held(0)
@@ -272,6 +281,7 @@ pub fn Graph.collect(edit self, scope: Scope) -> ignorable Swept {
     @is_settled = true
   }
 
+  proof same_view_counts(old self, self)
   swept = @sweep()
   proof reachable_is_in_use(self)
   swept
@@ -419,6 +429,7 @@ fn Graph.sweep(edit self) -> Swept {
   proved require @is_ready_to_sweep()
   claim @is_well_formed() and @objects.size == old @objects.size
   claim every index, object in old @objects { is_swept(object, @objects[index]) }
+  claim @has_lost_views(old self, result.died)
 
   var swept = Swept { freed: Load { young: 0, old: 0 } }
   var kept: Int = @old_count, links_end: Int = @old_link_count
@@ -429,6 +440,7 @@ fn Graph.sweep(edit self) -> Swept {
     invariant @has_swept_links(old self, at, links_end)
     invariant @remembers_only_old_owners() and @remembers_new_targets(old @objects)
     invariant every place in @remembered { @is_marked(place.owner) }
+    invariant @has_lost_views(old self, swept.died)
 
     index = @order[at]
     edit object = @objects[index]
@@ -545,5 +557,21 @@ pub spec fn Graph.has_changed_only_holds(self, before: Graph, handle: Handle, ch
 pub spec fn Graph.has_no_garbage(self) -> Bool {
   every index, object in @objects {
     if object.is_in_use { reach.is_reachable(@nodes, index) }
+  }
+}
+
+// How many of the objects that haven't been collected are views of this resource.
+pub spec fn Graph.view_count(self, id: Int) -> Int {
+  @objects.count(object => object.is_in_use and object.resource == id)
+}
+
+pub spec fn Graph.has_same_views(self, before: Graph) -> Bool {
+  every id in 0..no_resource { @view_count(id) == before.view_count(id) }
+}
+
+// The list has a resource's id once for each view of it that has gone.
+pub spec fn Graph.has_lost_views(self, before: Graph, died: [u32]) -> Bool {
+  every id in 0..no_resource {
+    @view_count(id) + died.count(each => each == id) == before.view_count(id)
   }
 }

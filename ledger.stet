@@ -73,6 +73,10 @@ pub spec fn pending_amount(entries: [Entry], kind: Int) -> Int {
   entries.sum(entry => if entry.kind == kind and entry.stage.is_pending { entry.amount } else { 0 })
 }
 
+pub spec fn Ledger.views(self, id: Int) -> Int {
+  if 0 <= id < @entries.size { @entries[id].views } else { 0 }
+}
+
 pub spec fn same_totals(before: [Account], after: [Account]) -> Bool {
   after.size == before.size and every kind, account in before {
     after[kind].total == account.total and after[kind].limit == account.limit

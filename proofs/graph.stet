@@ -177,6 +177,11 @@ spec fn only_marks_differ(before: [Object], after: [Object]) -> Bool {
   }
 }
 
+proof fn same_view_counts(before: Graph, after: Graph) {
+  require only_marks_differ(before.objects, after.objects)
+  claim after.has_same_views(before)
+}
+
 spec fn marks_only_grew(before: [Object], after: [Object]) -> Bool {
   only_marks_differ(before, after) and every index, object in before {
     if object.is_marked { after[index].is_marked }
