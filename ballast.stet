@@ -99,6 +99,12 @@ pub unique type Collector<Value: Plain, Item: Owned> {
   claim @ledger.entries.size <= graph.no_resource
   claim every id in 0..graph.no_resource { @graph.view_count(id) == @ledger.views(id) }
 
+  // An item is here exactly while its resource is open or queued.
+  claim @items.size == @ledger.entries.size
+  claim every id, entry in @ledger.entries {
+    (@items[id] is not none) == (entry.stage.is_open or entry.stage is :queued)
+  }
+
   // No call collects an object that was reachable when it began.
   claim every pub method except [value, item] {
     every handle: Handle {
@@ -109,6 +115,14 @@ pub unique type Collector<Value: Plain, Item: Owned> {
   // Only these three change its holds or its links.
   claim every pub method except [value, item, hold, drop, set_link] {
     @graph.keeps_reachable(old @graph)
+  }
+
+  // Its buffer stays open, and stays the same buffer, unless it's closed by hand.
+  claim every pub method except [value, item, close, close_all] { @keeps_buffers(old self) }
+
+  // An item only leaves by next_release, and no call puts another in its place.
+  claim every pub method except [value, item, next_release, close_queued, make_room] {
+    keeps_items(old @items, @items)
   }
 
 // The objects themselves bring on a young collection after about heap_step bytes of new ones.
@@ -165,6 +179,8 @@ pub fn Collector.allocate(edit self, take value: Value, links: u32 = 0) -> Handl
 
 // Gives a new object its value, and collects if the objects' own memory calls for it.
 fn Collector.finish_object(edit self, handle: Handle, take value: Value) -> Handle {
+  claim result == handle and @has_only_collected(old self)
+
   put_or_push(edit @values, Int(handle.index) - 1, value)
 
   // This comes last, so that a new view is already keeping its resource open.
@@ -173,6 +189,8 @@ fn Collector.finish_object(edit self, handle: Handle, take value: Value) -> Hand
 }
 
 fn Collector.pace_heap(edit self) {
+  claim @has_only_collected(old self)
+
   match @heap_pacer.due(@graph.load()) {
     some(scope) => @run_collection(scope, :heap)
     none => @heap_quiet_until = @heap_pacer.young_trigger()
@@ -227,8 +245,23 @@ pub fn Collector.request<Value: Plain, Item: Owned, E>(
   claim if fails { ledger.same_totals(old @ledger.accounts, @ledger.accounts) }
 
   @collect_for(kind.index, amount)
-  item = open()
-  id = @ledger.open(kind.index, amount)
+  @add_resource(kind.index, amount, open(), value, links)
+}
+
+fn Collector.add_resource(
+  edit self,
+  kind: Size,
+  amount: Size,
+  take item: Item,
+  take value: Value,
+  links: u32,
+) -> Handle {
+  claim @is_reachable(result) and identical(@item(result), some(old item))
+  claim @graph.keeps_reachable(old @graph) and keeps_items(old @items, @items)
+  claim @keeps_buffers(old self)
+  claim @ledger.accounts[kind].total == old @ledger.accounts[kind].total + amount
+
+  id = @ledger.open(kind, amount)
   put_or_push(edit @items, id, some(item))
   @finish_object(@graph.allocate(links, id), value)
 }
@@ -259,8 +292,7 @@ pub fn Collector.make_room<Value: Plain, Item: Owned, E>(
 // Runs the collections that a request calls for, and then fails unless it fits.
 fn Collector.collect_for(edit self, kind: Size, amount: Size) fails CloseFirst | Refused {
   claim succeeds == (old @ledger.shortfall(kind, amount) <= 0)
-  claim ledger.same_totals(old @ledger.accounts, @ledger.accounts)
-  claim @graph.keeps_reachable(old @graph)
+  claim @has_only_collected(old self) and @keeps_buffers(old self)
   claim if fails Refused { @is_exhausted() }
 
   // It never says to wait for nothing.
@@ -302,6 +334,10 @@ fn load_of(account: Account) -> Load { Load { young: account.young, old: account
 pub fn Collector.share(edit self, view: Handle, take value: Value, links: u32 = 0) -> Handle
     fails NotOpen {
   claim ledger.same_totals(old @ledger.accounts, @ledger.accounts)
+  claim fails == ((old self).item(view) is none)
+  claim if succeeds {
+    @is_reachable(result) and @open_resource(result) == (old self).open_resource(view)
+  }
 
   id = @open_resource(view) else fail NotOpen {}
   @ledger.add_view(id)
@@ -309,6 +345,9 @@ pub fn Collector.share(edit self, view: Handle, take value: Value, links: u32 = 
 }
 
 fn Collector.open_resource(self, view: Handle) -> u32? {
+  require @has(view)
+  claim never panics
+
   id = try @graph.resource(view)
   if @ledger.entries[id].stage.is_open { id } else { none }
 }
@@ -337,9 +376,8 @@ pub fn Collector.collect(edit self, scope: Scope) {
 }
 
 fn Collector.run_collection(edit self, scope: Scope, cause: Cause) {
-  claim @graph.keeps_reachable(old @graph) and @graph.has_only_freed(old @graph)
+  claim @has_only_collected(old self)
   claim @graph.is_settled == (scope is :full or old @graph.is_settled)
-  claim ledger.same_totals(old @ledger.accounts, @ledger.accounts)
 
   if scope is :young { @young_collections += 1 } else { @full_collections += 1 }
 
@@ -352,7 +390,7 @@ fn Collector.run_collection(edit self, scope: Scope, cause: Cause) {
   // Deaths go in before promotions, so that what was freed can be told from what only grew old.
   before = @ledger.accounts.map(load_of)
   for at, id in swept.died {
-    invariant @ledger.entries.size == old @ledger.entries.size
+    invariant @ledger.keeps_viewed_stages(old @ledger)
     invariant every other in 0..graph.no_resource {
       @ledger.views(other) + swept.died[..at].count(each => each == other)
         == (old @ledger).views(other)
@@ -377,12 +415,22 @@ fn Collector.run_collection(edit self, scope: Scope, cause: Cause) {
 
 // Takes the resource that has been in the release queue longest.
 pub fn Collector.next_release(edit self) -> Release<Item>? {
+  claim result?.id == (old @ledger.queue).first()
+  claim if result is some(release) {
+    identical(some(release.item), (old @items)[release.id])
+      and identical(@items, (old @items).with_item_at(release.id, none))
+  } else {
+    identical(@items, old @items)
+  }
+
   id = try @ledger.start_release()
   Release { item: @items[id].take() else panic("a queued resource has its item"), id }
 }
 
 // Says that you've closed the resource, so that it no longer counts. Returns what's left of it.
 pub fn Collector.complete(edit self, take release: Release<Item>) -> Item {
+  claim identical(result, old release.item) and @ledger.entries[old release.id].stage is :released
+
   Release { item, id } = take release
   @ledger.finish_release(id)
   item
@@ -390,6 +438,8 @@ pub fn Collector.complete(edit self, take release: Release<Item>) -> Item {
 
 // Says that you couldn't close the resource. It goes to the back of the queue, and still counts.
 pub fn Collector.put_back(edit self, take release: Release<Item>) {
+  claim identical(@items[old release.id], some(old release.item))
+
   Release { item, id } = take release
   @ledger.requeue(id)
   @items[id] = item
@@ -400,10 +450,12 @@ pub fn Collector.put_back(edit self, take release: Release<Item>) {
 pub fn Collector.close_queued<Value: Plain, Item: Owned, E>(edit self, close: fn(edit Item) fails E)
     fails E {
   claim if succeeds { @ledger.queue.is_empty() }
+  claim @keeps_open(old self) and identical(@graph, old @graph)
   claim ledger.totals_only_fell(old @ledger.accounts, @ledger.accounts)
 
   while @next_release() is some(next) {
     invariant ledger.totals_only_fell(old @ledger.accounts, @ledger.accounts)
+    invariant @keeps_open(old self)
 
     var release = next
     close(edit release.item) catch e {
@@ -419,6 +471,38 @@ pub fn Collector.close_queued<Value: Plain, Item: Owned, E>(edit self, close: fn
 
 // The object is held, or a chain of links leads to it from one that is.
 spec fn Collector.is_reachable(self, handle: Handle) -> Bool { @graph.is_reachable(handle) }
+
+// Every object that was reachable is still here, and has the same item.
+spec fn Collector.keeps_buffers(self, before: Collector<Value, Item>) -> Bool {
+  every handle: Handle {
+    if before.is_reachable(handle) {
+      @has(handle) and identical(@item(handle), before.item(handle))
+    }
+  }
+}
+
+// What any number of collections leave alone.
+spec fn Collector.has_only_collected(self, before: Collector<Value, Item>) -> Bool {
+  @graph.keeps_reachable(before.graph)
+    and @graph.has_only_freed(before.graph)
+    and ledger.same_totals(before.ledger.accounts, @ledger.accounts)
+    and identical(@items, before.items)
+    and @ledger.keeps_viewed_stages(before.ledger)
+}
+
+// The same resources are open, and have the same items.
+spec fn Collector.keeps_open(self, before: Collector<Value, Item>) -> Bool {
+  @items.size == before.items.size == @ledger.entries.size == before.ledger.entries.size
+    and every id, entry in before.ledger.entries {
+      @ledger.entries[id].stage.is_open == entry.stage.is_open
+        and if entry.stage.is_open { identical(@items[id], before.items[id]) }
+    }
+}
+
+spec fn keeps_items<Item: Exact>(before: [Item?], after: [Item?]) -> Bool {
+  before.size <= after.size
+    and every id, item in before { item is none or identical(after[id], item) }
+}
 
 spec fn Collector.total(self, kind: Kind) -> Int { @ledger.accounts[kind.index].total }
 

@@ -193,6 +193,7 @@ pub fn Graph.drop(edit self, handle: Handle) {
 // The id of the resource that the object is a view of.
 pub fn Graph.resource(self, handle: Handle) -> u32? {
   require @has(handle)
+  claim if result is some(viewed) { viewed < no_resource and @view_count(viewed) > 0 }
 
   id = @objects[handle.index].resource
   if id == no_resource { none } else { id }

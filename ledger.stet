@@ -77,6 +77,14 @@ pub spec fn Ledger.views(self, id: Int) -> Int {
   if 0 <= id < @entries.size { @entries[id].views } else { 0 }
 }
 
+// No resource has gained a view, and one that still has a view is open if and only if it was.
+pub spec fn Ledger.keeps_viewed_stages(self, before: Ledger) -> Bool {
+  @entries.size == before.entries.size and every id, entry in @entries {
+    entry.views <= before.entries[id].views
+      and if entry.views > 0 { entry.stage.is_open == before.entries[id].stage.is_open }
+  }
+}
+
 pub spec fn same_totals(before: [Account], after: [Account]) -> Bool {
   after.size == before.size and every kind, account in before {
     after[kind].total == account.total and after[kind].limit == account.limit
