@@ -315,6 +315,7 @@ fn Collector.collect_for(edit self, kind: Size, amount: Size) fails CloseFirst |
   // With nothing pending, a collection would still be needed unless there's nothing to find.
   prove every entry in @ledger.entries { not entry.stage.is_pending }
   prove account.pending() == 0
+  proof settled_has_no_garbage(self)
   fail Refused { kind_name: @kind_names[kind], amount, in_use: account.total, limit: account.limit }
 }
 
@@ -358,21 +359,37 @@ pub fn Collector.item(self, view: Handle) -> edit Item? { try @items[try @open_r
 // Queues the view's resource now, which closes it for all of its views. Returns false if it has no
 // open one.
 pub fn Collector.close(edit self, view: Handle) -> ignorable Bool {
+  spec closed = old @open_resource(view)
+
+  claim result == (closed is not none) and @item(view) is none
+  claim if closed is some(id) {
+    ledger.moved(old @ledger.entries, @ledger.entries, id, :queued)
+  } else {
+    @ledger.entries == old @ledger.entries
+  }
+
   @graph.resource(view) is some(id) and @ledger.close(id)
 }
 
 // Queues every open resource. Do this before you exit, if there are files to remove.
 pub fn Collector.close_all(edit self) {
-  for id in 0..@ledger.entries.size { _ = @ledger.close(u32(id)) }
+  claim ledger.has_queued_open(old @ledger.entries, @ledger.entries, @ledger.entries.size)
+
+  for id in 0..@ledger.entries.size {
+    invariant ledger.has_queued_open(old @ledger.entries, @ledger.entries, id)
+
+    _ = @ledger.close(u32(id))
+  }
 }
 
 // Collects now. You needn't call this, but an idle moment is a good time for a full collection.
 pub fn Collector.collect(edit self, scope: Scope) {
   claim if scope is :full {
-    every handle: Handle { @has(handle) == (old self).is_reachable(handle) }
+    @has_no_garbage() and every handle: Handle { @has(handle) == (old self).is_reachable(handle) }
   }
 
   @run_collection(scope, :caller)
+  proof settled_has_no_garbage(self)
 }
 
 fn Collector.run_collection(edit self, scope: Scope, cause: Cause) {
@@ -450,11 +467,13 @@ pub fn Collector.put_back(edit self, take release: Release<Item>) {
 pub fn Collector.close_queued<Value: Plain, Item: Owned, E>(edit self, close: fn(edit Item) fails E)
     fails E {
   claim if succeeds { @ledger.queue.is_empty() }
+  claim ledger.has_only_released(old @ledger.entries, @ledger.entries)
   claim @keeps_open(old self) and identical(@graph, old @graph)
   claim ledger.totals_only_fell(old @ledger.accounts, @ledger.accounts)
 
   while @next_release() is some(next) {
     invariant ledger.totals_only_fell(old @ledger.accounts, @ledger.accounts)
+    invariant ledger.has_only_released(old @ledger.entries, @ledger.entries)
     invariant @keeps_open(old self)
 
     var release = next
@@ -506,10 +525,21 @@ spec fn keeps_items<Item: Exact>(before: [Item?], after: [Item?]) -> Bool {
 
 spec fn Collector.total(self, kind: Kind) -> Int { @ledger.accounts[kind.index].total }
 
-// A full collection has run since anything was last let go, every object that's left is reachable,
-// and every release has been completed.
+// Every object is reachable, and every open resource has a reachable view.
+spec fn Collector.has_no_garbage(self) -> Bool {
+  @graph.has_no_garbage() and every id, entry in @ledger.entries {
+    if entry.stage.is_open { @graph.has_reachable_view(id) }
+  }
+}
+
+// A full collection has run since anything was last let go, it left no garbage, and every release
+// has been completed.
 spec fn Collector.is_exhausted(self) -> Bool {
   @graph.is_settled
-    and @graph.has_no_garbage()
+    and @has_no_garbage()
     and every entry in @ledger.entries { not entry.stage.is_pending }
+}
+
+proof fn settled_has_no_garbage<Value: Plain, Item: Owned>(heap: Collector<Value, Item>) {
+  claim if heap.graph.is_settled { heap.has_no_garbage() }
 }

@@ -566,6 +566,12 @@ pub spec fn Graph.view_count(self, id: Int) -> Int {
   @objects.count(object => object.is_in_use and object.resource == id)
 }
 
+pub spec fn Graph.has_reachable_view(self, id: Int) -> Bool {
+  any index, object in @objects {
+    object.is_in_use and object.resource == id and reach.is_reachable(@nodes, index)
+  }
+}
+
 pub spec fn Graph.has_same_views(self, before: Graph) -> Bool {
   every id in 0..no_resource { @view_count(id) == before.view_count(id) }
 }

@@ -104,10 +104,26 @@ spec fn others_kept(before: [Entry], after: [Entry], id: Int) -> Bool {
 }
 
 // Whether this entry has moved to this stage, and nothing else has changed.
-spec fn moved(before: [Entry], after: [Entry], id: Int, stage: Stage) -> Bool {
+pub spec fn moved(before: [Entry], after: [Entry], id: Int, stage: Stage) -> Bool {
   0 <= id < before.size
     and others_kept(before, after, id)
     and after[id] == Entry { ..before[id], stage }
+}
+
+// Whether each open resource with an id below end has been queued, and nothing else has changed.
+pub spec fn has_queued_open(before: [Entry], after: [Entry], end: Int) -> Bool {
+  after.size == before.size and every id, entry in before {
+    after[id]
+      == if id < end and entry.stage.is_open { Entry { ..entry, stage: :queued } } else { entry }
+  }
+}
+
+// Whether the only change is that some queued resources have been released.
+pub spec fn has_only_released(before: [Entry], after: [Entry]) -> Bool {
+  after.size == before.size and every id, entry in before {
+    after[id] == entry
+      or (entry.stage is :queued and after[id] == Entry { ..entry, stage: :released })
+  }
 }
 
 fn is_vacant(entry: Entry) -> Bool { entry.stage is :released and entry.views == 0 }
