@@ -277,6 +277,20 @@ test "one kind backs off without slowing another" {
   expect churn(edit heap, files, 200, lifetime: 1) <= 70
 }
 
+test "a good collection counts for every kind that it helped" {
+  var heap = Studio.new()
+  pixels = heap.add_kind("pixel bytes", 1000, step: 50)
+  files = heap.add_kind("scratch bytes", 1000, step: 50)
+  kept = load(edit heap, pixels, 50, "kept")
+  heap.drop(load(edit heap, pixels, 50, "dead"))
+  heap.drop(kept)
+  expect heap.usage(pixels).allowance == 100
+
+  _ = load(edit heap, files, 50, "first")
+  _ = load(edit heap, files, 50, "second")
+  expect heap.usage(pixels).allowance == 50 and heap.usage(files).allowance == 100
+}
+
 test "at the limit, young garbage takes a young collection and old garbage a full one" {
   var heap = Studio.new()
   pixels = heap.add_kind("pixel bytes", 100, step: 100)
@@ -293,6 +307,42 @@ test "at the limit, young garbage takes a young collection and old garbage a ful
   heap.drop(elder)
   expect load(edit heap, pixels, 60, "next") fails CloseFirst {}
   expect heap.stats() is Stats { young_collections: 3, full_collections: 1, .. }
+}
+
+test "at the limit, the young amount only has to cover what's missing" {
+  var heap = Studio.new()
+  pixels = heap.add_kind("pixel bytes", 100, step: 100)
+  heap.drop(load(edit heap, pixels, 20, "small"))
+  expect load(edit heap, pixels, 100, "large") fails CloseFirst {}
+  expect heap.stats() is Stats { young_collections: 1, full_collections: 0, .. }
+}
+
+test "at the limit, a young collection that found nothing isn't tried the next time" {
+  var heap = Studio.new()
+  pixels = heap.add_kind("pixel bytes", 100, step: 100)
+  first = load(edit heap, pixels, 60, "first")
+  expect load(edit heap, pixels, 60, "more") fails Refused { .. }
+  expect heap.stats() is Stats { young_collections: 1, full_collections: 1, .. }
+
+  heap.close(first)
+  heap.drop(first)
+  _ = drain(edit heap)
+  _ = load(edit heap, pixels, 60, "second")
+  expect load(edit heap, pixels, 60, "more") fails Refused { .. }
+  expect heap.stats() is Stats { young_collections: 1, full_collections: 2, .. }
+}
+
+test "at the limit, a full collection that found nothing doubles the wait for the next" {
+  var heap = Studio.new()
+  pixels = heap.add_kind("pixel bytes", 1000, step: 50)
+  expect load(edit heap, pixels, 1001, "too large") fails Refused { .. }
+  for fulls in [1, 2] {
+    _ = load(edit heap, pixels, 50, "kept")
+    heap.collect(:young)
+    heap.collect(:young)
+    heap.make_room(pixels, 0, (edit _name) => {})
+    expect heap.stats().full_collections == fulls
+  }
 }
 
 test "repeating a refused request doesn't repeat its full collection" {

@@ -121,7 +121,20 @@ fn plain_collect(edit objects: List<PlainObject>, scope: Scope) {
   }
 }
 
+// What the objects that pass the test weigh, by their age.
+fn plain_load(objects: [PlainObject], is_counted: fn(Int) -> Bool) -> Load {
+  var load = Load { young: 0, old: 0 }
+  for at, object in objects {
+    if object.is_freed or not is_counted(at) { continue }
+    bytes = 32 + 4 * object.links.size
+    if object.collections >= 2 { load.old += bytes } else { load.young += bytes }
+  }
+
+  load
+}
+
 fn expect_same(graph: Graph, objects: [PlainObject]) {
+  expect graph.load() == plain_load(objects, _ => true)
   expect graph.count() == objects.count(object => not object.is_freed)
   for object in objects {
     expect graph.has(object.handle) == not object.is_freed
@@ -162,8 +175,9 @@ fn random_step(edit rng: random.Rng, edit graph: Graph, edit objects: List<Plain
     }
     else => {
       scope: Scope = if rng.below(4) == 0 { :full } else { :young }
-      graph.collect(scope)
+      before = copy objects
       plain_collect(edit objects, scope)
+      expect graph.collect(scope).freed == plain_load(before, other => objects[other].is_freed)
     }
   }
 }

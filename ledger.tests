@@ -28,6 +28,17 @@ test "a closed resource isn't queued again, and keeps its id while it has a view
   expect ledger.open(kind, 1) == id
 }
 
+test "a steady turnover of resources needs no more memory" {
+  var ledger = Ledger.new()
+  kind = ledger.add_kind(100)
+  for _ in 0..100 {
+    ledger.remove_view(ledger.open(kind, 60))
+    ledger.finish_release(ledger.start_release() else panic("its last view is gone"))
+  }
+
+  expect ledger.entries.size == 1
+}
+
 test "a resource's weight moves to the old side once, however many of its views grow old" {
   var ledger = Ledger.new()
   kind = ledger.add_kind(100)

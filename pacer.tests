@@ -67,6 +67,38 @@ test "enough young turnover brings on a full collection, if anything is old" {
   expect (pacer.due(load(0, old)) == :full) == (old > 0)
 }
 
+test "turnover is forgotten after a full collection, and doesn't count once nothing is old" {
+  var pacer = Pacer.new(100, 800)
+  for _ in 0..16 { pacer.learn(young_outcome(100, 50), true) }
+  expect pacer.due(load(0, 50)) == :full and pacer.due(load(0, 0)) is none
+  pacer.learn(full_outcome(50, 0), false)
+  expect pacer.due(load(0, 50)) is none
+}
+
+test "a full collection is judged by what has grown old since the last one" {
+  var pacer = Pacer.new(100, 800)
+  pacer.learn(full_outcome(1000, 0), true)
+  expect pacer.full_allowance() == 1000
+
+  // It recovers a quarter of the 400 that's new, which is far less than a quarter of it all.
+  pacer.learn(full_outcome(1400, 100), true)
+  expect pacer.full_allowance() == 650
+}
+
+test "old resources that are closed by hand no longer put off a full collection" {
+  var pacer = Pacer.new(100, 800)
+  pacer.learn(full_outcome(1000, 0), false)
+
+  // The pacer sees that they've gone either when it's asked, or at someone else's collection.
+  if each(true, false) {
+    expect pacer.due(load(0, 0)) is none
+  } else {
+    pacer.learn(young_outcome(0), false)
+  }
+
+  expect pacer.due(load(0, 100)) == :full
+}
+
 test "at the limit, a young collection has to be able to help, and to have helped last time" {
   var pacer = Pacer.new(100, 800)
   expect pacer.expects_young_to_free(load(30, 0), 30)
