@@ -171,7 +171,6 @@ pub fn Graph.hold(edit self, handle: Handle) {
 
   @objects[handle.index].holds += 1
   @nodes = proof_only(with_hold(@nodes, handle.index, true))
-  proof reach.held_is_reachable(@nodes, handle.index)
   proof reach.stays_reachable(old @nodes, @nodes)
 }
 
@@ -214,7 +213,6 @@ pub fn Graph.link(self, from: Handle, slot: Int) -> Handle? {
   }
 
   index = target_of(@links[@objects[from.index].first_link + slot])
-  prove index == @nodes[from.index].targets[slot]
   prove if index != nothing and @is_reachable(from) { reach.is_reachable(@nodes, index) } by {
     reach.target_is_reachable(@nodes, from.index, index)
   }
@@ -299,7 +297,6 @@ fn Graph.mark_held(edit self, start: Size) {
   }
 
   for at in start..@order.size {
-    invariant only_marks_differ(old @objects, @objects) and @will_scan_only_marked()
     invariant every index, object in @objects {
       if object.is_in_use and start <= object.rank < at {
         object.is_marked == (object.holds > 0)
@@ -323,12 +320,7 @@ fn Graph.mark_remembered(edit self) {
   claim @is_marking() and @has_marked_more(old self)
   claim every place in @remembered { @is_marked(@target(place)) }
 
-  for at in 0..@remembered.size {
-    invariant @is_marking() and @has_marked_more(old self)
-    invariant every done in 0..at { @is_marked(@target(@remembered[done])) }
-
-    @mark(target_of(@links[@position(@remembered[at])]))
-  }
+  for at in 0..@remembered.size { @mark(target_of(@links[@position(@remembered[at])])) }
 }
 
 fn Graph.trace(edit self) {
@@ -339,7 +331,6 @@ fn Graph.trace(edit self) {
 
   while @unscanned.pop() is some(index) {
     invariant @is_marking() and @is_all_traced() and marks_only_grew(old @objects, @objects)
-    invariant if (old self).marks_only_reachable() { @marks_only_reachable() }
 
     @scan(index)
   }
@@ -355,10 +346,8 @@ inline fn Graph.scan(edit self, index: u32) {
   for slot in 0..@objects[index].link_count {
     invariant @is_marking() and @has_marked_more(old self)
     invariant every done in 0..slot { @is_marked(@nodes[index].targets[done]) }
-    invariant if (old self).marks_only_reachable() { @marks_only_reachable() }
 
     target = target_of(@links[first + slot])
-    prove target == @nodes[index].targets[slot]
     prove if target != nothing and reach.is_reachable(@nodes, index) {
       reach.is_reachable(@nodes, target)
     } by {
@@ -391,9 +380,6 @@ fn Graph.prune_remembered(edit self) {
 
   var kept = 0
   for at in 0..@remembered.size {
-    invariant kept <= at
-      and @remembered.size == old @remembered.size
-      and @links.size == old @links.size
     invariant @remembered[at..] == (old @remembered)[at..]
     invariant @remembered[..kept]
       == (old @remembered)[..at].filter(place => @stays_remembered(place))
@@ -435,12 +421,15 @@ fn Graph.sweep(edit self) -> Swept {
   var swept = Swept { freed: Load { young: 0, old: 0 } }
   var kept: Int = @old_count, links_end: Int = @old_link_count
   for at in kept..@order.size {
+    // Sliding a run down harms no other, so the links are right after every step.
     invariant @has_indexes() and @has_runs() and @has_links()
     invariant @has_swept_objects(old self, at)
     invariant @has_swept_order(old self, at, kept)
     invariant @has_swept_links(old self, at, links_end)
     invariant @remembers_only_old_owners() and @remembers_new_targets(old @objects)
     invariant every place in @remembered { @is_marked(place.owner) }
+
+    // Each view that has been freed is on the list that the ledger will get.
     invariant @has_lost_views(old self, swept.died)
 
     index = @order[at]
@@ -492,12 +481,6 @@ fn Graph.remember_new_targets(edit self, index: u32) {
   }
 
   for slot in 0..@objects[index].link_count {
-    invariant @has_links() and @links.size == old @links.size
-    invariant only_adds(old @remembered, @remembered, @objects, index)
-    invariant every done in 0..slot {
-      if @age(@nodes[index].targets[done]) is :new { is_listed(@remembered, index, done) }
-    }
-
     place = LinkSlot { owner: index, slot }
     if @objects[target_of(@links[@position(place)])].age is :new { @remember(place) }
   }

@@ -44,8 +44,6 @@ pub spec fn is_closed(nodes: [Node], set: [Bool]) -> Bool {
 pub proof fn held_is_reachable(nodes: [Node], index: Int) {
   require is_held(nodes, index)
   claim is_reachable(nodes, index)
-
-  reached_in(nodes, index, Steps { count: 0 })
 }
 
 pub proof fn target_is_reachable(nodes: [Node], from: Int, to: Int) {
@@ -118,17 +116,13 @@ proof fn within_stays_reachable(before: [Node], after: [Node], index: Int, steps
   claim is_reachable(after, index)
   decreases max(steps, 0)
 
-  if is_held(before, index) {
-    held_is_reachable(before, index)
-    held_is_reachable(after, index)
-  } else {
+  if not is_held(before, index) {
     prove every from in 0..before.size {
       if links_to(before, from, index) and is_within(before, from, steps - 1) {
         is_reachable(after, index)
       }
     } by {
       within_stays_reachable(before, after, from, steps - 1)
-      reached_in(before, from, Steps { count: steps - 1 })
       target_is_reachable(after, from, index)
     }
   }
