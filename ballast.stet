@@ -178,7 +178,7 @@ pub fn Collector.allocate(edit self, take value: Value, links: u32 = 0) -> Handl
 }
 
 // Gives a new object its value, and collects if the objects' own memory calls for it.
-fn Collector.finish_object(edit self, handle: Handle, take value: Value) -> Handle {
+inline fn Collector.finish_object(edit self, handle: Handle, take value: Value) -> Handle {
   claim result == handle and @has_only_collected(old self)
 
   put_or_push(edit @values, Int(handle.index) - 1, value)

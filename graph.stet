@@ -112,7 +112,7 @@ pub fn Graph.has(self, handle: Handle) -> Bool {
 }
 
 // Returns a new object, which is held once and whose links are empty.
-pub fn Graph.allocate(edit self, link_count: u32, resource: u32? = none) -> Handle {
+pub inline fn Graph.allocate(edit self, link_count: u32, resource: u32? = none) -> Handle {
   proved require @is_valid()
   claim @is_valid() and @keeps_reachable(old self)
   claim @is_reachable(result) and @holds(result) == 1 and not (old self).is_in_use(result.index)
