@@ -174,6 +174,8 @@ pub fn Collector.stats(self) -> Stats {
 // Returns a new object that owns no resource. It's held once, and its links are empty. Like
 // every call that returns a new object, this may collect.
 pub fn Collector.allocate(edit self, take value: Value, links: u32 = 0) -> Handle {
+  claim @is_held_once(result) and @item(result) is none
+
   @finish_object(@graph.allocate(links), value)
 }
 
@@ -205,10 +207,18 @@ fn put_or_push<T: Owned>(edit list: List<T>, at: Int, take value: T) {
 pub fn Collector.has(self, handle: Handle) -> Bool { @graph.has(handle) }
 
 // Keeps the object alive until a matching drop.
-pub fn Collector.hold(edit self, handle: Handle) { @graph.hold(handle) }
+pub fn Collector.hold(edit self, handle: Handle) {
+  claim @is_reachable(handle) and @graph.has_changed_only_holds(old @graph, handle, 1)
+
+  @graph.hold(handle)
+}
 
 // Undoes one hold. It panics if the object isn't held.
-pub fn Collector.drop(edit self, handle: Handle) { @graph.drop(handle) }
+pub fn Collector.drop(edit self, handle: Handle) {
+  claim @graph.has_changed_only_holds(old @graph, handle, -1)
+
+  @graph.drop(handle)
+}
 
 pub fn Collector.value(self, handle: Handle) -> edit Value {
   require @has(handle)
@@ -219,9 +229,15 @@ pub fn Collector.value(self, handle: Handle) -> edit Value {
 pub fn Collector.link_count(self, handle: Handle) -> u32 { @graph.link_count(handle) }
 
 // Reads a link. This doesn't hold its target.
-pub fn Collector.link(self, from: Handle, slot: Int) -> Handle? { @graph.link(from, slot) }
+pub fn Collector.link(self, from: Handle, slot: Int) -> Handle? {
+  claim if @is_reachable(from) and result is some(to) { @is_reachable(to) }
+
+  @graph.link(from, slot)
+}
 
 pub fn Collector.set_link(edit self, from: Handle, slot: Int, to: Handle?) {
+  claim @graph.has_changed_only_link(old @graph, from, slot, to)
+
   @graph.set_link(from, slot, to)
 }
 
@@ -241,6 +257,7 @@ pub fn Collector.request<Value: Plain, Item: Owned, E>(
   }
 
   claim if fails CloseFirst { @ledger.shortfall(kind.index, amount) > 0 }
+  claim if succeeds { @is_held_once(result) and @item(result) is not none }
   claim @total(kind) == (old self).total(kind) + if succeeds { amount } else { 0 }
   claim if fails { ledger.same_totals(old @ledger.accounts, @ledger.accounts) }
 
@@ -256,7 +273,7 @@ fn Collector.add_resource(
   take value: Value,
   links: u32,
 ) -> Handle {
-  claim @is_reachable(result) and identical(@item(result), some(old item))
+  claim @is_held_once(result) and identical(@item(result), some(old item))
   claim @graph.keeps_reachable(old @graph) and keeps_items(old @items, @items)
   claim @keeps_buffers(old self)
   claim @ledger.accounts[kind].total == old @ledger.accounts[kind].total + amount
@@ -337,7 +354,7 @@ pub fn Collector.share(edit self, view: Handle, take value: Value, links: u32 = 
   claim ledger.same_totals(old @ledger.accounts, @ledger.accounts)
   claim fails == ((old self).item(view) is none)
   claim if succeeds {
-    @is_reachable(result) and @open_resource(result) == (old self).open_resource(view)
+    @is_held_once(result) and @open_resource(result) == (old self).open_resource(view)
   }
 
   id = @open_resource(view) else fail NotOpen {}
@@ -490,6 +507,10 @@ pub fn Collector.close_queued<Value: Plain, Item: Owned, E>(edit self, close: fn
 
 // The object is held, or a chain of links leads to it from one that is.
 spec fn Collector.is_reachable(self, handle: Handle) -> Bool { @graph.is_reachable(handle) }
+
+spec fn Collector.is_held_once(self, handle: Handle) -> Bool {
+  @is_reachable(handle) and @graph.holds(handle) == 1
+}
 
 // Every object that was reachable is still here, and has the same item.
 spec fn Collector.keeps_buffers(self, before: Collector<Value, Item>) -> Bool {

@@ -224,8 +224,8 @@ pub fn Graph.set_link(edit self, from: Handle, slot: Int, to: Handle?) {
   require @has(from), 0 <= slot < @link_count(from)
   require if to is some(target) { @has(target) }
   proved require @is_valid()
-  claim @is_valid() and not @is_settled and identical(@objects, old @objects)
-  claim @nodes == with_link(old @nodes, from.index, slot, to?.index else nothing)
+  claim @is_valid() and not @is_settled
+  claim @has_changed_only_link(old self, from, slot, to)
 
   index = to?.index else nothing
   at = @objects[from.index].first_link + slot
@@ -536,6 +536,17 @@ pub spec fn Graph.has_changed_only_holds(self, before: Graph, handle: Handle, ch
         and @nodes[index].targets == before.nodes[index].targets
         and @objects[index].holds == was.holds + if index == handle.index { change } else { 0 }
     }
+}
+
+pub spec fn Graph.has_changed_only_link(
+  self,
+  before: Graph,
+  from: Handle,
+  slot: Int,
+  to: Handle?,
+) -> Bool {
+  identical(@objects, before.objects)
+    and @nodes == with_link(before.nodes, from.index, slot, to?.index else nothing)
 }
 
 pub spec fn Graph.has_no_garbage(self) -> Bool {
