@@ -4,7 +4,8 @@
 // order of allocation, so a collection closes the gaps by sliding them down. The young
 // objects are the last in that order, so a young collection only walks the end of it.
 //
-// proofs/graph.stet says what makes a graph valid.
+// proofs/graph.stet says what makes a graph valid. The methods that need that are internal and not
+// pub, because every program that uses this package would have to prove a pub one's requirement.
 part proofs/graph
 
 import ./reach { Node }
@@ -78,7 +79,7 @@ pub type Graph {
   // The holds and links that the caller has made, by index. A collection never changes it.
   pub readonly nodes: ProofOnly<List<Node>>,
 }
-  claim every pub method except [collect] {
+  claim every method except [collect] {
     if @is_settled { old @is_settled }
   }
 
@@ -112,7 +113,7 @@ pub fn Graph.has(self, handle: Handle) -> Bool {
 }
 
 // Returns a new object, which is held once and whose links are empty.
-pub inline fn Graph.allocate(edit self, link_count: u32, resource: u32? = none) -> Handle {
+internal inline fn Graph.allocate(edit self, link_count: u32, resource: u32? = none) -> Handle {
   proved require @is_valid()
   claim @is_valid() and @keeps_reachable(old self)
   claim @is_reachable(result) and @holds(result) == 1 and not (old self).is_in_use(result.index)
@@ -163,7 +164,7 @@ fn Graph.add_object(edit self) -> u32 {
   u32(@objects.size - 1)
 }
 
-pub fn Graph.hold(edit self, handle: Handle) {
+internal fn Graph.hold(edit self, handle: Handle) {
   require @has(handle)
   proved require @is_valid()
   claim @is_valid() and @is_reachable(handle)
@@ -174,7 +175,7 @@ pub fn Graph.hold(edit self, handle: Handle) {
   proof reach.stays_reachable(old @nodes, @nodes)
 }
 
-pub fn Graph.drop(edit self, handle: Handle) {
+internal fn Graph.drop(edit self, handle: Handle) {
   require @has(handle)
   proved require @is_valid()
   claim @is_valid()
@@ -204,7 +205,7 @@ pub fn Graph.link_count(self, handle: Handle) -> u32 {
   @objects[handle.index].link_count
 }
 
-pub fn Graph.link(self, from: Handle, slot: Int) -> Handle? {
+internal fn Graph.link(self, from: Handle, slot: Int) -> Handle? {
   require @has(from), 0 <= slot < @link_count(from)
   proved require @is_valid()
   claim (result?.index else nothing) == @nodes[from.index].targets[slot]
@@ -220,7 +221,7 @@ pub fn Graph.link(self, from: Handle, slot: Int) -> Handle? {
   if index == nothing { none } else { Handle { index, generation: @objects[index].generation } }
 }
 
-pub fn Graph.set_link(edit self, from: Handle, slot: Int, to: Handle?) {
+internal fn Graph.set_link(edit self, from: Handle, slot: Int, to: Handle?) {
   require @has(from), 0 <= slot < @link_count(from)
   require if to is some(target) { @has(target) }
   proved require @is_valid()
@@ -258,7 +259,7 @@ fn Graph.remember(edit self, place: LinkSlot) {
 
 // Frees every object in scope that no held object leads to. A young collection takes it that all
 // the old objects are alive.
-pub fn Graph.collect(edit self, scope: Scope) -> ignorable Swept {
+internal fn Graph.collect(edit self, scope: Scope) -> ignorable Swept {
   proved require @is_valid()
   claim @is_valid() and @keeps_reachable(old self) and @has_only_freed(old self)
   claim @is_settled == (scope is :full or old @is_settled)
