@@ -51,7 +51,7 @@ If you close resources in the background, leave out `make_room`. Take from the q
 - A handle inside a value or an item keeps nothing alive. Use a link.
 - Use a handle, a kind or a release only with the collector that it came from. Nothing checks this.
 - Dropping a collector doesn't call your closer. Call `close_all` and `close_queued` first.
-- A heap holds up to 2^31 - 1 objects and 2^32 - 1 links, and panics beyond that, as it would without memory.
+- A heap holds up to 2^31 - 1 objects, 2^32 - 1 links and 2^32 - 1 resources, and panics beyond that, as it would without memory.
 
 ## When it collects
 An object is young until it has survived two collections, and a resource until one of its views has. Each kind is paced separately, and so is the objects' own memory.
@@ -69,13 +69,23 @@ A collection that recovers less than a quarter of what had built up doubles the 
 On one core, test/scale.stet takes about 20 ns to make and collect a short-lived object, and 160 ns for a scan with a crop beside a million old objects. A full collection stops the caller for about 70 ns an object, in a randomly linked heap of five million.
 
 ## What's proved
-- Each kind's total is the sum of its unreleased resources, and is never over its limit. A granted request adds its amount, and a failed one, a new view or a collection changes no total.
-- A resource is queued only when it's closed or its count of views reaches zero, and doesn't stay open after that. It's never in the queue twice, and a released one is never queued again. Keeping that count in step with the objects that live is only tested.
-- A request that fits is never turned away. One is refused only if every release has been completed, and a full collection has run since an object last lost its only hold or had a link set. If `make_room` succeeds, the amount fits.
+An object is *reachable* if it's held, or a chain of links leads to it from one that is (reach.stet).
 
-The claims on generic calls are proved for the types and closures that the demo and test/scale.stet use. The compiler makes you complete or put back each release exactly once, and it's checked again at run time.
+- **Nothing reachable is collected,** by a young collection or a full one, whichever call brings it on. Its holds and links change only as `hold`, `drop` and `set_link` say. Its resource stays open, with the same item, unless you call `close` or `close_all`.
+- **A full collection leaves nothing else.** Afterward every object is reachable, and every open resource has a reachable view.
+- **A resource's count of views** is the number of its objects that haven't been collected. A collection queues an open resource if and only if it takes the last of them. `close` queues just that view's resource, and `close_all` every open one.
+- **A resource is released at most once.** It's never in the queue twice, and a released one is never queued again. If `close_queued` succeeds, everything that was queued has been released.
+- **The item in a release is the one that was opened,** with any edits of yours, or the one that you put back. The collector has it exactly while the resource is open or queued.
+- **Each kind's total** is the sum of its unreleased resources, and is never over its limit. The young, old and releasing amounts are the sums of theirs. A granted request adds its amount, and a failed one, a new view or a collection changes no total.
+- **A request that fits is never turned away.** One is refused only after a full collection, with no garbage left and every release completed, so that each resource which still counts has a reachable view. If `make_room` succeeds, the amount fits.
+
+The proofs stop in three places.
+- They're about calls that return or fail. They don't show that a call ends, or that it never panics.
+- The claims on generic calls are proved for the types and closures that the demo and test/scale.stet use.
+- They don't cover what your tool does with a release. The compiler makes you complete or put back each one exactly once, and that it's still being closed is checked at run time. So is that a handle's object hasn't been collected.
 
 ## What's only tested
-- That a collection frees exactly the objects that it should, against a plain search (graph.tests).
-- That no reachable view loses its buffer, that each item comes back exactly once, and that a refusal leaves no garbage, on random scripts with a slow closer (tests/model.tests).
-- The choice of collection, and backing off (pacer.tests, ballast.tests).
+- That a young collection frees all that it should and no old object, when an object grows old, and what objects weigh, against a plain search (graph.tests).
+- That a collected object's handle never refers to anything again, and that an object keeps its value (graph.tests, tests/model.tests).
+- That `close_queued` and `make_room` hand each item to your closer once, that `make_room` says `CloseFirst` only while you hold a release, and which resources count as old. Random scripts check these, with a slow closer, and opens and closers that fail (tests/model.tests).
+- The order of the release queue, when to collect, which collection to choose, and backing off (ledger.tests, pacer.tests, ballast.tests).
