@@ -274,6 +274,9 @@ internal fn Graph.collect(edit self, scope: Scope) -> ignorable Swept {
   }
 
   @trace()
+
+  // So the sweep of a full collection keeps no garbage.
+  prove if scope is :full { @marks_only_reachable() }
   @prune_remembered()
   if scope is :full {
     @old_count = 0
@@ -283,6 +286,9 @@ internal fn Graph.collect(edit self, scope: Scope) -> ignorable Swept {
 
   proof same_view_counts(old self, self)
   swept = @sweep()
+
+  // A young collection adds no garbage to a heap that had none.
+  prove @has_only_freed(old self) and if @is_settled { @has_no_garbage() }
   proof reachable_is_in_use(self)
   swept
 }

@@ -149,7 +149,7 @@ spec fn with_link(nodes: [Node], index: Int, slot: Int, target: Int) -> [Node] {
 }
 
 proof fn reachable_is_in_use(graph: Graph) {
-  require graph.is_valid()
+  require graph.has_indexes() and graph.has_no_dangling_link()
   claim every index: Int {
     if reach.is_reachable(graph.nodes, index) { graph.is_in_use(index) }
   } by {
