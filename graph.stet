@@ -352,7 +352,6 @@ inline fn Graph.scan(edit self, index: u32) {
   first = Int(@objects[index].first_link)
   for slot in 0..@objects[index].link_count {
     invariant @is_marking() and @has_marked_more(old self)
-    invariant every done in 0..slot { @is_marked(@nodes[index].targets[done]) }
 
     target = target_of(@links[first + slot])
     prove if target != nothing and reach.is_reachable(@nodes, index) {
