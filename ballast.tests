@@ -332,6 +332,27 @@ test "at the limit, a young collection that found nothing isn't tried the next t
   expect heap.stats() is Stats { young_collections: 1, full_collections: 2, .. }
 }
 
+// Replaces a view with a crop of it.
+fn recrop(edit heap: Studio, view: Handle) -> Handle {
+  crop = heap.share(view, 0)
+  heap.drop(view)
+  crop
+}
+
+test "previews beside a panorama that's cropped again and again come back by young collections" {
+  var heap = Studio.new()
+  pixels = heap.add_kind("pixel bytes", 1000)
+  var panorama = load(edit heap, pixels, 900, "panorama")
+  for _ in 0..2000 {
+    panorama = recrop(edit heap, panorama)
+    heap.make_room(pixels, 10, (edit _name) => {})
+    heap.drop(load(edit heap, pixels, 10, "preview"))
+  }
+
+  // It takes two if the panorama is only held.
+  expect heap.stats().full_collections == 2
+}
+
 test "at the limit, a full collection that found nothing doubles the wait for the next" {
   var heap = Studio.new()
   pixels = heap.add_kind("pixel bytes", 1000, step: 50)
