@@ -1,0 +1,57 @@
+// Runs one random script in two ways that need the same resources for the same time, and checks
+// that they're collected alike.
+import ballast { Collector, Handle, Kind }
+import random
+
+// A script that keeps some buffers open, by one view each, while others come and go.
+type Script { heap: Collector<Int, Int>, pixels: Kind, kept: List<Handle> = [] }
+
+fn Script.new(step: Int) -> Script {
+  var heap = Collector<Int, Int>.new()
+  pixels = heap.add_kind("pixel bytes", 1000, step)
+  Script { heap, pixels }
+}
+
+fn Script.load(edit self, amount: Size, is_kept: Bool) {
+  // A refusal takes a new full collection only if something has been let go, as it is by a crop. So
+  // both ways let something go.
+  @heap.drop(@heap.allocate(0))
+
+  @heap.make_room(@pixels, amount, (edit _item) => {}) catch _ { return }
+  scan = @heap.request(@pixels, amount, 0, () => 0)
+  if is_kept { @kept.push(scan) } else { @heap.drop(scan) }
+}
+
+fn Script.close(edit self, at: Int) { @heap.close(@kept.remove(at)) }
+
+fn Script.recrop(edit self, at: Int) {
+  crop = @heap.share(@kept[at], 0)
+  @heap.drop(replace(edit @kept[at], crop))
+}
+
+test "which views keep a buffer open makes no difference to the schedule" (seed: u32) {
+  var rng = random.new(seed)
+  step = 1 + rng.below(200)
+  crop_odds = 1 + rng.below(4)
+  var holding = Script.new(step), cropping = Script.new(step)
+  for _ in 0..200 {
+    for at in 0..cropping.kept.size {
+      if rng.below(crop_odds) == 0 { cropping.recrop(at) }
+    }
+
+    if rng.below(30) == 0 and not holding.kept.is_empty() {
+      at = rng.below(holding.kept.size)
+      holding.close(at)
+      cropping.close(at)
+    }
+
+    is_kept = rng.below(15) == 0
+    amount: Size = rng.below(if is_kept { 900 } else { 60 })
+    holding.load(amount, is_kept)
+    cropping.load(amount, is_kept)
+
+    expect cropping.heap.stats().full_collections == holding.heap.stats().full_collections
+    expect cropping.heap.stats().young_collections == holding.heap.stats().young_collections
+    expect cropping.heap.usage(cropping.pixels).total == holding.heap.usage(holding.pixels).total
+  }
+}
