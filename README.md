@@ -54,7 +54,7 @@ If you close resources in the background, leave out `make_room`. Take from the q
 - A heap holds up to 2^31 - 1 objects, 2^32 - 1 links and 2^32 - 1 resources, and panics beyond that, as it would without memory.
 
 ## When it collects
-An object is young until it has survived two collections, and a resource until one of its views has. Each kind is paced separately, and so is the objects' own memory.
+An object or a resource is young until it has survived two collections. Each kind is paced separately, and so is the objects' own memory.
 
 | What has happened | Collection |
 |-|-|
@@ -88,4 +88,4 @@ The proofs stop in three places.
 - That a young collection frees all that it should and no old object, when an object grows old, and what objects weigh, against a plain search (graph.tests).
 - That a collected object's handle never refers to anything again, and that an object keeps its value (graph.tests, tests/model.tests).
 - That `close_queued` and `make_room` hand each item to your closer once, that `make_room` says `CloseFirst` only while you hold a release, and which resources count as old. Random scripts check these, with a slow closer, and opens and closers that fail (tests/model.tests).
-- The order of the release queue, when to collect, which collection to choose, and backing off (ledger.tests, pacer.tests, ballast.tests).
+- The order of the release queue, when to collect, which collection to choose, and backing off (ledger.tests, pacer.tests, ballast.tests), and that sharing a buffer changes none of that (tests/pacing.tests).

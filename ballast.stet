@@ -29,9 +29,9 @@ Kind is Equal
 // A kind's total is the sum of the other three amounts.
 pub data Usage {
   total: Size,
-  // Open, with only young views.
+  // Open, and has survived fewer than two collections.
   young: Size,
-  // Open, and one of its views has survived two collections.
+  // Open, and has survived two collections.
   old: Size,
   // In the release queue, or taken from it and not yet completed.
   releasing: Size,
@@ -434,7 +434,7 @@ fn Collector.run_collection(edit self, scope: Scope, cause: Cause) {
   }
 
   left = @ledger.accounts.map(load_of)
-  for id in swept.promoted { @ledger.promote(id) }
+  @ledger.age()
 
   for kind in 0..@pacers.size {
     freed = Load {

@@ -58,8 +58,8 @@ type Object {
 
 type LinkSlot { owner: u32, slot: u32 }
 
-// What a collection did. Each list has a resource's id once for each such view of it.
-pub data Swept { freed: Load, died: List<u32> = [], promoted: List<u32> = [] }
+// What a collection did. The list has a resource's id once for each view of it that died.
+pub data Swept { freed: Load, died: List<u32> = [] }
 
 pub type Graph {
   objects: List<Object>,
@@ -467,7 +467,6 @@ fn Graph.sweep(edit self) -> Swept {
     @old_count = kept
     @old_link_count = links_end
     if object.age is :old { continue }
-    if object.resource != no_resource { swept.promoted.push(object.resource) }
     object.age = :old
     @remember_new_targets(index)
   }

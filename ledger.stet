@@ -1,7 +1,7 @@
 // Counts the outside resources of each kind, and takes each one from open to released.
 
-// A resource is young until one of its views grows old. Either way it's open. It's closing once the
-// tool has taken it from the queue, and released when the tool says that it has closed it.
+// A resource is young until it has survived two collections. Either way it's open. It's closing
+// once the tool has taken it from the queue, and released when the tool says that it has closed it.
 pub table Stage | is_open: Bool | is_pending: Bool {
   young         | true          | false
   old           | true          | false
@@ -26,6 +26,10 @@ pub type Ledger {
   // How many resources, of all kinds, are queued or closing.
   pub readonly pending_count: Size = 0,
   vacant: List<u32> = [],
+  // The resources opened since the last collection, and those that have survived just one. Each
+  // has a view until the next collection, so its id can't be reused while it's listed.
+  newcomers: List<u32> = [],
+  survivors: List<u32> = [],
 }
   claim every kind, account in @accounts {
     account.total == unreleased_amount(@entries, kind) and account.total <= account.limit
@@ -154,11 +158,14 @@ pub fn Ledger.open(edit self, kind: Size, amount: Size) -> u32 {
   entry = Entry { kind, amount, views: 1, stage: :young }
   if @vacant.pop() is some(id) {
     @entries[id] = entry
+    @newcomers.push(id)
     return id
   }
 
+  id = u32(@entries.size)
   @entries.push(entry)
-  u32(@entries.size - 1)
+  @newcomers.push(id)
+  id
 }
 
 pub fn Ledger.add_view(edit self, id: u32) {
@@ -186,8 +193,23 @@ pub fn Ledger.remove_view(edit self, id: u32) {
   if is_vacant(@entries[id]) { @vacant.push(id) }
 }
 
-// Notes that one of the resource's views has grown old.
-pub fn Ledger.promote(edit self, id: u32) {
+// Notes that the open resources have survived a collection, once its dead views have been removed.
+// A resource doesn't go by its views' ages, since one that's passed from crop to crop would never
+// grow old, and would count against every young collection.
+pub fn Ledger.age(edit self) {
+  claim @keeps_viewed_stages(old self) and same_totals(old @accounts, @accounts)
+  claim every id, entry in old @entries {
+    @entries[id] == entry
+      or (entry.stage is :young and @entries[id] == Entry { ..entry, stage: :old })
+  }
+
+  while @survivors.pop() is some(id) { @promote(id) }
+  while @newcomers.pop() is some(id) {
+    if @entries[id].stage.is_open { @survivors.push(id) }
+  }
+}
+
+fn Ledger.promote(edit self, id: u32) {
   claim if old @entries[id].stage is :young {
     moved(old @entries, @entries, id, :old)
   } else {

@@ -39,14 +39,29 @@ test "a steady turnover of resources needs no more memory" {
   expect ledger.entries.size == 1
 }
 
-test "a resource's weight moves to the old side once, however many of its views grow old" {
+test "a resource's weight moves to the old side once, when it has survived two collections" {
+  var ledger = Ledger.new()
+  kind = ledger.add_kind(100)
+  ledger.add_view(ledger.open(kind, 60))
+  ledger.age()
+  _ = ledger.open(kind, 5)
+  ledger.age()
+  expect ledger.accounts[kind] == Account { limit: 100, total: 65, young: 5, old: 60 }
+  ledger.age()
+  expect ledger.accounts[kind] == Account { limit: 100, total: 65, young: 0, old: 65 }
+}
+
+test "a resource doesn't take on the age of the last one that had its id" {
   var ledger = Ledger.new()
   kind = ledger.add_kind(100)
   id = ledger.open(kind, 60)
-  _ = ledger.open(kind, 5)
-  ledger.promote(id)
-  ledger.promote(id)
-  expect ledger.accounts[kind] == Account { limit: 100, total: 65, young: 5, old: 60 }
+  for _ in 0..each(0..3) { ledger.age() }
+  ledger.remove_view(id)
+  ledger.age()
+  ledger.finish_release(ledger.start_release() else panic("its last view is gone"))
+  expect ledger.open(kind, 5) == id
+  ledger.age()
+  expect ledger.accounts[kind].young == 5
 }
 
 test "a resource that couldn't be closed waits behind the others" {

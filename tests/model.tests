@@ -6,21 +6,13 @@ import random
 // An object's value, and a resource's item, is its position in the record.
 type Studio = Collector<Int, Int>
 
-// How many collections had run when an object was made. A request may collect both before and after
-// it makes its view, and from outside those look the same, so there it can be one of two numbers.
+// How many collections had run when a resource was opened. A request may collect both before and
+// after that, and from outside those look the same, so there it can be one of two numbers.
 data Birth { earliest: Int, latest: Int }
 
-data Object { handle: Handle, holds: Int = 1, links: List<Int?>, resource: Int?, birth: Birth }
+data Object { handle: Handle, holds: Int = 1, links: List<Int?>, resource: Int? }
 
-data Resource {
-  kind: Int,
-  amount: Size,
-  is_closed: Bool = false,
-  releases: Int = 0,
-  // Whether a view has survived two collections, by its latest birth and by its earliest.
-  is_old: Bool = false,
-  may_be_old: Bool = false,
-}
+data Resource { kind: Int, amount: Size, birth: Birth, is_closed: Bool = false, releases: Int = 0 }
 
 data DiskError {}
 
@@ -54,16 +46,12 @@ fn Record.total(self, kind: Int) -> Int {
   @resources.filter(each => each.kind == kind and each.releases == 0).sum(each => Int(each.amount))
 }
 
-fn Record.add(edit self, handle: Handle, links: u32, resource: Int?, birth: Birth) {
-  @objects.push(Object { handle, links: List<Int?>.filled(links, none), resource, birth })
+fn Record.add(edit self, handle: Handle, links: u32, resource: Int?) {
+  @objects.push(Object { handle, links: List<Int?>.filled(links, none), resource })
 }
 
 fn collections(heap: Studio) -> Int {
   heap.stats().young_collections + heap.stats().full_collections
-}
-
-fn birth_now(heap: Studio) -> Birth {
-  Birth { earliest: collections(heap), latest: collections(heap) }
 }
 
 fn Record.note_release(edit self, id: Int) {
@@ -72,14 +60,10 @@ fn Record.note_release(edit self, id: Int) {
 }
 
 // A resource is open until it's closed or its last view is collected, and then it's releasing.
-fn expect_same_usage(heap: Studio, edit record: Record) {
+fn expect_same_usage(heap: Studio, record: Record) {
   var has_view = List.filled(record.resources.size, false)
   for object in record.objects {
-    if object.resource is some(id) and heap.has(object.handle) {
-      has_view[id] = true
-      if collections(heap) >= object.birth.latest + 2 { record.resources[id].is_old = true }
-      if collections(heap) >= object.birth.earliest + 2 { record.resources[id].may_be_old = true }
-    }
+    if object.resource is some(id) and heap.has(object.handle) { has_view[id] = true }
   }
 
   for index, kind in record.kinds {
@@ -87,8 +71,8 @@ fn expect_same_usage(heap: Studio, edit record: Record) {
     for id, resource in record.resources {
       if resource.kind != index or resource.is_closed or not has_view[id] { continue }
       open += resource.amount
-      if resource.is_old { old += resource.amount }
-      if resource.may_be_old { may_be_old += resource.amount }
+      if collections(heap) >= resource.birth.latest + 2 { old += resource.amount }
+      if collections(heap) >= resource.birth.earliest + 2 { may_be_old += resource.amount }
     }
 
     usage = heap.usage(kind)
@@ -98,8 +82,8 @@ fn expect_same_usage(heap: Studio, edit record: Record) {
   }
 }
 
-fn expect_same(heap: Studio, edit record: Record) {
-  expect_same_usage(heap, edit record)
+fn expect_same(heap: Studio, record: Record) {
+  expect_same_usage(heap, record)
 
   for at in record.reachable() {
     object = record.objects[at]
@@ -145,10 +129,10 @@ fn request(edit rng: random.Rng, edit heap: Studio, edit record: Record, links: 
   }
 
   expect fits and can_open and opened == 1
-  record.resources.push(Resource { kind, amount })
   latest = collections(heap)
   earliest = if record.paces_objects { max(before, latest - 1) } else { latest }
-  record.add(handle, links, id, Birth { earliest, latest })
+  record.resources.push(Resource { kind, amount, birth: Birth { earliest, latest } })
+  record.add(handle, links, id)
 }
 
 fn use_object(edit rng: random.Rng, edit heap: Studio, edit record: Record) {
@@ -167,14 +151,13 @@ fn use_object(edit rng: random.Rng, edit heap: Studio, edit record: Record) {
       if open_id is some(id) { record.resources[id].is_closed = true }
     }
     2..=3 => {
-      birth = birth_now(heap)
       view = heap.share(object.handle, record.objects.size, links: 1) catch _ {
         expect open_id is none
         return
       }
 
       expect open_id is not none
-      record.add(view, 1, open_id, birth)
+      record.add(view, 1, open_id)
     }
     4..=8 => if not object.links.is_empty() {
       slot = rng.below(object.links.size)
@@ -231,16 +214,13 @@ fn step(edit rng: random.Rng, edit heap: Studio, edit record: Record) {
   links = u32(rng.below(3))
   match rng.below(24) {
     0..=4 => request(edit rng, edit heap, edit record, links)
-    5..=6 => {
-      birth = birth_now(heap)
-      record.add(heap.allocate(record.objects.size, links), links, none, birth)
-    }
+    5..=6 => record.add(heap.allocate(record.objects.size, links), links, none)
     8 if rng.below(6) == 0 => close_all(edit heap, edit record)
     7 => heap.collect(if rng.below(4) == 0 { :full } else { :young })
     else => use_object(edit rng, edit heap, edit record)
   }
 
-  expect_same(heap, edit record)
+  expect_same(heap, record)
 }
 
 test "every rule holds through a random script with a slow closer" (seed: u32) {
@@ -255,7 +235,7 @@ test "every rule holds through a random script with a slow closer" (seed: u32) {
   for _ in 0..200 {
     if rng.below(10) == 0 {
       make_room(edit rng, edit heap, edit record, not closing.is_empty())
-      expect_same(heap, edit record)
+      expect_same(heap, record)
     }
 
     if rng.below(30) == 0 {
@@ -294,5 +274,5 @@ test "every rule holds through a random script with a slow closer" (seed: u32) {
   while heap.next_release() is some(release) { record.note_release(heap.complete(release)) }
   expect record.resources.all(resource => resource.releases == 1)
   expect record.objects.all(object => not heap.has(object.handle))
-  expect_same(heap, edit record)
+  expect_same(heap, record)
 }
