@@ -376,6 +376,19 @@ test "repeating a refused request doesn't repeat its full collection" {
   expect heap.stats() is Stats { young_collections: 0, full_collections: 1, .. }
 }
 
+test "filling an empty link, or setting one to what it was, doesn't repeat it either" {
+  var heap = Studio.new()
+  pixels = heap.add_kind("pixel bytes", 100)
+  album = heap.allocate(0, links: each(u32(1), u32(100)))
+  scan = load(edit heap, pixels, 100, "scan")
+  for n in 0..100 {
+    heap.set_link(album, n % heap.link_count(album), scan)
+    expect load(edit heap, pixels, 1, "more") fails Refused { .. }
+  }
+
+  expect heap.stats().full_collections == 1
+}
+
 test "a script that closes its own scans causes no collections" {
   var heap = Studio.new()
   pixels = heap.add_kind("pixel bytes", 1000, step: 50)
