@@ -21,6 +21,8 @@ data Record {
   paces_objects: Bool,
   objects: List<Object> = [],
   resources: List<Resource> = [],
+  // How many full collections had run when an object last lost its last hold, or a link to it.
+  fulls_at_let_go: Int = 0,
 }
 
 const limits: List<Size> = [40, 12]
@@ -53,6 +55,8 @@ fn Record.add(edit self, handle: Handle, links: u32, resource: Int?) {
 fn collections(heap: Studio) -> Int {
   heap.stats().young_collections + heap.stats().full_collections
 }
+
+fn Record.note_let_go(edit self, heap: Studio) { @fulls_at_let_go = heap.stats().full_collections }
 
 fn Record.note_release(edit self, id: Int) {
   expect not @is_in_use(id) and @resources[id].releases == 0
@@ -108,6 +112,9 @@ fn request(edit rng: random.Rng, edit heap: Studio, edit record: Record, links: 
   id = record.resources.size
   fits = record.total(kind) + amount <= limits[kind]
   before = collections(heap)
+  needs_no_collection = heap.stats().full_collections > record.fulls_at_let_go
+    or record.total(kind) - heap.usage(record.kinds[kind]).releasing + amount <= limits[kind]
+
   var opened = 0
   handle = heap.request(record.kinds[kind], amount, record.objects.size, () => {
     opened += 1
@@ -125,6 +132,7 @@ fn request(edit rng: random.Rng, edit heap: Studio, edit record: Record, links: 
 
     expect not fits and opened == 0 and (e is Refused { .. }) == not has_garbage
     expect (e is CloseFirst {}) == has_garbage
+    expect (collections(heap) == before) == needs_no_collection
     return
   }
 
@@ -163,11 +171,16 @@ fn use_object(edit rng: random.Rng, edit heap: Studio, edit record: Record) {
       slot = rng.below(object.links.size)
       target = reachable.get(rng.below(reachable.size + 1))
       heap.set_link(object.handle, slot, target.map(other => record.objects[other].handle))
+      if object.links[slot] is not none and object.links[slot] != target {
+        record.note_let_go(heap)
+      }
+
       record.objects[at].links[slot] = target
     }
     else => if object.holds > 0 {
       heap.drop(object.handle)
       record.objects[at].holds -= 1
+      if record.objects[at].holds == 0 { record.note_let_go(heap) }
     }
   }
 }
