@@ -225,14 +225,16 @@ internal fn Graph.set_link(edit self, from: Handle, slot: Int, to: Handle?) {
   require @has(from), 0 <= slot < @link_count(from)
   require if to is some(target) { @has(target) }
   proved require @is_valid()
-  claim @is_valid() and not @is_settled
+  claim @is_valid()
   claim @has_changed_only_link(old self, from, slot, to)
 
   index = to?.index else nothing
   at = @objects[from.index].first_link + slot
+  replaced = target_of(@links[at])
+  if replaced != nothing and replaced != index { @is_settled = false }
   @links[at] = index | (@links[at] & remembered_bit)
-  @is_settled = false
   @nodes = proof_only(with_link(@nodes, from.index, slot, index))
+  prove if @is_settled { @has_no_garbage() } by { reach.stays_reachable(old @nodes, @nodes) }
   if @objects[from.index].age is :old and @objects[index].age is not :old {
     @remember(LinkSlot { owner: from.index, slot: u32(slot) })
   }

@@ -93,7 +93,9 @@ proof fn closed_has_within(nodes: [Node], set: [Bool], index: Int, steps: Int) {
 pub spec fn lets_nothing_go(before: [Node], after: [Node]) -> Bool {
   before.size <= after.size and every index, node in before {
     if is_reachable(before, index) {
-      after[index].targets == node.targets and if node.is_held { after[index].is_held }
+      (if node.is_held { after[index].is_held })
+        and after[index].targets.size == node.targets.size
+        and every slot, to in node.targets { to == 0 or after[index].targets[slot] == to }
     }
   }
 }
