@@ -125,6 +125,11 @@ pub unique type Collector<Value: Plain, Item: Owned> {
     keeps_items(old @items, @items)
   }
 
+  // A kind keeps the limit that it was added with.
+  claim every pub method except [value, item] {
+    ledger.keeps_limits(old @ledger.accounts, @ledger.accounts)
+  }
+
 // The objects themselves bring on a young collection after about heap_step bytes of new ones.
 pub fn Collector.new(heap_step: Step = 1 << 20) -> Collector<Value, Item> {
   Collector {
@@ -142,6 +147,8 @@ pub fn Collector.new(heap_step: Step = 1 << 20) -> Collector<Value, Item> {
 // The step is how much may build up before a young collection, while those are paying off. By
 // default it's a sixteenth of the limit.
 pub fn Collector.add_kind(edit self, take name: Text, limit: Size, step: Step? = none) -> Kind {
+  claim @limit(result) == limit and result.index == old @ledger.accounts.size
+
   @pacers.push(Pacer.new(step else max(limit / steps_per_limit, 1), limit))
   @kind_names.push(name)
   Kind { index: @ledger.add_kind(limit) }
@@ -231,6 +238,7 @@ pub fn Collector.link_count(self, handle: Handle) -> u32 { @graph.link_count(han
 // Reads a link. This doesn't hold its target.
 pub fn Collector.link(self, from: Handle, slot: Int) -> Handle? {
   claim if @is_reachable(from) and result is some(to) { @is_reachable(to) }
+  claim (result?.index else 0) == @graph.nodes[from.index].targets[slot]
 
   @graph.link(from, slot)
 }
@@ -252,11 +260,8 @@ pub fn Collector.request<Value: Plain, Item: Owned, E>(
   open: fn() -> Item fails E,
   links: u32 = 0,
 ) -> Handle fails CloseFirst | Refused | E {
-  claim if fails Refused {
-    @is_exhausted() and @ledger.shortfall(kind.index, amount) > 0
-  }
-
-  claim if fails CloseFirst { @ledger.shortfall(kind.index, amount) > 0 }
+  claim if fails Refused { @is_exhausted() and not @has_room(kind, amount) }
+  claim if fails CloseFirst(_) { not @has_room(kind, amount) }
   claim if succeeds { @is_held_once(result) and @item(result) is not none }
   claim @total(kind) == (old self).total(kind) + if succeeds { amount } else { 0 }
   claim if fails { ledger.same_totals(old @ledger.accounts, @ledger.accounts) }
@@ -291,11 +296,8 @@ pub fn Collector.make_room<Value: Plain, Item: Owned, E>(
   amount: Size,
   close: fn(edit Item) fails E,
 ) fails CloseFirst | Refused | E {
-  claim if fails Refused {
-    @is_exhausted() and @ledger.shortfall(kind.index, amount) > 0
-  }
-
-  claim if succeeds { @ledger.shortfall(kind.index, amount) <= 0 }
+  claim if fails Refused { @is_exhausted() and not @has_room(kind, amount) }
+  claim if succeeds { @has_room(kind, amount) }
 
   // Asking twice is enough, since the first time either queued enough or ran a full collection.
   @collect_for(kind.index, amount) catch CloseFirst {} {
@@ -545,6 +547,13 @@ spec fn keeps_items<Item: Exact>(before: [Item?], after: [Item?]) -> Bool {
 }
 
 spec fn Collector.total(self, kind: Kind) -> Int { @ledger.accounts[kind.index].total }
+
+spec fn Collector.limit(self, kind: Kind) -> Int { @ledger.accounts[kind.index].limit }
+
+// This doesn't call shortfall, which is what the code decides by.
+spec fn Collector.has_room(self, kind: Kind, amount: Size) -> Bool {
+  @total(kind) + amount <= @limit(kind)
+}
 
 // Every object is reachable, and every open resource has a reachable view.
 spec fn Collector.has_no_garbage(self) -> Bool {

@@ -89,6 +89,10 @@ pub spec fn Ledger.keeps_viewed_stages(self, before: Ledger) -> Bool {
   }
 }
 
+pub spec fn keeps_limits(before: [Account], after: [Account]) -> Bool {
+  before.size <= after.size and every kind, account in before { after[kind].limit == account.limit }
+}
+
 pub spec fn same_totals(before: [Account], after: [Account]) -> Bool {
   after.size == before.size and every kind, account in before {
     after[kind].total == account.total and after[kind].limit == account.limit
