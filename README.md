@@ -49,6 +49,8 @@ If you close resources in the background, leave out `make_room`. Take from the q
 
 - Any call that makes an object or makes room may collect, so hold what you'll use afterward. Using a collected object's handle panics.
 - A handle inside a value or an item keeps nothing alive. Use a link.
+- Keep values small. An object weighs the same whatever its value, so put anything large in a resource.
+- `close_queued` and `make_room` stop at your closer's first failure, even if the amount fits, and meet that resource again on the next call. To give up on a resource, have your closer return normally.
 - Use a handle, a kind or a release only with the collector that it came from. Nothing checks this.
 - Dropping a collector doesn't call your closer. Call `close_all` and `close_queued` first.
 - A heap holds up to 2^31 - 1 objects, 2^32 - 1 links and 2^32 - 1 resources, and panics beyond that, as it would without memory.
@@ -66,7 +68,7 @@ An object or a resource is young until it has survived two collections. Each kin
 
 A collection that recovers less than a quarter of what had built up doubles the wait for the next one like it, and a better one halves it again. The young allowance can grow as far as the limit, and the wait for a full collection to four times its usual length.
 
-On one core, test/scale.stet takes about 20 ns to make and collect a short-lived object, and 160 ns for a scan with a crop beside a million old objects. A full collection stops the caller for about 70 ns an object, in a randomly linked heap of five million.
+On one core, test/scale.stet takes about 20 ns to make and collect a short-lived object, and 160 ns for a scan with a crop beside a million old objects. A full collection stops the caller for about 70 ns an object, in a randomly linked heap of five million. The figure for a scan is with no old scan open. If one is, full collections keep coming, by the table's third row, however large the heap is.
 
 ## What's proved
 An object is *reachable* if it's held, or a chain of links leads to it from one that is (reach.stet).
@@ -87,5 +89,5 @@ The proofs stop in three places.
 ## What's only tested
 - That a young collection frees all that it should and no old object, when an object grows old, and what objects weigh, against a plain search (graph.tests).
 - That a collected object's handle never refers to anything again, and that an object keeps its value (graph.tests, tests/model.tests).
-- That `close_queued` and `make_room` hand each item to your closer once, that `make_room` says `CloseFirst` only while you hold a release, and which resources count as old. Random scripts check these, with a slow closer, and opens and closers that fail (tests/model.tests).
+- That `request` calls `open` once, and only if there's room, that `close_queued` and `make_room` hand each item to your closer once, that `make_room` says `CloseFirst` only while you hold a release, that a request which doesn't fit collects only if that could help, and which resources count as old. Random scripts check these, with a slow closer, and opens and closers that fail (tests/model.tests).
 - The order of the release queue, when to collect, which collection to choose, and backing off (ledger.tests, pacer.tests, ballast.tests), and that sharing a buffer changes none of that (tests/pacing.tests).

@@ -71,9 +71,10 @@ NotOpen is Shown {
 // What brought on a collection.
 type Cause = caller | heap | resources(Size)
 
-// Each object has a Value, such as a crop's rectangle. It's plain so that nothing heavy can hide in
-// it. A handle in a Value or an Item keeps nothing alive, so use a link for that. Each resource has
-// an Item, which is the buffer or the file, or whatever you need in order to close it.
+// Each object has a Value, such as a crop's rectangle. It's plain so that it can't own a buffer,
+// and it isn't weighed, so keep it small. A handle in a Value or an Item keeps nothing alive, so
+// use a link for that. Each resource has an Item, which is the buffer or the file, or whatever you
+// need in order to close it.
 //
 // Apart from has, a method that's given the handle of a collected object panics. A collector is
 // unique, because a copy of it would release each resource a second time.
