@@ -427,6 +427,7 @@ fn Collector.run_collection(edit self, scope: Scope, cause: Cause) {
   // Deaths go in before promotions, so that what was freed can be told from what only grew old.
   before = @ledger.accounts.map(load_of)
   for at, id in swept.died {
+    // A resource that still has a view stays as it was.
     invariant @ledger.keeps_viewed_stages(old @ledger)
     invariant every other in 0..graph.no_resource {
       @ledger.views(other) + swept.died[..at].count(each => each == other)

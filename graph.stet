@@ -353,6 +353,7 @@ inline fn Graph.scan(edit self, index: u32) {
 
   first = Int(@objects[index].first_link)
   for slot in 0..@objects[index].link_count {
+    // Each target that gets marked is left waiting to be scanned in its turn.
     invariant @is_marking() and @has_marked_more(old self)
 
     target = target_of(@links[first + slot])
