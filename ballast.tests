@@ -164,6 +164,26 @@ test "a resource that fails to close still counts, and is offered again" {
   expect heap.usage(files).total == 2 and drain(edit heap) == ["idle", "busy"]
 }
 
+data Locked { name: Text }
+
+// Removes any file that isn't stuck, and lists every attempt.
+type Remover { stuck: List<Text>, tried: List<Text> = [] }
+
+fn Remover.remove(edit self, name: Str) {
+  @tried.push(name)
+  if @stuck.has(name) { fail Locked { name } }
+}
+
+test "close_queued gets past stuck files, and then fails with the first one's failure" {
+  var heap = Studio.new(), remover = Remover { stuck: ["A", "C"] }
+  files = heap.add_kind("scratch files", 100)
+  for name in ["A", "B", "C", "D"] { _ = load(edit heap, files, 1, name) }
+  heap.close_all()
+  expect heap.close_queued((edit name) => remover.remove(name)) fails Locked { name: "A" }
+  expect remover.tried == ["A", "B", "C", "D"] and heap.usage(files).total == 2
+  expect drain(edit heap) == ["A", "C"]
+}
+
 unique type Descriptor { number: Int }
 
 test "an item may be a value that can't be copied" {
