@@ -12,9 +12,22 @@ data Birth { earliest: Int, latest: Int }
 
 data Object { handle: Handle, holds: Int = 1, links: List<Int?>, resource: Int? }
 
-data Resource { kind: Int, amount: Size, birth: Birth, is_closed: Bool = false, releases: Int = 0 }
+data Resource {
+  kind: Int,
+  amount: Size,
+  birth: Birth,
+  is_closed: Bool = false,
+  // It's been taken from the queue, and hasn't been put back.
+  is_taken: Bool = false,
+  releases: Int = 0,
+}
 
 data DiskError {}
+
+data Locked { id: Int }
+
+// What the closer was given during one call, and which of those it failed on.
+data Attempts { tried: List<Int> = [], failed: List<Int> = [] }
 
 data Record {
   kinds: List<Kind>,
@@ -23,6 +36,8 @@ data Record {
   resources: List<Resource> = [],
   // How many full collections had run when an object last lost its last hold, or a link to it.
   fulls_at_let_go: Int = 0,
+  // The queued resources that have been put back, in the order that they have to come out again.
+  returned: List<Int> = [],
 }
 
 const limits: List<Size> = [40, 12]
@@ -63,13 +78,37 @@ fn Record.note_release(edit self, id: Int) {
   @resources[id].releases += 1
 }
 
-// A resource is open until it's closed or its last view is collected, and then it's releasing.
-fn expect_same_usage(heap: Studio, record: Record) {
-  var has_view = List.filled(record.resources.size, false)
-  for object in record.objects {
+fn Record.note_taken(edit self, id: Int) {
+  expect not @is_in_use(id) and not @resources[id].is_taken
+  @resources[id].is_taken = true
+  if @returned.has(id) { expect @returned.remove(0) == id }
+}
+
+fn Record.note_put_back(edit self, id: Int) {
+  @resources[id].is_taken = false
+  @returned.push(id)
+}
+
+// Whether each resource has a view that hasn't been collected.
+fn Record.viewed(self, heap: Studio) -> List<Bool> {
+  var has_view = List.filled(@resources.size, false)
+  for object in @objects {
     if object.resource is some(id) and heap.has(object.handle) { has_view[id] = true }
   }
 
+  has_view
+}
+
+fn Record.queued(self, heap: Studio) -> List<Int> {
+  has_view = @viewed(heap)
+  List.filled_by(@resources.size, id => id).filter(id => {
+    not @resources[id].is_taken and (@resources[id].is_closed or not has_view[id])
+  })
+}
+
+// A resource is open until it's closed or its last view is collected, and then it's releasing.
+fn expect_same_usage(heap: Studio, record: Record) {
+  has_view = record.viewed(heap)
   for index, kind in record.kinds {
     var open = 0, old = 0, may_be_old = 0
     for id, resource in record.resources {
@@ -185,11 +224,34 @@ fn use_object(edit rng: random.Rng, edit heap: Studio, edit record: Record) {
   }
 }
 
-// A closer that sometimes fails.
-fn Record.close(edit self, edit rng: random.Rng, id: Int) {
-  expect not @is_in_use(id) and @resources[id].releases == 0
-  if rng.below(6) == 0 { fail DiskError {} }
+// A closer that sometimes fails, and usually fails again on a resource that was put back.
+fn Record.close(edit self, edit rng: random.Rng, edit attempts: Attempts, id: Int) {
+  is_locked = rng.below(6) < if @returned.has(id) { 4 } else { 1 }
+  @note_taken(id)
+  attempts.tried.push(id)
+  if is_locked {
+    @note_put_back(id)
+    attempts.failed.push(id)
+    fail Locked { id }
+  }
+
   @note_release(id)
+}
+
+// No resource was tried twice, and none is left in the queue untried.
+fn expect_each_tried_once(heap: Studio, record: Record, attempts: Attempts) {
+  expect Set.of(attempts.tried).size == attempts.tried.size
+  expect record.queued(heap) == attempts.failed.sorted()
+}
+
+fn close_queued(edit rng: random.Rng, edit heap: Studio, edit record: Record) {
+  var attempts = Attempts {}, reported: Int? = none
+  heap.close_queued((edit id) => record.close(edit rng, edit attempts, id)) catch e {
+    reported = e.id
+  }
+
+  expect_each_tried_once(heap, record, attempts)
+  expect reported == attempts.failed.first()
 }
 
 // Unless a release is still out or the closer fails, make_room fails only if what's really in use
@@ -203,8 +265,9 @@ fn make_room(edit rng: random.Rng, edit heap: Studio, edit record: Record, is_cl
   }
 
   target = record.kinds[kind]
-  heap.make_room(target, amount, (edit id) => record.close(edit rng, id)) catch e {
-    if e is DiskError {} { return }
+  var attempts = Attempts {}
+  heap.make_room(target, amount, (edit id) => record.close(edit rng, edit attempts, id)) catch e {
+    if e is Locked { .. } { return }
     if is_closing {
       expect e is CloseFirst {} and record.total(kind) + amount > limits[kind]
     } else {
@@ -251,17 +314,19 @@ test "every rule holds through a random script with a slow closer" (seed: u32) {
       expect_same(heap, record)
     }
 
-    if rng.below(30) == 0 {
-      heap.close_queued((edit id) => record.close(edit rng, id)) catch DiskError {} {}
-    }
+    if rng.below(30) == 0 { close_queued(edit rng, edit heap, edit record) }
 
     step(edit rng, edit heap, edit record)
-    if rng.below(3) == 0 and heap.next_release() is some(release) { closing.push(release) }
+    if rng.below(3) == 0 and heap.next_release() is some(release) {
+      record.note_taken(release.item)
+      closing.push(release)
+    }
 
     // Releases end in any order, and some have to be tried again.
     if rng.below(3) == 0 and not closing.is_empty() {
       release = closing.remove(rng.below(closing.size))
       if rng.below(5) == 0 {
+        record.note_put_back(release.item)
         heap.put_back(release)
       } else {
         record.note_release(heap.complete(release))
