@@ -41,7 +41,7 @@ An object lives while it's held, or while links lead to it from one that is. A n
 | `make_room(kind, amount, close)` | Collects and closes what's needed for that request, or fails with `Refused`. |
 | `share(view, value, links)`, `item(view)` | Make another view of a resource, and get at the resource. |
 | `close(view)`, `close_all()` | Queue one resource now, for all its views, or every resource. |
-| `close_queued(close)` | Closes everything in the release queue. |
+| `close_queued(close)` | Tries each queued resource once, in order. Those that your closer fails on stay queued, and it then fails with the first failure. |
 | `next_release()`, `complete(release)`, `put_back(release)` | Work through the queue one at a time, if closing is slow. |
 | `collect(scope)`, `usage(kind)`, `stats()` | Collect now, and see how things stand. |
 
@@ -50,7 +50,7 @@ If you close resources in the background, leave out `make_room`. Take from the q
 - Any call that makes an object or makes room may collect, so hold what you'll use afterward. Using a collected object's handle panics.
 - A handle inside a value or an item keeps nothing alive. Use a link.
 - Keep values small. An object weighs the same whatever its value, so put anything large in a resource.
-- `close_queued` and `make_room` stop at your closer's first failure, even if the amount fits, and meet that resource again on the next call. To give up on a resource, have your closer return normally.
+- `make_room` passes on your closer's failure, even if the amount fits, and meets that resource again on the next call. To give up on a resource, have your closer return normally.
 - Use a handle, a kind or a release only with the collector that it came from. Nothing checks this.
 - Dropping a collector doesn't call your closer. Call `close_all` and `close_queued` first.
 - A heap holds up to 2^31 - 1 objects, 2^32 - 1 links and 2^32 - 1 resources, and panics beyond that, as it would without memory.

@@ -483,8 +483,8 @@ pub fn Collector.put_back(edit self, take release: Release<Item>) {
   @items[id] = item
 }
 
-// Passes each queued resource to close, and completes it. If close fails, that resource is put back
-// and the failure is passed on.
+// Passes each queued resource to close once, in order, and completes it. Those that close fails on
+// are put back, and the first failure is passed on once all have been tried.
 pub fn Collector.close_queued<Value: Plain, Item: Owned, E>(edit self, close: fn(edit Item) fails E)
     fails E {
   claim if succeeds { @ledger.queue.is_empty() }
@@ -492,19 +492,23 @@ pub fn Collector.close_queued<Value: Plain, Item: Owned, E>(edit self, close: fn
   claim @keeps_open(old self) and identical(@graph, old @graph)
   claim ledger.totals_only_fell(old @ledger.accounts, @ledger.accounts)
 
-  while @next_release() is some(next) {
+  var first_failure: E? = none
+  for _ in 0..@ledger.queue.size {
     invariant ledger.totals_only_fell(old @ledger.accounts, @ledger.accounts)
     invariant ledger.has_only_released(old @ledger.entries, @ledger.entries)
     invariant @keeps_open(old self)
 
-    var release = next
+    var release = @next_release() else panic("each pass takes only one from the queue")
     close(edit release.item) catch e {
       @put_back(release)
-      fail e
+      if first_failure is none { first_failure = e }
+      continue
     }
 
     _ = @complete(release)
   }
+
+  if take first_failure is some(e) { fail e }
 }
 
 // The claims above are written in terms of these definitions.

@@ -161,7 +161,7 @@ test "a resource that fails to close still counts, and is offered again" {
     fail DiskError {}
   }) fails DiskError {}
 
-  expect heap.usage(files).total == 2 and drain(edit heap) == ["idle", "busy"]
+  expect heap.usage(files).total == 1 and drain(edit heap) == ["busy"]
 }
 
 data Locked { name: Text }
