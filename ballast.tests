@@ -184,6 +184,30 @@ test "close_queued gets past stuck files, and then fails with the first one's fa
   expect drain(edit heap) == ["A", "C"]
 }
 
+// Takes the next release, fails to close it, and returns its name.
+fn put_back_next(edit heap: Studio) -> Text {
+  release = heap.next_release() else panic("the queue is empty")
+  name = copy release.item
+  heap.put_back(release)
+  name
+}
+
+test "a request doesn't count on a file that was put back" {
+  var heap = Studio.new()
+  files = heap.add_kind("scratch files", 2, step: 2)
+  a = load(edit heap, files, 1, "A")
+  heap.drop(load(edit heap, files, 1, "B"))
+  heap.close(a)
+  expect put_back_next(edit heap) == "A"
+  expect load(edit heap, files, 1, "C") fails CloseFirst {}
+  expect heap.stats() is Stats { young_collections: 1, full_collections: 0, .. }
+
+  expect put_back_next(edit heap) == "A"
+  expect heap.complete(heap.next_release() else panic("B is dead")) == "B"
+  expect load(edit heap, files, 1, "C") succeeds
+  expect heap.usage(files).total == 2 and drain(edit heap) == ["A"]
+}
+
 unique type Descriptor { number: Int }
 
 test "an item may be a value that can't be copied" {
