@@ -19,6 +19,8 @@ data Resource {
   is_closed: Bool = false,
   // It's been taken from the queue, and hasn't been put back.
   is_taken: Bool = false,
+  // It's been put back at least once.
+  is_stuck: Bool = false,
   releases: Int = 0,
 }
 
@@ -63,6 +65,31 @@ fn Record.total(self, kind: Int) -> Int {
   @resources.filter(each => each.kind == kind and each.releases == 0).sum(each => Int(each.amount))
 }
 
+fn Record.in_use(self, kind: Int) -> Int {
+  var amount = 0
+  for id, resource in @resources {
+    if resource.kind == kind and @is_in_use(id) { amount += resource.amount }
+  }
+
+  amount
+}
+
+fn Record.stuck(self, kind: Int) -> Int {
+  @resources
+    .filter(each => each.kind == kind and each.is_stuck and each.releases == 0)
+    .sum(each => Int(each.amount))
+}
+
+// Whether the amount would fit if all the garbage were released, apart from what's stuck.
+fn Record.could_fit(self, kind: Int, amount: Size) -> Bool {
+  @in_use(kind) + @stuck(kind) + amount <= limits[kind]
+}
+
+// Whether it will fit once the releases so far are completed, apart from what's stuck.
+fn Record.will_fit(self, heap: Studio, kind: Int, amount: Size) -> Bool {
+  @total(kind) - heap.usage(@kinds[kind]).releasing + @stuck(kind) + amount <= limits[kind]
+}
+
 fn Record.add(edit self, handle: Handle, links: u32, resource: Int?) {
   @objects.push(Object { handle, links: List<Int?>.filled(links, none), resource })
 }
@@ -86,6 +113,7 @@ fn Record.note_taken(edit self, id: Int) {
 
 fn Record.note_put_back(edit self, id: Int) {
   @resources[id].is_taken = false
+  @resources[id].is_stuck = true
   @returned.push(id)
 }
 
@@ -151,8 +179,8 @@ fn request(edit rng: random.Rng, edit heap: Studio, edit record: Record, links: 
   id = record.resources.size
   fits = record.total(kind) + amount <= limits[kind]
   before = collections(heap)
-  needs_no_collection = heap.stats().full_collections > record.fulls_at_let_go
-    or record.total(kind) - heap.usage(record.kinds[kind]).releasing + amount <= limits[kind]
+  needs_no_collection =
+    heap.stats().full_collections > record.fulls_at_let_go or record.will_fit(heap, kind, amount)
 
   var opened = 0
   handle = heap.request(record.kinds[kind], amount, record.objects.size, () => {
@@ -172,6 +200,9 @@ fn request(edit rng: random.Rng, edit heap: Studio, edit record: Record, links: 
     expect not fits and opened == 0 and (e is Refused { .. }) == not has_garbage
     expect (e is CloseFirst {}) == has_garbage
     expect (collections(heap) == before) == needs_no_collection
+
+    // If there's room to be had, the tool gets it by closing what it can.
+    expect record.will_fit(heap, kind, amount) == record.could_fit(kind, amount)
     return
   }
 
@@ -259,11 +290,6 @@ fn close_queued(edit rng: random.Rng, edit heap: Studio, edit record: Record) {
 fn make_room(edit rng: random.Rng, edit heap: Studio, edit record: Record, is_closing: Bool) {
   kind = rng.below(2)
   amount: Size = rng.below(14)
-  var in_use = 0
-  for id, resource in record.resources {
-    if resource.kind == kind and record.is_in_use(id) { in_use += resource.amount }
-  }
-
   target = record.kinds[kind]
   var attempts = Attempts {}
   heap.make_room(target, amount, (edit id) => record.close(edit rng, edit attempts, id)) catch e {
@@ -271,7 +297,7 @@ fn make_room(edit rng: random.Rng, edit heap: Studio, edit record: Record, is_cl
     if is_closing {
       expect e is CloseFirst {} and record.total(kind) + amount > limits[kind]
     } else {
-      expect e is Refused { .. } and in_use + amount > limits[kind]
+      expect e is Refused { .. } and record.in_use(kind) + amount > limits[kind]
     }
 
     return
