@@ -20,8 +20,8 @@
 ## Other rules
 - A resource has one kind and one amount for life. To count a file's bytes and its descriptor, link two resources.
 - An object whose resource was closed lives on, with its value and links. It has no item, and sharing it fails with `NotOpen`.
-- Releases come out in the order they were queued. One that's put back, or whose closer fails, goes to the back and still counts.
-- A request that doesn't fit collects nothing if the pending releases already cover it, or if nothing has been let go since the last full collection. An object is let go when its last hold is dropped, or a link to it is cleared or replaced.
+- Releases come out in the order they were queued. One that's put back, or whose closer fails, goes to the back and still counts. It's stuck from then until it's completed, even while you've taken it to try again.
+- A request that doesn't fit collects nothing if the pending releases that aren't stuck already cover it, or if nothing has been let go since the last full collection. An object is let go when its last hold is dropped, or a link to it is cleared or replaced.
 - A kind's pressure is looked at only when that kind is requested or made room for, and before the new amount counts.
 - Closing a resource by hand takes its pressure away, so it brings on no collection.
 - A poor collection makes only the kind that asked for it back off. A good one counts for every kind that it helped.

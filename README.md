@@ -47,6 +47,8 @@ An object lives while it's held, or while links lead to it from one that is. A n
 
 If you close resources in the background, leave out `make_room`. Take from the queue as you go, and when a request fails with `CloseFirst`, complete the releases and ask again. A resource counts against its limit until it's completed.
 
+A resource is *stuck* once your closer has failed on it, or you've put it back. `request` and `make_room` then collect as if its room weren't coming. It's still an unfinished release, so a request that doesn't fit gets `CloseFirst`, and never `Refused`.
+
 - Any call that makes an object or makes room may collect, so hold what you'll use afterward. Using a collected object's handle panics.
 - A handle inside a value or an item keeps nothing alive. Use a link.
 - Keep values small. An object weighs the same whatever its value, so put anything large in a resource.

@@ -339,10 +339,10 @@ fn Collector.collect_for(edit self, kind: Size, amount: Size) fails CloseFirst |
   fail Refused { kind_name: @kind_names[kind], amount, in_use: account.total, limit: account.limit }
 }
 
-// How much a collection would have to find for this amount to fit. It's none if the pending
-// releases are enough, or if there's nothing to find.
+// How much a collection would have to find for this amount to fit. It's none if the releases
+// that aren't stuck are enough, or if there's nothing to find.
 fn Collector.needed_from_collection(self, kind: Size, amount: Size) -> Int? {
-  needed = @ledger.shortfall(kind, amount) - @ledger.accounts[kind].pending()
+  needed = @ledger.shortfall(kind, amount) - @ledger.accounts[kind].coming()
   if needed > 0 and not @graph.is_settled { needed } else { none }
 }
 
@@ -475,6 +475,7 @@ pub fn Collector.complete(edit self, take release: Release<Item>) -> Item {
 }
 
 // Says that you couldn't close the resource. It goes to the back of the queue, and still counts.
+// From now on it's stuck, so no request relies on the room that it would give.
 pub fn Collector.put_back(edit self, take release: Release<Item>) {
   claim identical(@items[old release.id], some(old release.item))
 
@@ -488,14 +489,14 @@ pub fn Collector.put_back(edit self, take release: Release<Item>) {
 pub fn Collector.close_queued<Value: Plain, Item: Owned, E>(edit self, close: fn(edit Item) fails E)
     fails E {
   claim if succeeds { @ledger.queue.is_empty() }
-  claim ledger.has_only_released(old @ledger.entries, @ledger.entries)
+  claim ledger.has_only_tried(old @ledger.entries, @ledger.entries)
   claim @keeps_open(old self) and identical(@graph, old @graph)
   claim ledger.totals_only_fell(old @ledger.accounts, @ledger.accounts)
 
   var first_failure: E? = none
   for _ in 0..@ledger.queue.size {
     invariant ledger.totals_only_fell(old @ledger.accounts, @ledger.accounts)
-    invariant ledger.has_only_released(old @ledger.entries, @ledger.entries)
+    invariant ledger.has_only_tried(old @ledger.entries, @ledger.entries)
     invariant @keeps_open(old self)
 
     var release = @next_release() else panic("each pass takes only one from the queue")

@@ -208,6 +208,20 @@ test "a request doesn't count on a file that was put back" {
   expect heap.usage(files).total == 2 and drain(edit heap) == ["A"]
 }
 
+test "a stuck file isn't counted on while it's tried again, or in choosing the collection" {
+  var heap = Studio.new()
+  files = heap.add_kind("scratch files", 3, step: 3)
+  heap.close(load(edit heap, files, 2, "stuck"))
+  heap.drop(load(edit heap, files, 1, "young"))
+  _ = put_back_next(edit heap)
+  retry = heap.next_release() else panic("it was put back")
+
+  // The young file alone couldn't cover this.
+  heap.make_room(files, 3, (edit _name) => {}) catch _ {}
+  expect heap.complete(retry) == "stuck"
+  expect heap.stats() is Stats { young_collections: 0, full_collections: 1, .. }
+}
+
 unique type Descriptor { number: Int }
 
 test "an item may be a value that can't be copied" {

@@ -10,12 +10,17 @@ pub table Stage | is_open: Bool | is_pending: Bool {
   released      | false         | false
 }
 
-pub data Entry { kind: Size, amount: Size, views: Size, stage: Stage }
+// A resource is stuck from when it's first put back until it's released, even while it's being
+// tried again.
+pub data Entry { kind: Size, amount: Size, views: Size, stage: Stage, is_stuck: Bool = false }
 
-pub data Account { limit: Size, total: Size = 0, young: Size = 0, old: Size = 0 }
+pub data Account { limit: Size, total: Size = 0, young: Size = 0, old: Size = 0, stuck: Size = 0 }
 
 // The amount that's queued or closing.
 pub fn Account.pending(self) -> Int { @total - @young - @old }
+
+// The room that's expected back. A stuck resource may never give its own.
+pub fn Account.coming(self) -> Int { @pending() - @stuck }
 
 // A resource's id is its index in entries. An id is reused once the resource has been released and
 // has no views left.
@@ -39,6 +44,11 @@ pub type Ledger {
   claim every kind, account in @accounts {
     account.young == amount_at(@entries, kind, :young)
       and account.old == amount_at(@entries, kind, :old)
+  }
+
+  claim every kind, account in @accounts { account.stuck == stuck_amount(@entries, kind) }
+  claim every entry in @entries {
+    if entry.is_stuck { entry.stage.is_pending }
   }
 
   claim @pending_count == @entries.count(entry => entry.stage.is_pending)
@@ -75,6 +85,10 @@ pub spec fn amount_at(entries: [Entry], kind: Int, stage: Stage) -> Int {
 
 pub spec fn pending_amount(entries: [Entry], kind: Int) -> Int {
   entries.sum(entry => if entry.kind == kind and entry.stage.is_pending { entry.amount } else { 0 })
+}
+
+pub spec fn stuck_amount(entries: [Entry], kind: Int) -> Int {
+  entries.sum(entry => if entry.kind == kind and entry.is_stuck { entry.amount } else { 0 })
 }
 
 pub spec fn Ledger.views(self, id: Int) -> Int {
@@ -115,7 +129,20 @@ spec fn others_kept(before: [Entry], after: [Entry], id: Int) -> Bool {
 pub spec fn moved(before: [Entry], after: [Entry], id: Int, stage: Stage) -> Bool {
   0 <= id < before.size
     and others_kept(before, after, id)
-    and after[id] == Entry { ..before[id], stage }
+    and after[id] == at_stage(before[id], stage)
+}
+
+// A resource that's queued for a second time is stuck until it's released.
+spec fn at_stage(entry: Entry, stage: Stage) -> Entry {
+  Entry {
+    ..entry,
+    stage,
+    is_stuck: if stage is :queued {
+      entry.stage.is_pending
+    } else {
+      entry.is_stuck and stage.is_pending
+    },
+  }
 }
 
 // Whether each open resource with an id below end has been queued, and nothing else has changed.
@@ -126,11 +153,12 @@ pub spec fn has_queued_open(before: [Entry], after: [Entry], end: Int) -> Bool {
   }
 }
 
-// Whether the only change is that some queued resources have been released.
-pub spec fn has_only_released(before: [Entry], after: [Entry]) -> Bool {
+// Whether the only change is that some queued resources have been released or put back.
+pub spec fn has_only_tried(before: [Entry], after: [Entry]) -> Bool {
   after.size == before.size and every id, entry in before {
     after[id] == entry
-      or (entry.stage is :queued and after[id] == Entry { ..entry, stage: :released })
+      or (entry.stage is :queued
+        and (after[id] == at_stage(entry, :released) or after[id] == at_stage(entry, :queued)))
   }
 }
 
@@ -264,7 +292,10 @@ pub fn Ledger.requeue(edit self, id: u32) {
   require @entries[id].stage is :closing
   claim moved(old @entries, @entries, id, :queued)
 
-  @entries[id].stage = :queued
+  edit entry = @entries[id]
+  entry.stage = :queued
+  if not entry.is_stuck { @accounts[entry.kind].stuck += entry.amount }
+  entry.is_stuck = true
   @queue.push_back(id)
 }
 
@@ -275,6 +306,8 @@ pub fn Ledger.finish_release(edit self, id: u32) {
   edit entry = @entries[id]
   entry.stage = :released
   @accounts[entry.kind].total -= entry.amount
+  if entry.is_stuck { @accounts[entry.kind].stuck -= entry.amount }
+  entry.is_stuck = false
   @pending_count -= 1
   if entry.views == 0 { @vacant.push(id) }
 }

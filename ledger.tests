@@ -64,6 +64,23 @@ test "a resource doesn't take on the age of the last one that had its id" {
   expect ledger.accounts[kind].young == 5
 }
 
+test "a stuck resource's room isn't expected, and the next one to have its id isn't stuck" {
+  var ledger = Ledger.new()
+  kind = ledger.add_kind(100)
+  for _ in 0..2 {
+    id = ledger.open(kind, 60)
+    ledger.remove_view(id)
+    expect ledger.start_release() == id and ledger.accounts[kind].coming() == 60
+    for _ in 0..2 {
+      ledger.requeue(id)
+      expect ledger.start_release() == id and ledger.accounts[kind].coming() == 0
+    }
+
+    ledger.finish_release(id)
+    expect ledger.accounts[kind] == Account { limit: 100 }
+  }
+}
+
 test "a resource that couldn't be closed waits behind the others" {
   var ledger = Ledger.new()
   kind = ledger.add_kind(100)
