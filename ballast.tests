@@ -222,6 +222,70 @@ test "a stuck file isn't counted on while it's tried again, or in choosing the c
   expect heap.stats() is Stats { young_collections: 0, full_collections: 1, .. }
 }
 
+fn Remover.make_room(edit self, edit heap: Studio, kind: Kind, amount: Size) {
+  heap.make_room(kind, amount, (edit name) => @remove(name))
+}
+
+test "a stuck file doesn't keep make_room from succeeding for pixels" {
+  var heap = Studio.new(), remover = Remover { stuck: ["A"] }
+  pixels = heap.add_kind("pixel bytes", 16_000)
+  files = heap.add_kind("scratch files", 100)
+  heap.close(load(edit heap, files, 1, "A"))
+  for calls in 1..=10 {
+    expect remover.make_room(edit heap, pixels, 100) succeeds
+    expect remover.tried == List<Text>.filled(calls, "A")
+  }
+
+  expect heap.usage(files) is Usage { total: 1, releasing: 1, .. }
+  expect heap.close_queued((edit name) => remover.remove(name)) fails Locked { name: "A" }
+  remover.stuck.clear()
+  expect heap.close_queued((edit name) => remover.remove(name)) succeeds
+  expect heap.usage(files).total == 0
+}
+
+test "make_room gets past a stuck file to one that a young collection finds" {
+  var heap = Studio.new(), remover = Remover { stuck: ["A"] }
+  files = heap.add_kind("scratch files", 2, step: 2)
+  a = load(edit heap, files, 1, "A")
+  heap.drop(load(edit heap, files, 1, "B"))
+  heap.close(a)
+  expect remover.make_room(edit heap, files, 1) succeeds
+  expect remover.tried == ["A", "B"] and heap.usage(files).total == 1
+  expect heap.stats() is Stats { young_collections: 1, full_collections: 0, .. }
+}
+
+test "make_room fails with a stuck file's failure once a full collection has found no other room" {
+  var heap = Studio.new(), remover = Remover { stuck: ["A"] }
+  files = heap.add_kind("scratch files", 2, step: 2)
+  a = load(edit heap, files, 1, "A")
+  _ = load(edit heap, files, 1, "B")
+  heap.close(a)
+  expect remover.make_room(edit heap, files, 1) fails Locked { name: "A" }
+  expect remover.tried == ["A"] and heap.stats().full_collections == 1
+
+  stats = heap.stats()
+  expect remover.make_room(edit heap, files, 1) fails Locked { name: "A" }
+  expect remover.tried == ["A", "A"] and heap.stats() == stats
+  expect load(edit heap, files, 1, "C") fails CloseFirst {}
+
+  remover.stuck.clear()
+  expect remover.make_room(edit heap, files, 1) succeeds
+  expect heap.usage(files).total == 1
+}
+
+test "make_room goes on to a full collection if what a young one found is stuck" {
+  var heap = Studio.new(), remover = Remover { stuck: ["B"] }
+  files = heap.add_kind("scratch files", 2, step: 2)
+  a = load(edit heap, files, 1, "A")
+  heap.collect(:full)
+  heap.collect(:full)
+  heap.drop(load(edit heap, files, 1, "B"))
+  heap.drop(a)
+  expect remover.make_room(edit heap, files, 1) succeeds
+  expect remover.tried == ["B", "A"] and heap.usage(files).total == 1
+  expect heap.stats() is Stats { young_collections: 1, full_collections: 3, .. }
+}
+
 unique type Descriptor { number: Int }
 
 test "an item may be a value that can't be copied" {
