@@ -298,7 +298,10 @@ pub fn Collector.make_room<Value: Plain, Item: Owned, E>(
   close: fn(edit Item) fails E,
 ) fails CloseFirst | Refused | E {
   claim if fails Refused { @is_exhausted() and not @has_room(kind, amount) }
-  claim if succeeds { @has_room(kind, amount) }
+  claim succeeds == @has_room(kind, amount)
+
+  // A resource that won't close never denies room that a collection could find.
+  claim if fails and not fails CloseFirst { @has_no_garbage() }
 
   // Asking twice is enough, since the first time either queued enough or ran a full collection.
   @collect_for(kind.index, amount) catch CloseFirst {} {

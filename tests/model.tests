@@ -285,24 +285,35 @@ fn close_queued(edit rng: random.Rng, edit heap: Studio, edit record: Record) {
   expect reported == attempts.failed.first()
 }
 
-// Unless a release is still out or the closer fails, make_room fails only if what's really in use
-// leaves no room.
+// Whatever the closer does, make_room fails only if the amount doesn't fit in the end, and no
+// collection is needed to make it fit.
 fn make_room(edit rng: random.Rng, edit heap: Studio, edit record: Record, is_closing: Bool) {
   kind = rng.below(2)
   amount: Size = rng.below(14)
   target = record.kinds[kind]
+  before = heap.stats()
   var attempts = Attempts {}
   heap.make_room(target, amount, (edit id) => record.close(edit rng, edit attempts, id)) catch e {
-    if e is Locked { .. } { return }
-    if is_closing {
-      expect e is CloseFirst {} and record.total(kind) + amount > limits[kind]
+    expect_each_tried_once(heap, record, attempts)
+    expect record.total(kind) + amount > limits[kind]
+    expect record.will_fit(heap, kind, amount) == record.could_fit(kind, amount)
+    if attempts.failed.first() is some(first) {
+      expect e is Locked(locked) and locked.id == first
+      expect heap.stats().full_collections > record.fulls_at_let_go
+    } else if is_closing {
+      expect e is CloseFirst {}
     } else {
       expect e is Refused { .. } and record.in_use(kind) + amount > limits[kind]
     }
 
+    // A second collection of either sort could find nothing more.
+    expect heap.stats().young_collections <= before.young_collections + 1
+    expect heap.stats().full_collections <= before.full_collections + 1
+    if before.full_collections > record.fulls_at_let_go { expect heap.stats() == before }
     return
   }
 
+  expect_each_tried_once(heap, record, attempts)
   expect record.total(kind) + amount <= limits[kind]
 }
 
