@@ -4,7 +4,7 @@
 - **Whose releases does a refusal wait for?** SPEC.md says "its releases completed". We read that as every release, of every kind. So while any is unfinished, a request that doesn't fit is told to wait, and is never refused.
 - **Is a request for more than the whole limit refused at once?** No. SPEC.md makes no exception, so it gets its full collection too.
 - **Does closing one view close the others?** Yes. We read "it's explicitly closed" as being about the buffer. To give up one view only, drop it.
-- **Should one resource that can't be closed stop the rest?** Today `close_queued` stops at the closer's first failure, and `make_room` passes it on. So one undeletable file makes every `make_room` fail, even for another kind that has room, and at exit it leaves the files behind it unclosed. They could instead try every resource once, and `make_room` could fail only if the amount then doesn't fit, but that would hide some failures.
+- **After a closer's failure, does `make_room` count on a release that I've taken and not yet completed?** We assume not. It's to go on "as far as a full collection", so it collects even if that release would cover the amount. With no failure it collects nothing then, and says `CloseFirst`, as `request` does.
 - **Should fruitless full collections back off without end?** Today their wait stops at four times its usual length, so that a dropped project comes back soon. The cost shows when one resource stays open beside a large heap. With a million objects and a limit of 8 files, 20,000 short-lived files then take 313 full collections and 8 s, and otherwise none and 1 ms. With no ceiling, a dead old resource could stay open until its kind reached the limit.
 - **Will a tool have more than one collector?** We assume not, or that it keeps them apart. Given another collector's handle, `close` can close an unrelated buffer, and given its release, `complete` can stop counting one that's still open. To check would take an id from the caller, or a port, and a larger handle.
 - **Should the compiler make a tool close its collector?** Today it can be dropped with resources open, so a failure that skips `close_all` leaves scratch files behind. With `must finish`, every path out of a function that owns one would have to close it.
@@ -16,12 +16,14 @@
 4. A request is refused only after a full collection has been tried and its releases completed.
 5. Each kind's total is the sum of its unreleased resources, and is never over its limit.
 6. Outside resources bring on a collection even when the heap is nearly empty, and collections that release little come less and less often, up to a ceiling.
+7. A resource that won't close never keeps another from being closed, or denies me room that a collection could find.
 
 ## Other rules
 - A resource has one kind and one amount for life. To count a file's bytes and its descriptor, link two resources.
 - An object whose resource was closed lives on, with its value and links. It has no item, and sharing it fails with `NotOpen`.
 - Releases come out in the order they were queued. One that's put back, or whose closer fails, goes to the back and still counts. It's stuck from then until it's completed, even while you've taken it to try again.
 - A request that doesn't fit collects nothing if the pending releases that aren't stuck already cover it, or if nothing has been let go since the last full collection. An object is let go when its last hold is dropped, or a link to it is cleared or replaced.
+- While its amount doesn't fit, one `make_room` runs at most one young collection and one full one.
 - A kind's pressure is looked at only when that kind is requested or made room for, and before the new amount counts.
 - Closing a resource by hand takes its pressure away, so it brings on no collection.
 - A poor collection makes only the kind that asked for it back off. A good one counts for every kind that it helped.

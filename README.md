@@ -38,7 +38,7 @@ An object lives while it's held, or while links lead to it from one that is. A n
 | `allocate(value, links)` | Makes an object that owns nothing, with that many empty links. |
 | `hold`, `drop`, `has`, `value`, `link`, `set_link`, `link_count` | Work on an object. |
 | `request(kind, amount, value, open, links)` | Opens a resource and returns its first view. Fails with `CloseFirst` or `Refused` if it doesn't fit. |
-| `make_room(kind, amount, close)` | Collects and closes what's needed for that request, or fails with `Refused`. |
+| `make_room(kind, amount, close)` | Collects and closes what's needed for that request, and tries each queued resource once. If the amount still doesn't fit, it fails with your closer's first failure, or with `Refused` if there was none. |
 | `share(view, value, links)`, `item(view)` | Make another view of a resource, and get at the resource. |
 | `close(view)`, `close_all()` | Queue one resource now, for all its views, or every resource. |
 | `close_queued(close)` | Tries each queued resource once, in order. Those that your closer fails on stay queued, and it then fails with the first failure. |
@@ -52,7 +52,7 @@ A resource is *stuck* once your closer has failed on it, or you've put it back. 
 - Any call that makes an object or makes room may collect, so hold what you'll use afterward. Using a collected object's handle panics.
 - A handle inside a value or an item keeps nothing alive. Use a link.
 - Keep values small. An object weighs the same whatever its value, so put anything large in a resource.
-- `make_room` passes on your closer's failure, even if the amount fits, and meets that resource again on the next call. To give up on a resource, have your closer return normally.
+- `make_room` succeeds if the amount fits, whatever your closer failed on. So a success can leave a stuck resource queued, and it's `close_queued` that reports it. Both try it again on every call. To give up on a resource, have your closer return normally.
 - Use a handle, a kind or a release only with the collector that it came from. Nothing checks this.
 - Dropping a collector doesn't call your closer. Call `close_all` and `close_queued` first.
 - A heap holds up to 2^31 - 1 objects, 2^32 - 1 links and 2^32 - 1 resources, and panics beyond that, as it would without memory.

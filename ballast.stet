@@ -289,8 +289,10 @@ fn Collector.add_resource(
   @finish_object(@graph.allocate(links, id), value)
 }
 
-// Collects as request would, and passes every queued resource to close. If it succeeds, then a
-// request for this amount is granted. It fails with CloseFirst only while you hold a Release.
+// Collects as request would, and passes every queued resource to close, once. It succeeds if a
+// request for this amount would then be granted, even if it leaves a stuck resource queued.
+// Otherwise it fails with close's first failure, if there was one. It fails with CloseFirst only
+// while you hold a Release.
 pub fn Collector.make_room<Value: Plain, Item: Owned, E>(
   edit self,
   kind: Kind,
@@ -303,13 +305,30 @@ pub fn Collector.make_room<Value: Plain, Item: Owned, E>(
   // A resource that won't close never denies room that a collection could find.
   claim if fails and not fails CloseFirst { @has_no_garbage() }
 
-  // Asking twice is enough, since the first time either queued enough or ran a full collection.
+  var failures = Failures<E> {}
+  young_before = @young_collections
   @collect_for(kind.index, amount) catch CloseFirst {} {
-    @close_queued(close)
+    // That either queued enough or ran a full collection, so only a failure calls for more.
+    @close_untried(edit failures, close)
+    while failures.first is not none
+        and @ledger.shortfall(kind.index, amount) > 0
+        and not @graph.is_settled {
+      @collect_further(kind.index, amount, has_tried_young: @young_collections > young_before)
+      @close_untried(edit failures, close)
+    }
+
+    if @ledger.shortfall(kind.index, amount) > 0 { failures.pass_on_first() }
     @collect_for(kind.index, amount)
   }
 
-  @close_queued(close)
+  @close_untried(edit failures, close)
+}
+
+// Runs one more collection for an amount that a closer's failure has left without room.
+fn Collector.collect_further(edit self, kind: Size, amount: Size, has_tried_young: Bool) {
+  shortfall = @ledger.shortfall(kind, amount)
+  is_young = not has_tried_young and @pacers[kind].expects_young_to_free(@load(kind), shortfall)
+  @run_collection(if is_young { :young } else { :full }, :resources(kind))
 }
 
 // Runs the collections that a request calls for, and then fails unless it fits.
@@ -496,23 +515,42 @@ pub fn Collector.close_queued<Value: Plain, Item: Owned, E>(edit self, close: fn
   claim @keeps_open(old self) and identical(@graph, old @graph)
   claim ledger.totals_only_fell(old @ledger.accounts, @ledger.accounts)
 
-  var first_failure: E? = none
-  for _ in 0..@ledger.queue.size {
-    invariant ledger.totals_only_fell(old @ledger.accounts, @ledger.accounts)
-    invariant ledger.has_only_tried(old @ledger.entries, @ledger.entries)
-    invariant @keeps_open(old self)
+  var failures = Failures<E> {}
+  @close_untried(edit failures, close)
+  failures.pass_on_first()
+}
 
+// The resources that a closer has failed on during one call. They're at the front of the queue.
+type Failures<E> { count: Size = 0, first: E? = none }
+
+fn Failures.pass_on_first(edit self) fails E {
+  if @first.take() is some(e) { fail e }
+}
+
+// Passes the rest of the queue to close, and adds those that it fails on to the failures.
+fn Collector.close_untried<Value: Plain, Item: Owned, E>(
+  edit self,
+  edit failures: Failures<E>,
+  close: fn(edit Item) fails E,
+) {
+  // The earlier failures go round the queue too, so that they stay ahead of the new ones.
+  tried = failures.count
+  for at in 0..@ledger.queue.size {
     var release = @next_release() else panic("each pass takes only one from the queue")
+    if at < tried {
+      @put_back(release)
+      continue
+    }
+
     close(edit release.item) catch e {
       @put_back(release)
-      if first_failure is none { first_failure = e }
+      failures.count += 1
+      if failures.first is none { failures.first = e }
       continue
     }
 
     _ = @complete(release)
   }
-
-  if take first_failure is some(e) { fail e }
 }
 
 // The claims above are written in terms of these definitions.

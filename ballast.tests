@@ -286,6 +286,32 @@ test "make_room goes on to a full collection if what a young one found is stuck"
   expect heap.stats() is Stats { young_collections: 1, full_collections: 3, .. }
 }
 
+test "files that fail in one make_room stay in order, and it runs only one young collection" {
+  var heap = Studio.new(), remover = Remover { stuck: ["A", "B", "C"] }
+  files = heap.add_kind("scratch files", 4, step: 4)
+  c = load(edit heap, files, 1, "C")
+  heap.collect(:full)
+  heap.collect(:full)
+  heap.close(load(edit heap, files, 1, "A"))
+  heap.drop(load(edit heap, files, 1, "B"))
+  heap.drop(c)
+  _ = load(edit heap, files, 1, "kept")
+  expect remover.make_room(edit heap, files, 1) fails Locked { name: "A" }
+  expect remover.tried == ["A", "B", "C"] and drain(edit heap) == ["A", "B", "C"]
+  expect heap.stats() is Stats { young_collections: 1, full_collections: 3, .. }
+}
+
+test "after a failure, make_room collects although a release that's out would cover the amount" {
+  var heap = Studio.new(), remover = Remover { stuck: ["A"] }
+  files = heap.add_kind("scratch files", 3, step: 3)
+  heap.close(load(edit heap, files, 1, "slow"))
+  heap.close(load(edit heap, files, 1, "A"))
+  heap.drop(load(edit heap, files, 1, "B"))
+  slow = heap.next_release() else panic("it was closed")
+  remover.make_room(edit heap, files, 1) catch _ {}
+  expect heap.complete(slow) == "slow" and remover.tried == ["A", "B"]
+}
+
 unique type Descriptor { number: Int }
 
 test "an item may be a value that can't be copied" {
