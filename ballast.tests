@@ -416,6 +416,44 @@ test "a dropped project comes back even if nothing else ever grows old" {
   expect heap.usage(pixels).old == 0
 }
 
+// Makes room for this many files in turn, and drops each at once. Returns whether a journal was
+// released along the way.
+fn scratch(edit heap: Studio, files: Kind, count: Int) -> ignorable Bool {
+  var has_released_journal = false
+  for _ in 0..count {
+    heap.make_room(files, 1, (edit name) => if name == "journal" { has_released_journal = true })
+    heap.drop(load(edit heap, files, 1, "scratch"))
+  }
+
+  has_released_journal
+}
+
+test "beside a journal that stays open, full collections come less and less often" {
+  var heap = Studio.new()
+  files = heap.add_kind("files", 8)
+  _ = load(edit heap, files, 1, "journal")
+  scratch(edit heap, files, 20_000)
+  expect heap.stats().full_collections <= 12
+  scratch(edit heap, files, 180_000)
+  expect heap.stats().full_collections <= 15
+}
+
+test "a journal that's dropped after a quiet spell comes back, and the next comes back soon" {
+  var heap = Studio.new()
+  files = heap.add_kind("files", 8)
+  first = load(edit heap, files, 1, "journal")
+  expect not scratch(edit heap, files, 20_000)
+  heap.drop(first)
+  var waited = 1
+  while waited <= 20_000 and not scratch(edit heap, files, 1) { waited += 1 }
+  expect waited <= 20_000
+
+  second = load(edit heap, files, 1, "journal")
+  expect not scratch(edit heap, files, 100)
+  heap.drop(second)
+  expect scratch(edit heap, files, 130)
+}
+
 test "one kind backs off without slowing another" {
   var heap = Studio.new()
   pixels = heap.add_kind("pixel bytes", 100_000, step: 50)
