@@ -1,5 +1,4 @@
-// Runs one random script in two ways that need the same resources for the same time, and checks
-// that they're collected alike.
+// Checks when random scripts are collected.
 import ballast { Collector, Handle, Kind }
 import random
 
@@ -29,6 +28,7 @@ fn Script.recrop(edit self, at: Int) {
   @heap.drop(replace(edit @kept[at], crop))
 }
 
+// One script runs in two ways that need the same resources for the same time.
 test "which views keep a buffer open makes no difference to the schedule" (seed: u32) {
   var rng = random.new(seed)
   step = 1 + rng.below(200)
@@ -53,5 +53,61 @@ test "which views keep a buffer open makes no difference to the schedule" (seed:
     expect cropping.heap.stats().full_collections == holding.heap.stats().full_collections
     expect cropping.heap.stats().young_collections == holding.heap.stats().young_collections
     expect cropping.heap.usage(cropping.pixels).total == holding.heap.usage(holding.pixels).total
+  }
+}
+
+// Opens a resource and ages it, by full collections that find nothing old to release.
+fn open_old(edit heap: Collector<Int, Int>, kind: Kind, amount: Size) -> Handle {
+  view = heap.request(kind, amount, 0, () => amount)
+  heap.collect(:full)
+  heap.collect(:full)
+  view
+}
+
+// Completes the queued releases, whose items are their amounts, and returns the sum.
+fn recover(edit heap: Collector<Int, Int>) -> Int {
+  var amount = 0
+  heap.close_queued((edit item) => { amount += item })
+  amount
+}
+
+// The larger unit takes the wait beyond what an Int can hold.
+test "only its own fruitless full collections lengthen a kind's wait, and a good one ends that" (
+  seed: u32,
+) {
+  var rng = random.new(seed), heap = Collector<Int, Int>.new()
+  unit = each(1, 1 << 51)
+  step = unit * (1 + rng.below(4))
+  kept: Size = unit * (1 + rng.below(12))
+  limit: Size = unit * 32
+  kind = heap.add_kind("units", limit, step)
+  other = heap.add_kind("other units", 0)
+  var journal = open_old(edit heap, kind, kept)
+
+  usual: i128 = 16 * max(step, kept / 2)
+  var wait = usual, recovered: i128 = 0
+  for _ in 0..1000 {
+    fulls = heap.stats().full_collections
+    is_due = recovered >= wait
+    match rng.below(600) {
+      0 => heap.collect(:full)
+      1 => expect heap.request(kind, limit, 0, () => 0) fails _
+      2 => expect heap.request(other, 1, 0, () => 0) fails _
+      3 => {
+        heap.drop(journal)
+        heap.collect(:full)
+        journal = open_old(edit heap, kind, kept)
+        wait = usual
+      }
+      else => {
+        amount: Size = unit * (1 + rng.below(8))
+        heap.drop(heap.request(kind, amount, 0, () => amount))
+        expect heap.stats().full_collections == fulls + Int(is_due)
+        if is_due { wait *= 2 }
+      }
+    }
+
+    recovered += recover(edit heap)
+    if heap.stats().full_collections > fulls { recovered = 0 }
   }
 }
