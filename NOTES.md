@@ -5,7 +5,6 @@
 - **Is a request for more than the whole limit refused at once?** No. SPEC.md makes no exception, so it gets its full collection too.
 - **Does closing one view close the others?** Yes. We read "it's explicitly closed" as being about the buffer. To give up one view only, drop it.
 - **After a closer's failure, does `make_room` count on a release that I've taken and not yet completed?** We assume not. It's to go on "as far as a full collection", so it collects even if that release would cover the amount. With no failure it collects nothing then, and says `CloseFirst`, as `request` does.
-- **Should fruitless full collections back off without end?** Today their wait stops at four times its usual length, so that a dropped project comes back soon. The cost shows when one resource stays open beside a large heap. With a million objects and a limit of 8 files, 20,000 short-lived files then take 313 full collections and 8 s, and otherwise none and 1 ms. With no ceiling, a dead old resource could stay open until its kind reached the limit.
 - **Will a tool have more than one collector?** We assume not, or that it keeps them apart. Given another collector's handle, `close` can close an unrelated buffer, and given its release, `complete` can stop counting one that's still open. To check would take an id from the caller, or a port, and a larger handle.
 - **Should the compiler make a tool close its collector?** Today it can be dropped with resources open, so a failure that skips `close_all` leaves scratch files behind. With `must finish`, every path out of a function that owns one would have to close it.
 
@@ -15,7 +14,7 @@
 3. A resource is released exactly once, after its last view dies or I close it.
 4. A request is refused only after a full collection has been tried and its releases completed.
 5. Each kind's total is the sum of its unreleased resources, and is never over its limit.
-6. Outside resources bring on a collection even when the heap is nearly empty, and collections that release little come less and less often, up to a ceiling.
+6. Outside resources bring on a collection even when the heap is nearly empty, and collections that release little come less and less often. While what's old stays as it is and my requests fit, a kind's fruitless full collections do so without end.
 7. A resource that won't close never keeps another from being closed, or denies me room that a collection could find.
 
 ## Other rules
@@ -27,4 +26,6 @@
 - A kind's pressure is looked at only when that kind is requested or made room for, and before the new amount counts.
 - Closing a resource by hand takes its pressure away, so it brings on no collection.
 - A poor collection makes only the kind that asked for it back off. A good one counts for every kind that it helped.
+- A full collection is good for a kind if it releases something old, and at least a quarter of what has grown old since the last one.
+- If the second and third rows of README.md's table call for a full collection together, it counts as the third row's too.
 - A kind's default step is a sixteenth of its limit. The objects' own step is 1 MiB, at 32 bytes an object and 4 a link, and backs off to 16 times that.

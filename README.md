@@ -64,11 +64,13 @@ An object or a resource is young until it has survived two collections. Each kin
 |-|-|
 | The young amount has grown by its allowance, which starts at the step | Young |
 | The old amount has grown by half, and by at least a step | Full |
-| Young collections have recovered 16 times that growth, and something is old | Full |
+| Young collections have recovered 16 times that growth since the last full one, and something is old | Full |
 | A request doesn't fit, the young amount could cover it, and young collections are paying off | Young, and then full if that wasn't enough |
 | A request doesn't fit otherwise | Full |
 
 A collection that recovers less than a quarter of what had built up doubles the wait for the next one like it, and a better one halves it again. The young allowance can grow as far as the limit, and the wait for a full collection to four times its usual length.
+
+For a kind of resource, the third row has a wait of its own, with no ceiling. Each poor full collection that the row brings on doubles it, and nothing else does. Any full collection that's good for the kind takes it straight back to its usual length. So after a long quiet spell, a dead old resource may wait about as long again, unless a request needs its room. Close it by hand, or call `collect(:full)`, if it has to go sooner.
 
 On one core, test/scale.stet takes about 20 ns to make and collect a short-lived object, and 160 ns for a scan with a crop beside a million old objects. A full collection stops the caller for about 70 ns an object, in a randomly linked heap of five million. The figure for a scan is with no old scan open. If one is, full collections keep coming, by the table's third row, however large the heap is.
 

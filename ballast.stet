@@ -9,7 +9,7 @@ pub module
 
 import ./graph { Graph, Load }
 import ./ledger { Account, Ledger }
-import ./pacer { Outcome, Pacer }
+import ./pacer { Outcome, Pacer, Reason }
 
 pub type Handle = graph.Handle
 pub type Scope = graph.Scope
@@ -69,7 +69,7 @@ NotOpen is Shown {
 }
 
 // What brought on a collection.
-type Cause = caller | heap | resources(Size)
+type Cause = caller | heap | resources(Size, Reason)
 
 // Each object has a Value, such as a crop's rectangle. It's plain so that it can't own a buffer,
 // and it isn't weighed, so keep it small. A handle in a Value or an Item keeps nothing alive, so
@@ -150,7 +150,7 @@ pub fn Collector.new(heap_step: Step = 1 << 20) -> Collector<Value, Item> {
 pub fn Collector.add_kind(edit self, take name: Text, limit: Size, step: Step? = none) -> Kind {
   claim @limit(result) == limit and result.index == old @ledger.accounts.size
 
-  @pacers.push(Pacer.new(step else max(limit / steps_per_limit, 1), limit))
+  @pacers.push(Pacer.new(step else max(limit / steps_per_limit, 1), limit, is_endless: true))
   @kind_names.push(name)
   Kind { index: @ledger.add_kind(limit) }
 }
@@ -328,7 +328,7 @@ pub fn Collector.make_room<Value: Plain, Item: Owned, E>(
 fn Collector.collect_further(edit self, kind: Size, amount: Size, has_tried_young: Bool) {
   shortfall = @ledger.shortfall(kind, amount)
   is_young = not has_tried_young and @pacers[kind].expects_young_to_free(@load(kind), shortfall)
-  @run_collection(if is_young { :young } else { :full }, :resources(kind))
+  @run_collection(if is_young { :young } else { :full }, :resources(kind, :shortfall))
 }
 
 // Runs the collections that a request calls for, and then fails unless it fits.
@@ -341,16 +341,22 @@ fn Collector.collect_for(edit self, kind: Size, amount: Size) fails CloseFirst |
   claim if fails CloseFirst { @ledger.pending_count > 0 }
 
   if @ledger.shortfall(kind, amount) <= 0 {
-    if @pacers[kind].due(@load(kind)) is some(scope) { @run_collection(scope, :resources(kind)) }
+    if @pacers[kind].due(@load(kind)) is some(scope) {
+      @run_collection(scope, :resources(kind, :due))
+    }
+
     return
   }
 
   if @needed_from_collection(kind, amount) is some(needed)
       and @pacers[kind].expects_young_to_free(@load(kind), needed) {
-    @run_collection(:young, :resources(kind))
+    @run_collection(:young, :resources(kind, :shortfall))
   }
 
-  if @needed_from_collection(kind, amount) is not none { @run_collection(:full, :resources(kind)) }
+  if @needed_from_collection(kind, amount) is not none {
+    @run_collection(:full, :resources(kind, :shortfall))
+  }
+
   if @ledger.pending_count > 0 { fail CloseFirst {} }
   account = @ledger.accounts[kind]
 
@@ -443,7 +449,7 @@ fn Collector.run_collection(edit self, scope: Scope, cause: Cause) {
   heap_before = @graph.load()
   swept = @graph.collect(scope)
   heap_outcome = Outcome { scope, before: heap_before, freed: swept.freed, after: @graph.load() }
-  @heap_pacer.learn(heap_outcome, did_ask: cause == :heap)
+  @heap_pacer.learn(heap_outcome, if cause == :heap { :due } else { none })
   @heap_quiet_until = 0
 
   // Deaths go in before promotions, so that what was freed can be told from what only grew old.
@@ -469,7 +475,8 @@ fn Collector.run_collection(edit self, scope: Scope, cause: Cause) {
     }
 
     outcome = Outcome { scope, before: before[kind], freed, after: @load(kind) }
-    @pacers[kind].learn(outcome, did_ask: cause == :resources(kind))
+    reason = if cause is :resources(asker, why) and asker == kind { some(why) } else { none }
+    @pacers[kind].learn(outcome, reason)
   }
 }
 

@@ -454,6 +454,20 @@ test "a journal that's dropped after a quiet spell comes back, and the next come
   expect scratch(edit heap, files, 130)
 }
 
+test "the wait goes on doubling with the largest amounts, from the smallest step or the largest" {
+  largest: Size = 1 << 56
+  (step, fulls) = each((1, 62), (largest, 5))
+  var heap = Studio.new()
+  kind = heap.add_kind("units", largest, step)
+  _ = load(edit heap, kind, 1, "journal")
+  for _ in 0..1000 {
+    heap.make_room(kind, largest - 1, (edit _name) => {})
+    heap.drop(load(edit heap, kind, largest - 1, "scan"))
+  }
+
+  expect heap.stats().full_collections == fulls
+}
+
 test "one kind backs off without slowing another" {
   var heap = Studio.new()
   pixels = heap.add_kind("pixel bytes", 100_000, step: 50)
@@ -535,8 +549,8 @@ test "previews beside a panorama that's cropped again and again come back by you
     heap.drop(load(edit heap, pixels, 10, "preview"))
   }
 
-  // It takes two if the panorama is only held.
-  expect heap.stats().full_collections == 2
+  // It takes three if the panorama is only held: two at the limit, and one for the turnover.
+  expect heap.stats().full_collections == 3
 }
 
 test "at the limit, a full collection that found nothing doubles the wait for the next" {

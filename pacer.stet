@@ -7,8 +7,11 @@ pub type Step = Size where it >= 1
 const max_full_factor = 4
 
 // Old things can die while nothing grows old. So a full collection is also due once young ones have
-// recovered this many times its allowance.
+// recovered this many times the growth that would bring one on.
 const turnover_factor = 16
+
+// Why a pacer asked for a collection: it was due, or a request didn't fit.
+pub type Reason = due | shortfall
 
 // What one collection did to a pacer's load.
 pub data Outcome { scope: Scope, before: Load, freed: Load, after: Load }
@@ -22,20 +25,34 @@ pub type Pacer {
   full_factor: Int = 1,
   // The lowest that each load has been since a collection last looked at it.
   floor: Load = Load { young: 0, old: 0 },
-  // What young collections have recovered since the last full one, while something was old.
-  turnover: Int = 0,
+  // What young collections have recovered since the last full one, while something was old. With
+  // no ceiling on the wait, large amounts would overflow an Int.
+  turnover: i128 = 0,
+  // Whether the wait for turnover backs off by its own doublings, and not by full_factor.
+  is_endless: Bool,
+  turnover_doublings: Size = 0,
 }
   // Backing off never turns collections off, and success never makes them constant.
   claim @step <= @young_allowance <= @ceiling and 1 <= @full_factor <= max_full_factor
 
-// The young allowance starts at step, and backs off as far as ceiling.
-pub fn Pacer.new(step: Step, ceiling: Int) -> Pacer {
-  Pacer { step, ceiling: max(ceiling, step), young_allowance: step }
+// The young allowance starts at step, and backs off as far as ceiling. An endless pacer's wait for
+// turnover has no ceiling.
+pub fn Pacer.new(step: Step, ceiling: Int, is_endless: Bool = false) -> Pacer {
+  Pacer { step, ceiling: max(ceiling, step), young_allowance: step, is_endless }
 }
 
-// How far the old load may grow before a full collection. It scales with the load, so that loading
-// a large project takes few of them.
-pub fn Pacer.full_allowance(self) -> Int { max(Int(@step), @floor.old / 2) * @full_factor }
+// How far the old load may grow before a full collection.
+pub fn Pacer.full_allowance(self) -> Int { @usual_growth() * @full_factor }
+
+// This scales with the load, so that loading a large project takes few full collections.
+fn Pacer.usual_growth(self) -> Int { max(Int(@step), @floor.old / 2) }
+
+// Whether young collections have recovered enough to call for a full one.
+fn Pacer.has_turned_over(self, load: Load) -> Bool {
+  if load.old == 0 { return false }
+  if not @is_endless { return @turnover >= @full_allowance() * turnover_factor }
+  (@turnover >> @turnover_doublings) >= @usual_growth() * turnover_factor
+}
 
 // The young load at which a young collection is due.
 pub fn Pacer.young_trigger(self) -> Int { @floor.young + @young_allowance }
@@ -43,9 +60,7 @@ pub fn Pacer.young_trigger(self) -> Int { @floor.young + @young_allowance }
 // Returns the collection that this load calls for, if any.
 pub fn Pacer.due(edit self, load: Load) -> Scope? {
   @lower_floor(load)
-  allowance = @full_allowance()
-  if load.old - @floor.old >= allowance { return :full }
-  if load.old > 0 and @turnover >= allowance * turnover_factor { return :full }
+  if load.old - @floor.old >= @full_allowance() or @has_turned_over(load) { return :full }
   if load.young >= @young_trigger() { :young } else { none }
 }
 
@@ -60,9 +75,11 @@ pub fn Pacer.expects_young_to_free(self, load: Load, shortfall: Int) -> Bool {
 }
 
 // Backs off after a poor collection, and comes back after a good one. A poor one only counts if
-// this pacer asked for it, since otherwise there may have been next to nothing for it to find.
-pub fn Pacer.learn(edit self, outcome: Outcome, did_ask: Bool) {
+// this pacer had a reason to ask for it, since otherwise there may have been next to nothing to
+// find.
+pub fn Pacer.learn(edit self, outcome: Outcome, reason: Reason?) {
   Outcome { scope, before, freed, after } = outcome
+  did_ask = reason is not none
   @lower_floor(before)
 
   // A full collection also shows what a young one would have found.
@@ -82,7 +99,9 @@ pub fn Pacer.learn(edit self, outcome: Outcome, did_ask: Bool) {
 
   if is_good(freed.old, before.old - @floor.old) {
     @full_factor = max(@full_factor / 2, 1)
+    @turnover_doublings = 0
   } else if did_ask {
+    if @is_endless and reason == :due and @has_turned_over(before) { @turnover_doublings += 1 }
     @full_factor = min(@full_factor * 2, max_full_factor)
   }
 

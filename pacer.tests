@@ -23,7 +23,7 @@ test "the collection that's due depends on where the load has grown" {
 
 test "what survived a collection doesn't bring on another, unless it's closed and replaced" {
   var pacer = Pacer.new(100, 800)
-  pacer.learn(young_outcome(50), true)
+  pacer.learn(young_outcome(50), :due)
   expect pacer.due(load(149, 0)) is none and pacer.due(load(150, 0)) == :young
   expect pacer.due(load(0, 0)) is none and pacer.due(load(100, 0)) == :young
 }
@@ -31,7 +31,7 @@ test "what survived a collection doesn't bring on another, unless it's closed an
 test "poor young collections double the allowance up to its ceiling, and good ones halve it" {
   var pacer = Pacer.new(100, 500), allowances = List<Int>()
   for freed in [0, 24, 0, 0, 25, 100, 100] {
-    pacer.learn(young_outcome(freed), true)
+    pacer.learn(young_outcome(freed), :due)
     allowances.push(pacer.young_allowance)
   }
 
@@ -40,8 +40,8 @@ test "poor young collections double the allowance up to its ceiling, and good on
 
 test "a poor collection that something else asked for isn't held against this pacer" {
   var pacer = Pacer.new(100, 800)
-  pacer.learn(young_outcome(0), false)
-  pacer.learn(full_outcome(10, 0), false)
+  pacer.learn(young_outcome(0), none)
+  pacer.learn(full_outcome(10, 0), none)
   expect pacer.young_allowance == 100 and pacer.full_allowance() == 100
   expect pacer.expects_young_to_free(load(100, 0), 100)
 }
@@ -49,7 +49,7 @@ test "a poor collection that something else asked for isn't held against this pa
 test "full collections back off too, and come back" {
   var pacer = Pacer.new(100, 800), allowances = List<Int>()
   for (old, freed) in [(100, 0), (300, 0), (1000, 0), (3000, 2000), (2000, 1000)] {
-    pacer.learn(full_outcome(old, freed), true)
+    pacer.learn(full_outcome(old, freed), :due)
     allowances.push(pacer.full_allowance())
   }
 
@@ -61,39 +61,72 @@ test "enough young turnover brings on a full collection, if anything is old" {
   old = each(0, 50)
   for _ in 0..16 {
     expect pacer.due(load(0, old)) is none
-    pacer.learn(young_outcome(100, old), true)
+    pacer.learn(young_outcome(100, old), :due)
   }
 
   expect (pacer.due(load(0, old)) == :full) == (old > 0)
 }
 
+// Runs young collections until a full one is due, and returns how many it took.
+fn turn_over(edit pacer: Pacer) -> Int {
+  var count = 0
+  while pacer.due(load(0, 50)) is none {
+    pacer.learn(young_outcome(100, 50), :due)
+    count += 1
+  }
+
+  count
+}
+
+test "the wait for turnover has a ceiling unless it's endless, and the wait for growth always has" {
+  (is_endless, expected) =
+    each((true, [16, 32, 64, 128, 256, 16]), (false, [16, 32, 64, 64, 64, 32]))
+
+  var pacer = Pacer.new(100, 800, is_endless), waits = List<Int>(), allowances = List<Int>()
+  for freed in [0, 0, 0, 0, 10, 0] {
+    waits.push(turn_over(edit pacer))
+    pacer.learn(full_outcome(50, freed), :due)
+    allowances.push(pacer.full_allowance())
+  }
+
+  expect waits == expected and allowances == [200, 400, 400, 400, 200, 400]
+}
+
+test "a poor full collection for growth or for a shortfall doesn't lengthen an endless wait" {
+  var pacer = Pacer.new(100, 800, is_endless: true)
+  pacer.learn(full_outcome(100, 0), :due)
+  expect turn_over(edit pacer) == 16
+  pacer.learn(full_outcome(50, 0), :shortfall)
+  expect turn_over(edit pacer) == 16
+}
+
 test "turnover is forgotten after a full collection, and doesn't count once nothing is old" {
   var pacer = Pacer.new(100, 800)
-  for _ in 0..16 { pacer.learn(young_outcome(100, 50), true) }
+  for _ in 0..16 { pacer.learn(young_outcome(100, 50), :due) }
   expect pacer.due(load(0, 50)) == :full and pacer.due(load(0, 0)) is none
-  pacer.learn(full_outcome(50, 0), false)
+  pacer.learn(full_outcome(50, 0), none)
   expect pacer.due(load(0, 50)) is none
 }
 
 test "a full collection is judged by what has grown old since the last one" {
   var pacer = Pacer.new(100, 800)
-  pacer.learn(full_outcome(1000, 0), true)
+  pacer.learn(full_outcome(1000, 0), :due)
   expect pacer.full_allowance() == 1000
 
   // It recovers a quarter of the 400 that's new, which is far less than a quarter of it all.
-  pacer.learn(full_outcome(1400, 100), true)
+  pacer.learn(full_outcome(1400, 100), :due)
   expect pacer.full_allowance() == 650
 }
 
 test "old resources that are closed by hand no longer put off a full collection" {
   var pacer = Pacer.new(100, 800)
-  pacer.learn(full_outcome(1000, 0), false)
+  pacer.learn(full_outcome(1000, 0), none)
 
   // The pacer sees that they've gone either when it's asked, or at someone else's collection.
   if each(true, false) {
     expect pacer.due(load(0, 0)) is none
   } else {
-    pacer.learn(young_outcome(0), false)
+    pacer.learn(young_outcome(0), none)
   }
 
   expect pacer.due(load(0, 100)) == :full
@@ -103,8 +136,8 @@ test "at the limit, a young collection has to be able to help, and to have helpe
   var pacer = Pacer.new(100, 800)
   expect pacer.expects_young_to_free(load(30, 0), 30)
   expect not pacer.expects_young_to_free(load(29, 500), 30)
-  pacer.learn(young_outcome(0), true)
+  pacer.learn(young_outcome(0), :due)
   expect not pacer.expects_young_to_free(load(30, 0), 30)
-  pacer.learn(Outcome { ..young_outcome(100), scope: :full }, true)
+  pacer.learn(Outcome { ..young_outcome(100), scope: :full }, :due)
   expect pacer.expects_young_to_free(load(30, 0), 30)
 }

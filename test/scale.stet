@@ -82,6 +82,24 @@ fn scans_beside_old_heap(old_count: Int, count: Int) {
   check(heap.usage(pixels).total == (count - released) * scan_bytes, "the total is wrong")
 }
 
+// A journal that stays open mustn't keep bringing on full collections of the old heap.
+fn files_beside_journal(old_count: Int, count: Int) {
+  var heap = Studio.new()
+  files = heap.add_kind("files", 8)
+  _ = build_chain(edit heap, old_count)
+  _ = heap.request(files, 1, 0, () => 0)
+  fulls = heap.stats().full_collections
+
+  start = Clock.monotonic()
+  for n in 0..count {
+    heap.make_room(files, 1, (edit _item) => {})
+    heap.drop(heap.request(files, 1, n, () => n))
+  }
+
+  report("scratch files beside a journal and an old heap", heap, start, count)
+  check(heap.stats().full_collections - fulls <= 20, "full collections didn't back off")
+}
+
 fn many_resources(count: Int) {
   var heap = Studio.new(), released = 0
   tiles = heap.add_kind("tiles", count)
@@ -97,5 +115,6 @@ fn main() {
   short_lived_objects(50_000_000)
   long_chain(5_000_000)
   scans_beside_old_heap(1_000_000, 1_000_000)
+  files_beside_journal(1_000_000, 2_000_000)
   many_resources(2_000_000)
 }

@@ -96,6 +96,7 @@ test "only its own fruitless full collections lengthen a kind's wait, and a good
       3 => {
         heap.drop(journal)
         heap.collect(:full)
+        _ = recover(edit heap)
         journal = open_old(edit heap, kind, kept)
         wait = usual
       }
