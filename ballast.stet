@@ -263,6 +263,7 @@ pub fn Collector.request<Value: Plain, Item: Owned, E>(
 ) -> Handle fails CloseFirst | Refused | E {
   claim if fails Refused { @is_exhausted() and not @has_room(kind, amount) }
   claim if fails CloseFirst(_) { not @has_room(kind, amount) }
+  claim if fails CloseFirst(_) { @has_no_garbage() or @has_room_coming(kind.index, amount) }
   claim if succeeds { @is_held_once(result) and @item(result) is not none }
   claim @total(kind) == (old self).total(kind) + if succeeds { amount } else { 0 }
   claim if fails { ledger.same_totals(old @ledger.accounts, @ledger.accounts) }
@@ -304,6 +305,7 @@ pub fn Collector.make_room<Value: Plain, Item: Owned, E>(
 
   // A resource that won't close never denies room that a collection could find.
   claim if fails and not fails CloseFirst { @has_no_garbage() }
+  claim if fails CloseFirst(_) { @has_no_garbage() or @has_room_coming(kind.index, amount) }
 
   var failures = Failures<E> {}
   young_before = @young_collections
@@ -313,11 +315,18 @@ pub fn Collector.make_room<Value: Plain, Item: Owned, E>(
     while failures.first is not none
         and @ledger.shortfall(kind.index, amount) > 0
         and not @graph.is_settled {
+      invariant @graph.keeps_reachable(old @graph) and @keeps_buffers(old self)
+      invariant ledger.totals_only_fell(old @ledger.accounts, @ledger.accounts)
+
       @collect_further(kind.index, amount, has_tried_young: @young_collections > young_before)
       @close_untried(edit failures, close)
     }
 
-    if @ledger.shortfall(kind.index, amount) > 0 { failures.pass_on_first() }
+    if @ledger.shortfall(kind.index, amount) > 0 {
+      proof settled_has_no_garbage(self)
+      failures.pass_on_first()
+    }
+
     @collect_for(kind.index, amount)
   }
 
@@ -326,6 +335,8 @@ pub fn Collector.make_room<Value: Plain, Item: Owned, E>(
 
 // Runs one more collection for an amount that a closer's failure has left without room.
 fn Collector.collect_further(edit self, kind: Size, amount: Size, has_tried_young: Bool) {
+  claim @has_only_collected(old self) and @keeps_buffers(old self)
+
   shortfall = @ledger.shortfall(kind, amount)
   is_young = not has_tried_young and @pacers[kind].expects_young_to_free(@load(kind), shortfall)
   @run_collection(if is_young { :young } else { :full }, :resources(kind, :shortfall))
@@ -339,6 +350,9 @@ fn Collector.collect_for(edit self, kind: Size, amount: Size) fails CloseFirst |
 
   // It never says to wait for nothing.
   claim if fails CloseFirst { @ledger.pending_count > 0 }
+
+  // Nor does it stop short of a full collection for the sake of a stuck resource.
+  claim if fails CloseFirst { @graph.is_settled or @has_room_coming(kind, amount) }
 
   if @ledger.shortfall(kind, amount) <= 0 {
     if @pacers[kind].due(@load(kind)) is some(scope) {
@@ -517,7 +531,8 @@ pub fn Collector.put_back(edit self, take release: Release<Item>) {
 // are put back, and the first failure is passed on once all have been tried.
 pub fn Collector.close_queued<Value: Plain, Item: Owned, E>(edit self, close: fn(edit Item) fails E)
     fails E {
-  claim if succeeds { @ledger.queue.is_empty() }
+  claim succeeds == @ledger.queue.is_empty()
+  claim every id in @ledger.queue { @ledger.entries[id].is_stuck }
   claim ledger.has_only_tried(old @ledger.entries, @ledger.entries)
   claim @keeps_open(old self) and identical(@graph, old @graph)
   claim ledger.totals_only_fell(old @ledger.accounts, @ledger.accounts)
@@ -540,24 +555,59 @@ fn Collector.close_untried<Value: Plain, Item: Owned, E>(
   edit failures: Failures<E>,
   close: fn(edit Item) fails E,
 ) {
+  claim if old failures.count == 0 and old failures.first is none {
+    @ledger.queue.is_empty() == (failures.first is none)
+  }
+
+  claim every id in @ledger.queue { @ledger.entries[id].is_stuck }
+  claim ledger.has_only_tried(old @ledger.entries, @ledger.entries)
+  claim @keeps_open(old self) and identical(@graph, old @graph)
+  claim ledger.totals_only_fell(old @ledger.accounts, @ledger.accounts)
+
   // The earlier failures go round the queue too, so that they stay ahead of the new ones.
   tried = failures.count
-  for at in 0..@ledger.queue.size {
-    var release = @next_release() else panic("each pass takes only one from the queue")
+  size = @ledger.queue.size
+  for at in 0..size {
+    invariant @ledger.queue.size >= size - at
+    invariant if tried == 0 and old failures.first is none {
+      (@ledger.queue.size == size - at) == (failures.first is none)
+    }
+
+    invariant every i in size - at..@ledger.queue.size {
+      @ledger.entries[@ledger.queue[i]].is_stuck
+    }
+
+    invariant ledger.totals_only_fell(old @ledger.accounts, @ledger.accounts)
+    invariant ledger.has_only_tried(old @ledger.entries, @ledger.entries)
+    invariant @keeps_open(old self)
+
     if at < tried {
-      @put_back(release)
+      @ledger.requeue_first()
       continue
     }
 
-    close(edit release.item) catch e {
-      @put_back(release)
+    @close_first(close) catch e {
       failures.count += 1
       if failures.first is none { failures.first = e }
-      continue
     }
-
-    _ = @complete(release)
   }
+}
+
+// Passes the first queued resource to close, and completes it or puts it back.
+fn Collector.close_first<Value: Plain, Item: Owned, E>(edit self, close: fn(edit Item) fails E)
+    fails E {
+  require not @ledger.queue.is_empty()
+  claim @ledger.has_tried_first(old @ledger, is_put_back: fails)
+  claim @keeps_open(old self) and identical(@graph, old @graph)
+  claim ledger.totals_only_fell(old @ledger.accounts, @ledger.accounts)
+
+  var release = @next_release() else panic("the queue isn't empty")
+  close(edit release.item) catch e {
+    @put_back(release)
+    fail e
+  }
+
+  _ = @complete(release)
 }
 
 // The claims above are written in terms of these definitions.
@@ -608,6 +658,15 @@ spec fn Collector.limit(self, kind: Kind) -> Int { @ledger.accounts[kind.index].
 // This doesn't call shortfall, which is what the code decides by.
 spec fn Collector.has_room(self, kind: Kind, amount: Size) -> Bool {
   @total(kind) + amount <= @limit(kind)
+}
+
+// The amount will fit once the pending releases that aren't stuck are completed.
+spec fn Collector.has_room_coming(self, kind: Int, amount: Size) -> Bool {
+  staying = ledger.amount_at(@ledger.entries, kind, :young)
+    + ledger.amount_at(@ledger.entries, kind, :old)
+    + ledger.stuck_amount(@ledger.entries, kind)
+
+  staying + amount <= @ledger.accounts[kind].limit
 }
 
 // Every object is reachable, and every open resource has a reachable view.

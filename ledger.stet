@@ -162,6 +162,21 @@ pub spec fn has_only_tried(before: [Entry], after: [Entry]) -> Bool {
   }
 }
 
+// Whether the only change is that the first queued resource has been released or put back.
+pub spec fn Ledger.has_tried_first(self, before: Ledger, is_put_back: Bool) -> Bool {
+  rest = before.queue.size - 1
+  rest >= 0
+    and @queue.size == rest + Int(is_put_back)
+    and (every i in 0..rest { @queue[i] == before.queue[i + 1] })
+    and (if is_put_back { @queue[rest] == before.queue[0] })
+    and moved(
+      before.entries,
+      @entries,
+      before.queue[0],
+      if is_put_back { :queued } else { :released },
+    )
+}
+
 fn is_vacant(entry: Entry) -> Bool { entry.stage is :released and entry.views == 0 }
 
 pub fn Ledger.new() -> Ledger { Ledger {} }
@@ -274,7 +289,7 @@ pub fn Ledger.close(edit self, id: u32) -> Bool {
 }
 
 pub fn Ledger.start_release(edit self) -> u32? {
-  claim result == (old @queue).first()
+  claim result == (old @queue).first() and identical(@accounts, old @accounts)
   claim if result is some(id) {
     moved(old @entries, @entries, id, :closing)
   } else {
@@ -290,7 +305,7 @@ pub fn Ledger.start_release(edit self) -> u32? {
 // Puts a resource that couldn't be closed at the back of the queue.
 pub fn Ledger.requeue(edit self, id: u32) {
   require @entries[id].stage is :closing
-  claim moved(old @entries, @entries, id, :queued)
+  claim moved(old @entries, @entries, id, :queued) and same_totals(old @accounts, @accounts)
 
   edit entry = @entries[id]
   entry.stage = :queued
@@ -299,9 +314,16 @@ pub fn Ledger.requeue(edit self, id: u32) {
   @queue.push_back(id)
 }
 
+// Sends the first queued resource to the back, as if it had been taken and put back.
+pub fn Ledger.requeue_first(edit self) {
+  claim @has_tried_first(old self, is_put_back: true) and same_totals(old @accounts, @accounts)
+
+  @requeue(@start_release() else panic("the queue is empty"))
+}
+
 pub fn Ledger.finish_release(edit self, id: u32) {
   require @entries[id].stage is :closing
-  claim moved(old @entries, @entries, id, :released)
+  claim moved(old @entries, @entries, id, :released) and totals_only_fell(old @accounts, @accounts)
 
   edit entry = @entries[id]
   entry.stage = :released
