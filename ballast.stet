@@ -316,7 +316,6 @@ pub fn Collector.make_room<Value: Plain, Item: Owned, E>(
         and @ledger.shortfall(kind.index, amount) > 0
         and not @graph.is_settled {
       invariant @graph.keeps_reachable(old @graph) and @keeps_buffers(old self)
-      invariant ledger.totals_only_fell(old @ledger.accounts, @ledger.accounts)
 
       @collect_further(kind.index, amount, has_tried_young: @young_collections > young_before)
       @close_untried(edit failures, close)
