@@ -184,6 +184,29 @@ test "close_queued gets past stuck files, and then fails with the first one's fa
   expect drain(edit heap) == ["A", "C"]
 }
 
+test "the first failure is kept whichever of the closer's types it has" {
+  var heap = Studio.new()
+  files = heap.add_kind("scratch files", 2)
+  names = each(["locked", "broken"], ["broken", "locked"])
+  for name in names { heap.close(load(edit heap, files, 1, name)) }
+  reported = {
+    heap.make_room(files, 1, (edit name) => {
+      if name == "locked" { fail Locked { name } }
+      fail DiskError {}
+    })
+
+    "nothing"
+  } catch e {
+    match e {
+      Locked(_) => "locked"
+      DiskError(_) => "broken"
+      CloseFirst(_) | Refused(_) => "no room"
+    }
+  }
+
+  expect reported == names[0]
+}
+
 // Takes the next release, fails to close it, and returns its name.
 fn put_back_next(edit heap: Studio) -> Text {
   release = heap.next_release() else panic("the queue is empty")

@@ -111,10 +111,31 @@ fn many_resources(count: Int) {
   check(released == count, "a tile wasn't released once")
 }
 
+// Getting past stuck files has to take time in proportion to their number.
+fn many_stuck_files(count: Int) {
+  var heap = Studio.new(), tried = 0
+  files = heap.add_kind("files", count)
+  held = List.filled_by(count, n => heap.request(files, 1, n, () => n))
+  for n, file in held {
+    if n % 2 == 0 { heap.close(file) } else { heap.drop(file) }
+  }
+
+  // Those that were closed by hand are stuck, and so are half of those that a collection finds.
+  start = Clock.monotonic()
+  heap.make_room(files, count / 4, (edit item) => {
+    tried += 1
+    check(item % 4 == 3, "it's stuck")
+  })
+
+  report("files of which most are stuck", heap, start, count)
+  check(tried == count and heap.usage(files).total == count - count / 4, "a file wasn't tried once")
+}
+
 fn main() {
   short_lived_objects(50_000_000)
   long_chain(5_000_000)
   scans_beside_old_heap(1_000_000, 1_000_000)
   files_beside_journal(1_000_000, 2_000_000)
   many_resources(2_000_000)
+  many_stuck_files(2_000_000)
 }
