@@ -1,12 +1,7 @@
 # Notes
 
 ## Open questions
-- **Whose releases does a refusal wait for?** SPEC.md says "its releases completed". We read that as every release, of every kind. So while any is unfinished, a request that doesn't fit is told to wait, and is never refused.
-- **Is a request for more than the whole limit refused at once?** No. SPEC.md makes no exception, so it gets its full collection too.
-- **Does closing one view close the others?** Yes. We read "it's explicitly closed" as being about the buffer. To give up one view only, drop it.
 - **After a closer's failure, does `make_room` count on a release that I've taken and not yet completed?** We assume not. It's to go on "as far as a full collection", so it collects even if that release would cover the amount. With no failure it collects nothing then, and says `CloseFirst`, as `request` does.
-- **Will a tool have more than one collector?** We assume not, or that it keeps them apart. Given another collector's handle, `close` can close an unrelated buffer, and given its release, `complete` can stop counting one that's still open. To check would take an id from the caller, or a port, and a larger handle.
-- **Should the compiler make a tool close its collector?** Today it can be dropped with resources open, so a failure that skips `close_all` leaves scratch files behind. With `must finish`, every path out of a function that owns one would have to close it.
 
 ## Rules that must always hold
 1. Nothing that my script can still reach is collected, and its buffer stays open unless I close it.
@@ -19,8 +14,12 @@
 
 ## Other rules
 - A resource has one kind and one amount for life. To count a file's bytes and its descriptor, link two resources.
+- A tool keeps its collectors apart, and closes its own before it exits. Neither is checked.
+- Closing one view closes the buffer for all of them. To give up one view only, drop it.
 - An object whose resource was closed lives on, with its value and links. It has no item, and sharing it fails with `NotOpen`.
 - Releases come out in the order they were queued. One that's put back, or whose closer fails, goes to the back and still counts. It's stuck from then until it's completed, even while you've taken it to try again.
+- A refusal waits for releases of every kind. While any is unfinished, a request that doesn't fit gets `CloseFirst`.
+- A request for more than the whole limit still gets its full collection.
 - A request that doesn't fit collects nothing if the pending releases that aren't stuck already cover it, or if nothing has been let go since the last full collection. An object is let go when its last hold is dropped, or a link to it is cleared or replaced.
 - While its amount doesn't fit, one `make_room` runs at most one young collection and one full one.
 - A kind's pressure is looked at only when that kind is requested or made room for, and before the new amount counts.

@@ -38,7 +38,7 @@ An object lives while it's held, or while links lead to it from one that is. A n
 | `allocate(value, links)` | Makes an object that owns nothing, with that many empty links. |
 | `hold`, `drop`, `has`, `value`, `link`, `set_link`, `link_count` | Work on an object. |
 | `request(kind, amount, value, open, links)` | Opens a resource and returns its first view. Fails with `CloseFirst` or `Refused` if it doesn't fit. |
-| `make_room(kind, amount, close)` | Collects and closes what's needed for that request, and tries each queued resource once. If the amount still doesn't fit, it fails with your closer's first failure, or with `Refused` if there was none. |
+| `make_room(kind, amount, close)` | Collects and closes what's needed for that request, and tries each queued resource once. If the amount still doesn't fit, it fails with your closer's first failure, or else as `request` would. |
 | `share(view, value, links)`, `item(view)` | Make another view of a resource, and get at the resource. |
 | `close(view)`, `close_all()` | Queue one resource now, for all its views, or every resource. |
 | `close_queued(close)` | Tries each queued resource once, in order. Those that your closer fails on stay queued, and it then fails with the first failure. |
@@ -70,9 +70,9 @@ An object or a resource is young until it has survived two collections. Each kin
 
 A collection that recovers less than a quarter of what had built up doubles the wait for the next one like it, and a better one halves it again. The young allowance can grow as far as the limit, and the wait for a full collection to four times its usual length.
 
-For a kind of resource, the third row has a wait of its own, with no ceiling. Each poor full collection that the row brings on doubles it, and nothing else does. Any full collection that's good for the kind takes it straight back to its usual length. So after a long quiet spell, a dead old resource may wait about as long again, unless a request needs its room. Close it by hand, or call `collect(:full)`, if it has to go sooner.
+The exception is the third row, for a kind of resource, whose wait is its own and has no ceiling. Each poor full collection that the row brings on doubles it, and nothing else does. Any full collection that's good for the kind takes it straight back to its usual length. So after a long quiet spell, a dead old resource may wait about as long again, unless a request needs its room. Close it by hand, or call `collect(:full)`, if it has to go sooner.
 
-On one core, test/scale.stet takes about 20 ns to make and collect a short-lived object, and 160 ns for a scan with a crop beside a million old objects. A full collection stops the caller for about 70 ns an object, in a randomly linked heap of five million. The figure for a scan is with no old scan open. If one is, full collections keep coming, by the table's third row, however large the heap is.
+On one core, test/scale.stet takes about 20 ns to make and collect a short-lived object, and 160 ns for a scan with a crop beside a million old objects. A full collection stops the caller for about 70 ns an object, in a randomly linked heap of five million. The figure for a scan is with no old scan open. If one stays open, the third row adds one full collection each time that the run doubles in length.
 
 ## What's proved
 An object is *reachable* if it's held, or a chain of links leads to it from one that is (reach.stet).
@@ -80,10 +80,11 @@ An object is *reachable* if it's held, or a chain of links leads to it from one 
 - **Nothing reachable is collected,** by a young collection or a full one, whichever call brings it on. Its holds and links change only as `hold`, `drop` and `set_link` say. Its resource stays open, with the same item, unless you call `close` or `close_all`.
 - **A full collection leaves nothing else.** Afterward every object is reachable, and every open resource has a reachable view.
 - **A resource's count of views** is the number of its objects that haven't been collected. A collection queues an open resource if and only if it takes the last of them. `close` queues just that view's resource, and `close_all` every open one.
-- **A resource is released at most once.** It's never in the queue twice, and a released one is never queued again. If `close_queued` succeeds, everything that was queued has been released.
+- **A resource is released at most once.** It's never in the queue twice, and a released one is never queued again. `close_queued` succeeds if and only if everything that was queued has been released, and whatever it leaves in the queue is stuck.
 - **The item in a release is the one that was opened,** with any edits of yours, or the one that you put back. The collector has it exactly while the resource is open or queued.
 - **Each kind's total** is the sum of its unreleased resources, and is never over its limit. The young, old and releasing amounts are the sums of theirs. A granted request adds its amount, and a failed one, a new view or a collection changes no total.
-- **A request that fits is never turned away.** One is refused only after a full collection, with no garbage left and every release completed, so that each resource which still counts has a reachable view. If `make_room` succeeds, the amount fits.
+- **A request that fits is never turned away.** One is refused only after a full collection, with no garbage left and every release completed, so that each resource which still counts has a reachable view. `make_room` succeeds if and only if the amount fits when it ends.
+- **A stuck resource hides no room.** `make_room` passes on your closer's failure only once no garbage is left. It and `request` say `CloseFirst` only if no garbage is left, or the amount will fit when the releases that aren't stuck are completed.
 
 The proofs stop in three places.
 - They're about calls that return or fail. They don't show that a call ends, or that it never panics.
@@ -93,5 +94,5 @@ The proofs stop in three places.
 ## What's only tested
 - That a young collection frees all that it should and no old object, when an object grows old, and what objects weigh, against a plain search (graph.tests).
 - That a collected object's handle never refers to anything again, and that an object keeps its value (graph.tests, tests/model.tests).
-- That `request` calls `open` once, and only if there's room, that `close_queued` and `make_room` hand each item to your closer once, that `make_room` says `CloseFirst` only while you hold a release, that a request which doesn't fit collects only if that could help, and which resources count as old. Random scripts check these, with a slow closer, and opens and closers that fail (tests/model.tests).
-- The order of the release queue, when to collect, which collection to choose, and backing off (ledger.tests, pacer.tests, ballast.tests), and that sharing a buffer changes none of that (tests/pacing.tests).
+- That `request` calls `open` once, and only if there's room, that `close_queued` and `make_room` hand each queued item to your closer once in a call, stuck or not, and report its first failure, that `make_room` says `CloseFirst` only while you hold a release, that a request which doesn't fit collects only if that could help, and which resources count as old. Random scripts check these, with a slow closer, and opens and closers that fail (tests/model.tests).
+- The order of the release queue, when to collect, which collection to choose, and backing off (ledger.tests, pacer.tests, ballast.tests), and, by random scripts, that sharing a buffer changes none of that, and that the third row's wait doubles and resets as it should (tests/pacing.tests).
