@@ -1,29 +1,40 @@
 # Notes
 
 ## Open questions
-- **After a closer's failure, does `make_room` count on a release that I've taken and not yet completed?** We assume not. It's to go on "as far as a full collection", so it collects even if that release would cover the amount. With no failure it collects nothing then, and says `CloseFirst`, as `request` does.
+- **After an old resource has shrunk or moved away, how far does closing one by hand lower the level from which old growth is measured?** We assume that it falls as if what was given up were still there. That's kept for the whole kind, until the next full collection, and it's grown back by any old resource that grows or moves in. So if A of 5,000 shrinks to 100 and is then closed, the level is 4,900, and if it grew back first, 0.
+- **Does what an old resource gave up still count as having grown old, when a full collection is judged?** We assume so, unless it's been grown back, since otherwise shrinking could turn a poor collection into a good one. What a young resource gave up doesn't count, just as if it had been closed by hand.
 
 ## Rules that must always hold
 1. Nothing that my script can still reach is collected, and its buffer stays open unless I close it.
 2. A shared buffer is counted once, however many views it has.
-3. A resource is released exactly once, after its last view dies or I close it.
-4. A request is refused only after a full collection has been tried and its releases completed.
+3. A resource is released exactly once, after its last view dies or I close it, and gives back what it last counted.
+4. A request or a change is refused only after a full collection has been tried and its releases completed.
 5. Each kind's total is the sum of its unreleased resources, and is never over its limit.
 6. Outside resources bring on a collection even when the heap is nearly empty, and collections that release little come less and less often. While what's old stays as it is and my requests fit, a kind's fruitless full collections do so without end.
 7. A resource that won't close never keeps another from being closed, or denies me room that a collection could find.
+8. A change happens whole or not at all. The resource always counts in exactly one kind, at the amount of its last successful change, and stays the same resource for all its views.
 
 ## Other rules
-- A resource has one kind and one amount for life. To count a file's bytes and its descriptor, link two resources.
+- A resource has one kind and one amount at a time. To count a file's bytes and its descriptor, link two resources.
 - A tool keeps its collectors apart, and closes its own before it exits. Neither is checked.
 - Closing one view closes the buffer for all of them. To give up one view only, drop it.
-- An object whose resource was closed lives on, with its value and links. It has no item, and sharing it fails with `NotOpen`.
+- An object whose resource was closed lives on, with its value and links. It has no item, kind or amount, and sharing or changing it fails with `NotOpen`.
 - Releases come out in the order they were queued. One that's put back, or whose closer fails, goes to the back and still counts. It's stuck from then until it's completed, even while you've taken it to try again.
 - A refusal waits for releases of every kind. While any is unfinished, a request that doesn't fit gets `CloseFirst`.
 - A request for more than the whole limit still gets its full collection.
 - A request that doesn't fit collects nothing if the pending releases that aren't stuck already cover it, or if nothing has been let go since the last full collection. An object is let go when its last hold is dropped, or a link to it is cleared or replaced.
 - While its amount doesn't fit, one `make_room` runs at most one young collection and one full one.
-- A kind's pressure is looked at only when that kind is requested or made room for, and before the new amount counts.
-- Closing a resource by hand takes its pressure away, so it brings on no collection.
+- After a closer's failure, `make_room` doesn't count on a release that I've taken and not completed. With no failure it does, and says `CloseFirst`, as `request` does.
+- A change calls its action once, only if there's room, and after any collection. If the action fails, its edits stay.
+- Growing is a request for the difference, and moving is a request to the new kind for the whole new amount, even 0. Naming the kind that a resource already has isn't a move.
+- Shrinking, or keeping the amount, is always granted and collects nothing. What's given up by shrinking or moving away is free at once, and a resource stays open at 0.
+- A change keeps nothing alive and lets nothing go. If its own collection takes the view that I passed, it fails with `NotOpen`, whether or not there's room, and even if another view keeps the resource open.
+- A change that collects nothing takes no longer for a resource with many views.
+- A kind's pressure is looked at only when that kind is requested, made room for, grown in or moved to, and before the new amount counts.
+- A changed resource keeps its age, so an old one that grows or moves in is old growth for that kind.
+- Closing a resource by hand takes its pressure away, so it brings on no collection. So does a young one's shrinking or moving away.
+- An old resource's shrinking or moving away doesn't lower the level from which old growth is measured until the next full collection.
+- What's given up by shrinking or moving away makes no collection good, and changes no back-off.
 - A poor collection makes only the kind that asked for it back off. A good one counts for every kind that it helped.
 - A full collection is good for a kind if it releases something old, and at least a quarter of what has grown old since the last one.
 - If the second and third rows of README.md's table call for a full collection together, it counts as the third row's too.
