@@ -26,6 +26,9 @@ pub type Kind { index: Size }
 
 Kind is Equal
 
+// What an open resource counts as.
+pub data Weight { kind: Kind, amount: Size }
+
 // A kind's total is the sum of the other three amounts.
 pub data Usage {
   total: Size,
@@ -416,6 +419,14 @@ fn Collector.open_resource(self, view: Handle) -> u32? {
 
 // Returns the view's resource to read or edit in place, or none if it has no open one.
 pub fn Collector.item(self, view: Handle) -> edit Item? { try @items[try @open_resource(view)] }
+
+// Returns the kind and amount of the view's resource, or none if it has no open one.
+pub fn Collector.weight(self, view: Handle) -> Weight? {
+  claim (result is none) == (@item(view) is none)
+
+  entry = @ledger.entries[try @open_resource(view)]
+  Weight { kind: Kind { index: entry.kind }, amount: entry.amount }
+}
 
 // Queues the view's resource now, which closes it for all of its views. Returns false if it has no
 // open one.

@@ -53,6 +53,18 @@ test "an edit through one view shows in the others" {
   expect heap.item(scan) == "scan, retouched" and heap.value(crop) == 2 and heap.value(scan) == 0
 }
 
+test "each view reads its resource's kind and amount, while that's open" {
+  var heap = Studio.new()
+  _ = heap.add_kind("scratch files", 10)
+  pixels = heap.add_kind("pixel bytes", 1000)
+  scan = load(edit heap, pixels, 100, "scan")
+  crop = heap.share(scan, 0)
+  album = heap.allocate(0)
+  expect [scan, crop].all(view => heap.weight(view) == Weight { kind: pixels, amount: 100 })
+  heap.close(crop)
+  expect [scan, crop, album].all(object => heap.weight(object) is none)
+}
+
 test "a request isn't refused until the full collection's releases, of any kind, are completed" {
   var heap = Studio.new()
   pixels = heap.add_kind("pixel bytes", 100)

@@ -1,6 +1,6 @@
 // Runs random scripts on the collector, beside a plain record of what each script did. The record
 // doesn't know when collections happen, so it checks the rules whatever the schedule is.
-import ballast { CloseFirst, Collector, Handle, Kind, Refused, Release, Step }
+import ballast { CloseFirst, Collector, Handle, Kind, Refused, Release, Step, Weight }
 import random
 
 // An object's value, and a resource's item, is its position in the record.
@@ -165,9 +165,11 @@ fn expect_same(heap: Studio, record: Record) {
     }
 
     if object.resource is some(id) and not record.resources[id].is_closed {
+      Resource { kind, amount, .. } = record.resources[id]
       expect heap.item(object.handle) == id
+      expect heap.weight(object.handle) == Weight { kind: record.kinds[kind], amount }
     } else {
-      expect heap.item(object.handle) is none
+      expect heap.item(object.handle) is none and heap.weight(object.handle) is none
     }
   }
 }
