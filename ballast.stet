@@ -428,6 +428,31 @@ pub fn Collector.weight(self, view: Handle) -> Weight? {
   Weight { kind: Kind { index: entry.kind }, amount: entry.amount }
 }
 
+// Changes the view's resource in place, for all of its views. Growing is a request for the
+// difference, and shrinking collects nothing. It calls action only if there's room, and if that
+// fails, the resource counts as before. This doesn't hold the view, so it also fails with NotOpen
+// if its own collection takes it.
+pub fn Collector.change<Value: Plain, Item: Owned, E>(
+  edit self,
+  view: Handle,
+  amount: Size,
+  action: fn(edit Item) fails E,
+) fails NotOpen | CloseFirst | Refused | E {
+  id = @open_resource(view) else fail NotOpen {}
+  was = @ledger.entries[id]
+  if amount > was.amount {
+    @collect_for(was.kind, amount - was.amount) catch e {
+      if @has(view) { fail e }
+    }
+
+    if not @has(view) { fail NotOpen {} }
+  }
+
+  edit item = @items[id] else panic("an open resource has its item")
+  action(edit item)
+  @ledger.change(id, amount)
+}
+
 // Queues the view's resource now, which closes it for all of its views. Returns false if it has no
 // open one.
 pub fn Collector.close(edit self, view: Handle) -> ignorable Bool {

@@ -215,6 +215,20 @@ pub fn Ledger.open(edit self, kind: Size, amount: Size) -> u32 {
   id
 }
 
+// Gives an open resource a new amount. It keeps its age and its views.
+pub fn Ledger.change(edit self, id: u32, amount: Size) {
+  require @entries[id].stage.is_open
+
+  edit entry = @entries[id]
+  @accounts[entry.kind].add_open(entry.stage, amount - entry.amount)
+  entry.amount = amount
+}
+
+fn Account.add_open(edit self, stage: Stage, amount: Int) {
+  @total += amount
+  if stage is :old { @old += amount } else { @young += amount }
+}
+
 pub fn Ledger.add_view(edit self, id: u32) {
   require @entries[id].stage.is_open
   claim @accounts == old @accounts and others_kept(old @entries, @entries, id)

@@ -1,0 +1,170 @@
+// Grows, shrinks and moves open resources.
+import ballast { CloseFirst, Collector, Handle, Kind, NotOpen, Refused, Stats, Usage, Weight }
+
+type Studio = Collector<Int, Text>
+
+data DiskError {}
+
+fn load(edit heap: Studio, kind: Kind, amount: Size, name: Str) -> Handle {
+  heap.request(kind, amount, 0, () => Text(name))
+}
+
+// Each call of the action leaves a mark on the name.
+fn change(edit heap: Studio, view: Handle, amount: Size) {
+  heap.change(view, amount, (edit name) => name.add("+"))
+}
+
+fn spoil(edit name: Text) {
+  name.add("!")
+  fail DiskError {}
+}
+
+// Completes every queued release, and returns their names.
+fn drain(edit heap: Studio) -> List<Text> {
+  var names = List<Text>()
+  heap.close_queued((edit name) => names.push(name))
+  names
+}
+
+// How many young collections have run, and how many full ones.
+fn collections(heap: Studio) -> (Int, Int) {
+  Stats { young_collections, full_collections, .. } = heap.stats()
+  (young_collections, full_collections)
+}
+
+test "a scan changes for all its views, stays open at 0, and gives back what it last counted" {
+  var heap = Studio.new()
+  pixels = heap.add_kind("pixels", 2000, step: 2000)
+  scan = load(edit heap, pixels, 1000, "scan")
+  views = [scan, heap.share(scan, 1), heap.share(scan, 2)]
+  change(edit heap, views[1], 1500)
+  expect collections(heap) == (0, 0) and heap.usage(pixels).total == 1500
+  for view in views {
+    expect heap.weight(view) == Weight { kind: pixels, amount: 1500 } and heap.item(view) == "scan+"
+  }
+
+  change(edit heap, scan, 0)
+  expect heap.weight(scan) == Weight { kind: pixels, amount: 0 } and heap.usage(pixels).total == 0
+  change(edit heap, scan, 2000)
+  for view in views { heap.drop(view) }
+  heap.collect(:full)
+  expect heap.usage(pixels).total == 2000
+  expect drain(edit heap) == ["scan+++"] and heap.usage(pixels).total == 0
+}
+
+test "growing is a request for the difference" {
+  var heap = Studio.new()
+  pixels = heap.add_kind("pixels", 1000, step: 1000)
+  a = load(edit heap, pixels, 400, "A")
+  heap.drop(load(edit heap, pixels, 500, "B"))
+  expect change(edit heap, a, 700) fails CloseFirst {}
+  expect collections(heap) == (1, 0) and heap.item(a) == "A" and drain(edit heap) == ["B"]
+  change(edit heap, a, 700)
+  expect collections(heap) == (1, 0) and heap.usage(pixels).total == 700
+
+  for _ in 0..2 {
+    expect change(edit heap, a, 1001) fails Refused {
+      kind_name: "pixels",
+      amount: 301,
+      in_use: 700,
+      limit: 1000,
+    }
+
+    expect collections(heap) == (2, 1) and heap.item(a) == "A+"
+  }
+}
+
+test "a failed action's edits stay, and the resource counts as before" {
+  var heap = Studio.new()
+  pixels = heap.add_kind("pixels", 1000, step: 1000)
+  a = load(edit heap, pixels, 400, "A")
+  expect heap.change(a, 600, spoil) fails DiskError {}
+  expect heap.change(a, 100, spoil) fails DiskError {}
+  expect heap.weight(a) == Weight { kind: pixels, amount: 400 } and heap.item(a) == "A!!"
+  expect heap.usage(pixels).total == 400
+}
+
+test "a resource that keeps growing brings on young collections, and full ones once it's old" {
+  var heap = Studio.new(), youngs = List<Int>(), fulls = List<Int>()
+  pixels = heap.add_kind("pixels", 16_000, step: 100)
+  a = load(edit heap, pixels, 10, "A")
+  for amount in 20..=16_000 by 10 {
+    change(edit heap, a, amount)
+    (young_count, full_count) = collections(heap)
+    youngs.grow_to(young_count, amount)
+    fulls.grow_to(full_count, amount)
+  }
+
+  expect youngs == [110, 310] and fulls == [320, 630, 1870, 5590]
+}
+
+test "a stuck resource can't be changed, and doesn't keep another from growing" {
+  var heap = Studio.new()
+  pixels = heap.add_kind("pixels", 1000, step: 1000)
+  a = load(edit heap, pixels, 300, "A")
+  heap.drop(load(edit heap, pixels, 300, "B"))
+  c = load(edit heap, pixels, 400, "C")
+  heap.close(c)
+  heap.put_back(heap.next_release() else panic("C was closed"))
+  expect change(edit heap, c, 0) fails NotOpen {}
+  expect change(edit heap, a, 600) fails CloseFirst {}
+  expect collections(heap) == (1, 0)
+
+  expect heap.make_room(pixels, 300, (edit name) => if name == "C" { fail DiskError {} }) succeeds
+  change(edit heap, a, 600)
+  expect heap.usage(pixels) is Usage { total: 1000, releasing: 400, .. }
+}
+
+test "a change keeps nothing alive, whether or not there's room" {
+  (step, amount) = each((1000, 1100), (100, 700))
+  var heap = Studio.new()
+  pixels = heap.add_kind("pixels", 1000, step)
+  a = load(edit heap, pixels, 600, "A")
+  heap.drop(a)
+  expect change(edit heap, a, amount) fails NotOpen {}
+  expect collections(heap) == (1, 0)
+  expect heap.usage(pixels) is Usage { total: 600, releasing: 600, .. }
+    and drain(edit heap) == ["A"]
+}
+
+test "a change fails if it collects its view, even though another keeps the resource open" {
+  (step, amount, fulls) = each((1000, 1100, 1), (100, 700, 0))
+  var heap = Studio.new()
+  pixels = heap.add_kind("pixels", 1000, step)
+  a = load(edit heap, pixels, 600, "A")
+  crop = heap.share(a, 0)
+  heap.drop(a)
+  expect change(edit heap, a, amount) fails NotOpen {}
+  expect collections(heap) == (1, fulls)
+  expect heap.weight(crop) == Weight { kind: pixels, amount: 600 } and heap.item(crop) == "A"
+}
+
+test "an object with no resource can't be changed, and trying collects nothing" {
+  var heap = Studio.new()
+  pixels = heap.add_kind("pixels", 1000, step: 100)
+  heap.drop(load(edit heap, pixels, 600, "A"))
+  album = heap.allocate(0)
+  expect heap.weight(album) is none
+  expect change(edit heap, album, 1100) fails NotOpen {}
+  expect collections(heap) == (0, 0)
+}
+
+test "shrinking or keeping the amount collects nothing, even when that's due" {
+  var heap = Studio.new()
+  pixels = heap.add_kind("pixels", 1000, step: 100)
+  a = load(edit heap, pixels, 1000, "A")
+  heap.drop(a)
+  amount: Size = each(1000, 999, 0)
+  change(edit heap, a, amount)
+  expect collections(heap) == (0, 0) and heap.usage(pixels).total == amount
+}
+
+unique type Descriptor { number: Int }
+
+test "an action may replace an item that can't be copied" {
+  var heap = Collector<Int, Descriptor>.new()
+  files = heap.add_kind("file bytes", 10)
+  file = heap.request(files, 1, 0, () => Descriptor { number: 3 })
+  heap.change(file, 2, (edit item) => { item = Descriptor { number: 4 } })
+  expect heap.item(file)?.number == 4
+}
