@@ -8,7 +8,7 @@
 pub module
 
 import ./graph { Graph, Load }
-import ./ledger { Account, Ledger }
+import ./ledger { Account, Entry, Ledger }
 import ./pacer { Outcome, Pacer, Reason }
 
 pub type Handle = graph.Handle
@@ -429,19 +429,21 @@ pub fn Collector.weight(self, view: Handle) -> Weight? {
 }
 
 // Changes the view's resource in place, for all of its views. Growing is a request for the
-// difference, and shrinking collects nothing. It calls action only if there's room, and if that
-// fails, the resource counts as before. This doesn't hold the view, so it also fails with NotOpen
-// if its own collection takes it.
+// difference, moving is a request to the new kind for the whole amount, and shrinking collects
+// nothing. It calls action only if there's room, and if that fails, the resource counts as before.
+// This doesn't hold the view, so it also fails with NotOpen if its own collection takes it.
 pub fn Collector.change<Value: Plain, Item: Owned, E>(
   edit self,
   view: Handle,
   amount: Size,
   action: fn(edit Item) fails E,
+  kind: Kind? = none,
 ) fails NotOpen | CloseFirst | Refused | E {
   id = @open_resource(view) else fail NotOpen {}
   was = @ledger.entries[id]
-  if amount > was.amount {
-    @collect_for(was.kind, amount - was.amount) catch e {
+  target = kind?.index else was.kind
+  if room_needed(was, target, amount) is some(needed) {
+    @collect_for(target, needed) catch e {
       if @has(view) { fail e }
     }
 
@@ -450,7 +452,13 @@ pub fn Collector.change<Value: Plain, Item: Owned, E>(
 
   edit item = @items[id] else panic("an open resource has its item")
   action(edit item)
-  @ledger.change(id, amount)
+  @ledger.change(id, target, amount)
+}
+
+// What a change has to request of its new kind, or none if it makes no request.
+fn room_needed(was: Entry, kind: Size, amount: Size) -> Size? {
+  if kind != was.kind { return amount }
+  if amount > was.amount { amount - was.amount } else { none }
 }
 
 // Queues the view's resource now, which closes it for all of its views. Returns false if it has no

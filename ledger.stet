@@ -215,12 +215,14 @@ pub fn Ledger.open(edit self, kind: Size, amount: Size) -> u32 {
   id
 }
 
-// Gives an open resource a new amount. It keeps its age and its views.
-pub fn Ledger.change(edit self, id: u32, amount: Size) {
+// Gives an open resource a new kind and amount. It keeps its age and its views.
+pub fn Ledger.change(edit self, id: u32, kind: Size, amount: Size) {
   require @entries[id].stage.is_open
 
   edit entry = @entries[id]
-  @accounts[entry.kind].add_open(entry.stage, amount - entry.amount)
+  @accounts[entry.kind].add_open(entry.stage, -entry.amount)
+  @accounts[kind].add_open(entry.stage, amount)
+  entry.kind = kind
   entry.amount = amount
 }
 

@@ -10,8 +10,8 @@ fn load(edit heap: Studio, kind: Kind, amount: Size, name: Str) -> Handle {
 }
 
 // Each call of the action leaves a mark on the name.
-fn change(edit heap: Studio, view: Handle, amount: Size) {
-  heap.change(view, amount, (edit name) => name.add("+"))
+fn change(edit heap: Studio, view: Handle, amount: Size, kind: Kind? = none) {
+  heap.change(view, amount, (edit name) => name.add("+"), kind)
 }
 
 fn spoil(edit name: Text) {
@@ -30,6 +30,11 @@ fn drain(edit heap: Studio) -> List<Text> {
 fn collections(heap: Studio) -> (Int, Int) {
   Stats { young_collections, full_collections, .. } = heap.stats()
   (young_collections, full_collections)
+}
+
+fn grow_old(edit heap: Studio) {
+  heap.collect(:full)
+  heap.collect(:full)
 }
 
 test "a scan changes for all its views, stays open at 0, and gives back what it last counted" {
@@ -77,11 +82,76 @@ test "growing is a request for the difference" {
 test "a failed action's edits stay, and the resource counts as before" {
   var heap = Studio.new()
   pixels = heap.add_kind("pixels", 1000, step: 1000)
+  disk = heap.add_kind("disk", 1000, step: 1000)
   a = load(edit heap, pixels, 400, "A")
   expect heap.change(a, 600, spoil) fails DiskError {}
   expect heap.change(a, 100, spoil) fails DiskError {}
-  expect heap.weight(a) == Weight { kind: pixels, amount: 400 } and heap.item(a) == "A!!"
-  expect heap.usage(pixels).total == 400
+  expect heap.change(a, 50, spoil, kind: disk) fails DiskError {}
+  expect heap.weight(a) == Weight { kind: pixels, amount: 400 } and heap.item(a) == "A!!!"
+  expect heap.usage(pixels).total == 400 and heap.usage(disk).total == 0
+}
+
+test "a picture that moves to disk keeps its age, and gives its pixels back at once" {
+  var heap = Studio.new()
+  pixels = heap.add_kind("pixels", 300, step: 300)
+  disk = heap.add_kind("disk", 100, step: 100)
+  a = load(edit heap, pixels, 100, "A")
+  b = load(edit heap, pixels, 100, "B")
+  _ = load(edit heap, pixels, 100, "C")
+  crop = heap.share(a, 0)
+  grow_old(edit heap)
+  expect load(edit heap, pixels, 100, "D") fails Refused { .. }
+
+  change(edit heap, a, 60, disk)
+  expect heap.weight(crop) == Weight { kind: disk, amount: 60 }
+  expect heap.usage(pixels) is Usage { total: 200, old: 200, releasing: 0, .. }
+  expect heap.usage(disk) is Usage { total: 60, old: 60, releasing: 0, .. }
+  expect load(edit heap, pixels, 100, "D") succeeds
+  expect change(edit heap, b, 60, disk) fails Refused {
+    kind_name: "disk",
+    amount: 60,
+    in_use: 60,
+    limit: 100,
+  }
+
+  expect heap.weight(b) == Weight { kind: pixels, amount: 100 }
+  heap.drop(a)
+  heap.drop(crop)
+  heap.collect(:full)
+  expect drain(edit heap) == ["A+"]
+  expect heap.usage(pixels).total == 300 and heap.usage(disk).total == 0
+}
+
+test "a move looks at the new kind's pressure, even for 0, and not at the old kind's" {
+  var heap = Studio.new()
+  pixels = heap.add_kind("pixels", 1000, step: 100)
+  disk = heap.add_kind("disk", 1000, step: 100)
+  a = load(edit heap, pixels, 50, "A")
+  heap.drop(load(edit heap, pixels, 500, "B"))
+  change(edit heap, a, 50, disk)
+  expect collections(heap) == (0, 0)
+  change(edit heap, a, 0, pixels)
+  expect collections(heap) == (1, 0) and drain(edit heap) == ["B"]
+}
+
+test "naming the kind that a resource already has isn't a move" {
+  var heap = Studio.new()
+  pixels = heap.add_kind("pixels", 2000, step: 2000)
+  scan = load(edit heap, pixels, 1000, "scan")
+  change(edit heap, scan, 1100, pixels)
+  expect collections(heap) == (0, 0) and heap.usage(pixels).total == 1100
+}
+
+test "a resource that grows old in its own move's collection arrives old" {
+  var heap = Studio.new()
+  pixels = heap.add_kind("pixels", 1000, step: 1000)
+  disk = heap.add_kind("disk", 1000, step: 100)
+  a = load(edit heap, pixels, 400, "A")
+  heap.collect(:young)
+  _ = load(edit heap, disk, 100, "B")
+  change(edit heap, a, 60, disk)
+  expect heap.usage(pixels) is Usage { total: 0, young: 0, old: 0, .. }
+  expect heap.usage(disk) is Usage { total: 160, young: 100, old: 60, .. }
 }
 
 test "a resource that keeps growing brings on young collections, and full ones once it's old" {
