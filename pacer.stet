@@ -23,8 +23,12 @@ pub type Pacer {
   pub readonly young_allowance: Int,
   was_young_poor: Bool = false,
   full_factor: Int = 1,
-  // The lowest that each load has been since a collection last looked at it.
+  // The lowest that each load has been since a collection last looked at it. For this, the old load
+  // includes what's been given up.
   floor: Load = Load { young: 0, old: 0 },
+  // What the old load has lost by shrinking or moving away since the last full collection, and
+  // hasn't grown back. Many large resources may do that in turn, which would overflow an Int.
+  given_up: i128 = 0,
   // What young collections have recovered since the last full one, while something was old. With
   // no ceiling on the wait, large amounts would overflow an Int.
   turnover: i128 = 0,
@@ -66,7 +70,18 @@ pub fn Pacer.due(edit self, load: Load) -> Scope? {
 
 // Closing a resource by hand takes its pressure away.
 fn Pacer.lower_floor(edit self, load: Load) {
-  @floor = Load { young: min(@floor.young, load.young), old: min(@floor.old, load.old) }
+  @floor.young = min(@floor.young, load.young)
+  if @built_up_old(load) < 0 { @floor.old = Int(load.old + @given_up) }
+}
+
+// What has grown old since the last full collection, even if it's since been given up.
+fn Pacer.built_up_old(self, load: Load) -> i128 { load.old + @given_up - @floor.old }
+
+// Notes that a resource has grown, shrunk or moved. An old one may well take its room back, so what
+// it gives up doesn't lower the floor.
+pub fn Pacer.note_change(edit self, before: Load, after: Load) {
+  @lower_floor(before)
+  @given_up = max(@given_up + before.old - after.old, 0)
 }
 
 // Whether to try a young collection before a full one, for a request that's short by this much.
@@ -97,7 +112,7 @@ pub fn Pacer.learn(edit self, outcome: Outcome, reason: Reason?) {
     return
   }
 
-  if is_good(freed.old, before.old - @floor.old) {
+  if is_good(freed.old, @built_up_old(before)) {
     @full_factor = max(@full_factor / 2, 1)
     @turnover_doublings = 0
   } else if did_ask {
@@ -106,8 +121,9 @@ pub fn Pacer.learn(edit self, outcome: Outcome, reason: Reason?) {
   }
 
   @floor.old = after.old
+  @given_up = 0
   @turnover = 0
 }
 
 // A good collection recovers at least a quarter of what had built up.
-fn is_good(freed: Int, built_up: Int) -> Bool { freed > 0 and freed * 4 >= built_up }
+fn is_good(freed: Int, built_up: i128) -> Bool { freed > 0 and freed * 4 >= built_up }
