@@ -1,6 +1,6 @@
 // Runs random scripts on the collector, beside a plain record of what each script did. The record
 // doesn't know when collections happen, so it checks the rules whatever the schedule is.
-import ballast { CloseFirst, Collector, Handle, Kind, Refused, Release, Step, Weight }
+import ballast { CloseFirst, Collector, Handle, Kind, NotOpen, Refused, Release, Step, Weight }
 import random
 
 // An object's value, and a resource's item, is its position in the record.
@@ -88,6 +88,15 @@ fn Record.could_fit(self, kind: Int, amount: Size) -> Bool {
 // Whether it will fit once the releases so far are completed, apart from what's stuck.
 fn Record.will_fit(self, heap: Studio, kind: Int, amount: Size) -> Bool {
   @total(kind) - heap.usage(@kinds[kind]).releasing + @stuck(kind) + amount <= limits[kind]
+}
+
+// Whether an amount that doesn't fit could gain nothing from a collection.
+fn Record.needs_no_collection(self, heap: Studio, kind: Int, amount: Size) -> Bool {
+  heap.stats().full_collections > @fulls_at_let_go or @will_fit(heap, kind, amount)
+}
+
+fn Record.has_garbage(self) -> Bool {
+  any id, resource in @resources { resource.releases == 0 and not @is_in_use(id) }
 }
 
 fn Record.add(edit self, handle: Handle, links: u32, resource: Int?) {
@@ -181,9 +190,7 @@ fn request(edit rng: random.Rng, edit heap: Studio, edit record: Record, links: 
   id = record.resources.size
   fits = record.total(kind) + amount <= limits[kind]
   before = collections(heap)
-  needs_no_collection =
-    heap.stats().full_collections > record.fulls_at_let_go or record.will_fit(heap, kind, amount)
-
+  needs_no_collection = record.needs_no_collection(heap, kind, amount)
   var opened = 0
   handle = heap.request(record.kinds[kind], amount, record.objects.size, () => {
     opened += 1
@@ -195,10 +202,7 @@ fn request(edit rng: random.Rng, edit heap: Studio, edit record: Record, links: 
       return
     }
 
-    has_garbage = any at in 0..id {
-      record.resources[at].releases == 0 and not record.is_in_use(at)
-    }
-
+    has_garbage = record.has_garbage()
     expect not fits and opened == 0 and (e is Refused { .. }) == not has_garbage
     expect (e is CloseFirst {}) == has_garbage
     expect (collections(heap) == before) == needs_no_collection
@@ -213,6 +217,66 @@ fn request(edit rng: random.Rng, edit heap: Studio, edit record: Record, links: 
   earliest = if record.paces_objects { max(before, latest - 1) } else { latest }
   record.resources.push(Resource { kind, amount, birth: Birth { earliest, latest } })
   record.add(handle, links, id)
+}
+
+// Changes through any object that's still there, even one that the next collection will take.
+fn change(edit rng: random.Rng, edit heap: Studio, edit record: Record) {
+  object = rng.choice(record.objects.filter(each => heap.has(each.handle))) else return
+  amount: Size = rng.below(14)
+  named = if rng.below(2) == 0 { some(rng.below(2)) } else { none }
+  named_kind = named.map(at => record.kinds[at])
+  before = collections(heap)
+  if object.resource is not some(id) or record.resources[id].is_closed {
+    expect heap.change(
+      object.handle,
+      amount,
+      (edit _item) => panic("it isn't open"),
+      named_kind,
+    ) fails NotOpen {}
+
+    expect collections(heap) == before
+    return
+  }
+
+  was = record.resources[id]
+  kind = named else was.kind
+  needed: Size = if kind == was.kind { max(amount - was.amount, 0) } else { amount }
+  fits = record.total(kind) + needed <= limits[kind]
+  needs_no_collection = record.needs_no_collection(heap, kind, needed)
+  can_act = rng.below(8) > 0
+  var given = List<Int>()
+  outcome = {
+    heap.change(object.handle, amount, (edit item) => {
+      given.push(item)
+      if not can_act { fail DiskError {} }
+    }, named_kind)
+
+    "changed"
+  } catch e {
+    match e {
+      NotOpen(_) => "not open"
+      DiskError(_) => "action failed"
+      CloseFirst(_) => "close first"
+      Refused(refused) => "refused {refused.amount}"
+    }
+  }
+
+  if kind == was.kind and amount <= was.amount { expect collections(heap) == before }
+  if not fits {
+    expect (collections(heap) == before) == needs_no_collection
+    expect record.will_fit(heap, kind, needed) == record.could_fit(kind, needed)
+  }
+
+  if not heap.has(object.handle) {
+    expect outcome == "not open" and given == []
+  } else if not fits {
+    expect outcome == if record.has_garbage() { "close first" } else { "refused {needed}" }
+    expect given == []
+  } else {
+    expect outcome == if can_act { "changed" } else { "action failed" }
+    expect given == [id]
+    if can_act { record.resources[id] = Resource { ..was, kind, amount } }
+  }
 }
 
 fn use_object(edit rng: random.Rng, edit heap: Studio, edit record: Record) {
@@ -327,11 +391,12 @@ fn close_all(edit heap: Studio, edit record: Record) {
 // Takes one step of a script, without taking from the release queue.
 fn step(edit rng: random.Rng, edit heap: Studio, edit record: Record) {
   links = u32(rng.below(3))
-  match rng.below(24) {
+  match rng.below(28) {
     0..=4 => request(edit rng, edit heap, edit record, links)
     5..=6 => record.add(heap.allocate(record.objects.size, links), links, none)
     8 if rng.below(6) == 0 => close_all(edit heap, edit record)
     7 => heap.collect(if rng.below(4) == 0 { :full } else { :young })
+    24..=27 => change(edit rng, edit heap, edit record)
     else => use_object(edit rng, edit heap, edit record)
   }
 

@@ -112,3 +112,95 @@ test "only its own fruitless full collections lengthen a kind's wait, and a good
     if heap.stats().full_collections > fulls { recovered = 0 }
   }
 }
+
+data DiskError {}
+
+DiskError is Shown {
+  fn text(self) -> Text { "there was room" }
+}
+
+// Runs a call that fails even if there's room, and says how.
+fn failure_of<E: Shown>(call: fn() fails E) -> Text {
+  call() catch e { return "{e}" }
+  panic("it has to fail")
+}
+
+fn spoil(edit _item: Int) { fail DiskError {} }
+
+fn fail_to_open() -> Int { fail DiskError {} }
+
+// Neither call counts anything, since the action and the open fail, so the scripts stay in step.
+test "growing or moving in brings on the same collections and answer as the request" (seed: u32) {
+  var rng = random.new(seed)
+  step = 1 + rng.below(200)
+  var changing = Script.new(step), requesting = Script.new(step)
+  disk = changing.heap.add_kind("disk bytes", 10)
+  _ = requesting.heap.add_kind("disk bytes", 10)
+  (kind, counted) = each((changing.pixels, 10), (disk, 0))
+  view = changing.heap.request(kind, 10, 0, () => 0)
+  _ = requesting.heap.request(kind, 10, 0, () => 0)
+  for _ in 0..200 {
+    is_kept = rng.below(10) == 0
+    amount: Size = rng.below(200)
+    changing.load(amount, is_kept)
+    requesting.load(amount, is_kept)
+    if rng.below(15) == 0 and not changing.kept.is_empty() {
+      changing.heap.drop(changing.kept.remove(0))
+      requesting.heap.drop(requesting.kept.remove(0))
+    }
+
+    pixels = changing.pixels
+    needed: Size = min(counted, 1) + rng.below(2) * rng.below(600)
+    expect failure_of(() => changing.heap.change(view, counted + needed, spoil, pixels))
+      == failure_of(() => { _ = requesting.heap.request(pixels, needed, 0, fail_to_open) })
+
+    expect changing.heap.stats() == requesting.heap.stats()
+    expect changing.heap.usage(pixels) == requesting.heap.usage(pixels)
+  }
+}
+
+test "a young resource's shrinking or moving away is paced like closing it by hand" (seed: u32) {
+  var rng = random.new(seed)
+  step = 1 + rng.below(200)
+  var changing = Script.new(step), closing = Script.new(step)
+  target = each(changing.pixels, changing.heap.add_kind("disk bytes", 0))
+  for _ in 0..200 {
+    is_kept = rng.below(2) == 0
+    amount: Size = rng.below(200)
+    kept_before = changing.kept.size
+    changing.load(amount, is_kept)
+    closing.load(amount, is_kept)
+    if changing.kept.size > kept_before and rng.below(10) > 0 {
+      changing.heap.change(changing.kept.remove(kept_before), 0, (edit _item) => {}, target)
+      closing.close(kept_before)
+      closing.heap.close_queued((edit _item) => {})
+    }
+
+    expect changing.heap.stats() == closing.heap.stats()
+    expect changing.heap.usage(changing.pixels) == closing.heap.usage(closing.pixels)
+  }
+}
+
+test "old resources that never outgrow their first amounts bring on no collection" (seed: u32) {
+  var rng = random.new(seed), heap = Collector<Int, Int>.new()
+  pixels = heap.add_kind("pixel bytes", 10_000, step: 1)
+  disk = heap.add_kind("disk bytes", 0)
+  var buffers = List.filled_by(8, _ => {
+    amount = rng.below(1000)
+    (open_old(edit heap, pixels, amount), amount)
+  })
+
+  before = heap.stats()
+  while not buffers.is_empty() {
+    at = rng.below(buffers.size)
+    (view, first_amount) = buffers[at]
+    match rng.below(30) {
+      0 => heap.close(buffers.remove(at).0)
+      1..=5 => heap.change(view, 0, (edit _item) => {}, disk)
+      else => heap.change(view, rng.below(first_amount + 1), (edit _item) => {}, pixels)
+    }
+
+    heap.make_room(pixels, 0, (edit _item) => {})
+    expect heap.stats() == before
+  }
+}
