@@ -27,7 +27,23 @@ fn main() {
 }
 ```
 
-demo/main.stet is a longer program, with links and scratch files. Build it with `stet build demo/main.stet -o tmp/demo`.
+An open resource can grow, shrink or move to another kind, through any of its views. You give the new amount, and an action that edits or replaces the item:
+
+```stet
+// Growing only needs room for the difference.
+heap.make_room(pixels, 10_000_000, close)
+heap.change(face, size + 10_000_000, (edit buffer) => buffer.grow_by(10_000_000, 0))
+
+// Moving needs room for the whole new amount, and gives the pixels back at once.
+disk = heap.add_kind("disk bytes", limit: 1_000_000_000)
+heap.make_room(disk, 110_000_000, close)
+heap.change(face, 110_000_000, (edit buffer) => {
+  io.save("scan.raw", buffer)  // If this fails, so does the change, and the scan is still pixels.
+  buffer = []
+}, kind: disk)
+```
+
+demo/main.stet is a longer program, with links, scratch files, and a scan that grows and moves to disk. Build it with `stet build demo/main.stet -o tmp/demo`.
 
 ## The calls
 An object lives while it's held, or while links lead to it from one that is. A new object starts out held once.
@@ -40,6 +56,8 @@ An object lives while it's held, or while links lead to it from one that is. A n
 | `request(kind, amount, value, open, links)` | Opens a resource and returns its first view. Fails with `CloseFirst` or `Refused` if it doesn't fit. |
 | `make_room(kind, amount, close)` | Collects and closes what's needed for that request, and tries each queued resource once. If the amount still doesn't fit, it fails with your closer's first failure, or else as `request` would. |
 | `share(view, value, links)`, `item(view)` | Make another view of a resource, and get at the resource. |
+| `change(view, amount, action, kind)` | Calls your action on the item if there's room, and then counts the resource at its new amount, and in its new kind if you give one. Fails with `NotOpen`, with your action's failure, or as `request` would. |
+| `weight(view)` | Returns the resource's kind and amount, or none if the view has no open one. |
 | `close(view)`, `close_all()` | Queue one resource now, for all its views, or every resource. |
 | `close_queued(close)` | Tries each queued resource once, in order. Those that your closer fails on stay queued, and it then fails with the first failure. |
 | `next_release()`, `complete(release)`, `put_back(release)` | Work through the queue one at a time, if closing is slow. |
@@ -49,7 +67,8 @@ If you close resources in the background, leave out `make_room`. Take from the q
 
 A resource is *stuck* once your closer has failed on it, or you've put it back. `request` and `make_room` then collect as if its room weren't coming. It's still an unfinished release, so a request that doesn't fit gets `CloseFirst`, and never `Refused`.
 
-- Any call that makes an object or makes room may collect, so hold what you'll use afterward. Using a collected object's handle panics.
+- Any call that makes an object, makes room, or grows or moves a resource may collect, so hold what you'll use afterward. Using a collected object's handle panics.
+- `change` doesn't hold its view, and fails with `NotOpen` if its own collection takes it. If your action fails, the resource counts as before, but the action's edits stay.
 - A handle inside a value or an item keeps nothing alive. Use a link.
 - Keep values small. An object weighs the same whatever its value, so put anything large in a resource.
 - `make_room` succeeds if the amount fits, whatever your closer failed on. So a success can leave a stuck resource queued, and it's `close_queued` that reports it. Both try it again on every call. To give up on a resource, have your closer return normally.
@@ -71,6 +90,8 @@ An object or a resource is young until it has survived two collections. Each kin
 A collection that recovers less than a quarter of what had built up doubles the wait for the next one like it, and a better one halves it again. The young allowance can grow as far as the limit, and the wait for a full collection to four times its usual length.
 
 The exception is the third row, for a kind of resource, whose wait is its own and has no ceiling. Each poor full collection that the row brings on doubles it, and nothing else does. Any full collection that's good for the kind takes it straight back to its usual length. So after a long quiet spell, a dead old resource may wait about as long again, unless a request needs its room. Close it by hand, or call `collect(:full)`, if it has to go sooner.
+
+Growing a resource is paced as a request for the difference, and moving it as a request to the new kind for the whole amount. Shrinking collects nothing. A resource keeps its age, so an old one's growth counts in the second row. What an old one gives up doesn't lower the level from which that row measures until the next full collection, so a buffer can swing between two sizes without bringing one on each time.
 
 On one core, test/scale.stet takes about 20 ns to make and collect a short-lived object, and 160 ns for a scan with a crop beside a million old objects. A full collection stops the caller for about 70 ns an object, in a randomly linked heap of five million. The figure for a scan is with no old scan open. If one stays open, the third row adds one full collection each time that the run doubles in length.
 

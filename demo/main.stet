@@ -1,6 +1,7 @@
 // A photo restorer's batch script. It cleans a box of scans, keeps a crop of a few of them in an
-// album, and writes an undo file for each. It never frees a buffer or removes a file by hand.
-import ballast { Collector, Handle, Kind, Refused }
+// album, and writes an undo file for each. Then it enlarges one more scan, and moves that to disk.
+// It never frees a buffer or removes a file by hand.
+import ballast { Collector, Handle, Kind, NotOpen, Refused }
 import io
 
 // The run of a buffer's pixels that a view shows.
@@ -49,6 +50,29 @@ fn Studio.brighten(edit self, view: Handle) {
   }
 }
 
+// Adds white pixels to the end of a buffer. Only those need room, and its crops stay as they are.
+fn Studio.add_margin(edit self, view: Handle, margin: Size) {
+  weight = @heap.weight(view) else fail NotOpen {}
+  @heap.make_room(@pixels, margin, close)
+  @heap.change(view, weight.amount + margin, (edit item) => {
+    if edit item is :pixels(buffer) { buffer.grow_by(margin, 255) }
+  })
+}
+
+// Turns a buffer into a scratch file. If it can't be saved, it's still a buffer.
+fn Studio.move_to_disk(edit self, view: Handle, path: Path) {
+  @heap.make_room(@files, 1, close)
+  @heap.change(view, 1, (edit item) => {
+    if item is :pixels(buffer) { io.save(path, buffer, durable: false) }
+    item = :scratch(path)
+  }, kind: @files)
+}
+
+fn Studio.describe(self, view: Handle) -> Text {
+  weight = @heap.weight(view) else return "nothing"
+  "{weight.amount} {if weight.kind == @pixels { "pixel bytes" } else { "scratch file" }}"
+}
+
 fn Studio.report(self, when: Str) {
   buffers = @heap.usage(@pixels).total / @scan_size
   stats = @heap.stats()
@@ -84,6 +108,15 @@ fn restore(folder: Path, scan_size: Size) {
   studio.heap.drop(album)
   studio.heap.make_room(studio.pixels, 8 * scan_size, close)
   studio.report("without the album, it fits")
+
+  // A change through one view is a change for all of them.
+  portrait = studio.load_scan(128)
+  eyes = studio.heap.share(portrait, Window { start: scan_size / 4, size: scan_size / 8 })
+  studio.add_margin(portrait, scan_size / 10)
+  Console.print("with a margin, the portrait's crop has {studio.describe(eyes)}")
+  studio.move_to_disk(portrait, "{folder}/portrait")
+  Console.print("on disk, it has {studio.describe(eyes)}")
+  studio.report("at the end")
 
   studio.heap.close_all()
   studio.heap.close_queued(close)

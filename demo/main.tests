@@ -12,5 +12,8 @@ test "the batch stays well under its limits, and leaves no file behind"
     "after scan 24: buffers 5, files 2, collections 11 young and 1 full",
     "panorama: no room for 800 more pixel bytes: 300 in use, and the limit is 1000",
     "without the album, it fits: buffers 0, files 0, collections 11 young and 3 full",
+    "with a margin, the portrait's crop has 110 pixel bytes",
+    "on disk, it has 1 scratch file",
+    "at the end: buffers 0, files 1, collections 11 young and 3 full",
   ]
 }

@@ -131,6 +131,29 @@ fn many_stuck_files(count: Int) {
   check(tried == count and heap.usage(files).total == count - count / 4, "a file wasn't tried once")
 }
 
+// Grows, shrinks and moves an old buffer, and returns how long that took. If a change visited each
+// view, a million of them would make it thousands of times slower.
+fn changes_with_views(views: Int, count: Int) -> Duration {
+  var heap = Studio.new()
+  pixels = heap.add_kind("pixel bytes", 40 * scan_bytes)
+  disk = heap.add_kind("disk bytes", 40 * scan_bytes)
+  var view = heap.request(pixels, scan_bytes, 0, () => 0)
+  for n in 1..views { view = heap.share(view, n) }
+  heap.collect(:full)
+  heap.collect(:full)
+  before = heap.stats()
+
+  start = Clock.monotonic()
+  for n in 0..count {
+    kind = if n % 4 == 3 { disk } else { pixels }
+    heap.change(view, scan_bytes + n % 2, (edit item) => { item += 1 }, kind)
+  }
+
+  report("changes of a buffer with {views.with_noun("view", "views")}", heap, start, count)
+  check(heap.stats() == before and heap.item(view) == count, "a change collected, or was lost")
+  Clock.monotonic() - start
+}
+
 fn main() {
   short_lived_objects(50_000_000)
   long_chain(5_000_000)
@@ -138,4 +161,6 @@ fn main() {
   files_beside_journal(1_000_000, 2_000_000)
   many_resources(2_000_000)
   many_stuck_files(2_000_000)
+  with_one_view = changes_with_views(1, 10_000_000)
+  check(changes_with_views(1_000_000, 10_000_000) < with_one_view * 20, "views slowed a change")
 }
