@@ -71,7 +71,7 @@ pub fn Pacer.due(edit self, load: Load) -> Scope? {
 // Closing a resource by hand takes its pressure away.
 fn Pacer.lower_floor(edit self, load: Load) {
   @floor.young = min(@floor.young, load.young)
-  if @built_up_old(load) < 0 { @floor.old = Int(load.old + @given_up) }
+  if load.old < @floor.old { @floor.old = Int(min(load.old + @given_up, @floor.old)) }
 }
 
 // What has grown old since the last full collection, even if it's since been given up.
