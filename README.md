@@ -27,7 +27,7 @@ fn main() {
 }
 ```
 
-An open resource can grow, shrink or move to another kind, through any of its views. You give the new amount, and an action that edits or replaces the item:
+An open resource can grow, shrink or move to another kind, through any of its views. You give the new amount, and an action that edits or replaces the item. With `import io`, these lines could come before `face` is dropped:
 
 ```stet
 // Growing only needs room for the difference.
@@ -93,19 +93,21 @@ The exception is the third row, for a kind of resource, whose wait is its own an
 
 Growing a resource is paced as a request for the difference, and moving it as a request to the new kind for the whole amount. Shrinking collects nothing. A resource keeps its age, so an old one's growth counts in the second row. What an old one gives up doesn't lower the level from which that row measures until the next full collection, so a buffer can swing between two sizes without bringing one on each time.
 
-On one core, test/scale.stet takes about 20 ns to make and collect a short-lived object, and 160 ns for a scan with a crop beside a million old objects. A full collection stops the caller for about 70 ns an object, in a randomly linked heap of five million. The figure for a scan is with no old scan open. If one stays open, the third row adds one full collection each time that the run doubles in length.
+On one core, test/scale.stet takes about 20 ns to make and collect a short-lived object, and 160 ns for a scan with a crop beside a million old objects. A change that collects nothing takes about 20 ns, with one view or a million. A full collection stops the caller for about 70 ns an object, in a randomly linked heap of five million. The figure for a scan is with no old scan open. If one stays open, the third row adds one full collection each time that the run doubles in length.
 
 ## What's proved
 An object is *reachable* if it's held, or a chain of links leads to it from one that is (reach.stet).
 
-- **Nothing reachable is collected,** by a young collection or a full one, whichever call brings it on. Its holds and links change only as `hold`, `drop` and `set_link` say. Its resource stays open, with the same item, unless you call `close` or `close_all`.
+- **Nothing reachable is collected,** by a young collection or a full one, whichever call brings it on. Its holds and links change only as `hold`, `drop` and `set_link` say. Its resource stays open, with the same item, unless you call `close` or `close_all`, or your action in `change` edits or replaces that item.
 - **A full collection leaves nothing else.** Afterward every object is reachable, and every open resource has a reachable view.
 - **A resource's count of views** is the number of its objects that haven't been collected. A collection queues an open resource if and only if it takes the last of them. `close` queues just that view's resource, and `close_all` every open one.
 - **A resource is released at most once.** It's never in the queue twice, and a released one is never queued again. `close_queued` succeeds if and only if everything that was queued has been released, and whatever it leaves in the queue is stuck.
-- **The item in a release is the one that was opened,** with any edits of yours, or the one that you put back. The collector has it exactly while the resource is open or queued.
+- **The item in a release is the one that was opened,** with any edits of yours, or the one that your action left or that you put back. The collector has it exactly while the resource is open or queued.
 - **Each kind's total** is the sum of its unreleased resources, and is never over its limit. The young, old and releasing amounts are the sums of theirs. A granted request adds its amount, and a failed one, a new view or a collection changes no total.
 - **A request that fits is never turned away.** One is refused only after a full collection, with no garbage left and every release completed, so that each resource which still counts has a reachable view. `make_room` succeeds if and only if the amount fits when it ends.
-- **A stuck resource hides no room.** `make_room` passes on your closer's failure only once no garbage is left. It and `request` say `CloseFirst` only if no garbage is left, or the amount will fit when the releases that aren't stuck are completed.
+- **A change happens whole or not at all.** If it succeeds, the view reads the kind and amount that you gave. If it fails, no resource's kind or amount has changed, and nor has any total. Either way, every reachable view has the same resource, still open, and no other resource's kind, amount or item is touched. No other call changes the kind or amount of an unreleased resource.
+- **A change that fits is never turned away.** One is refused only after a full collection, with no garbage left and every release completed. A change fails with `NotOpen` if and only if the object had no open resource, in which case nothing happens, or the change collected it. Shrinking or keeping the amount collects nothing, and no change lets anything go.
+- **A stuck resource hides no room.** `make_room` passes on your closer's failure only once no garbage is left. It, `request` and `change` say `CloseFirst` only if no garbage is left, or the amount will fit when the releases that aren't stuck are completed.
 
 The proofs stop in three places.
 - They're about calls that return or fail. They don't show that a call ends, or that it never panics.
@@ -115,5 +117,6 @@ The proofs stop in three places.
 ## What's only tested
 - That a young collection frees all that it should and no old object, when an object grows old, and what objects weigh, against a plain search (graph.tests).
 - That a collected object's handle never refers to anything again, and that an object keeps its value (graph.tests, tests/model.tests).
-- That `request` calls `open` once, and only if there's room, that `close_queued` and `make_room` hand each queued item to your closer once in a call, stuck or not, and report its first failure, that `make_room` says `CloseFirst` only while you hold a release, that a request which doesn't fit collects only if that could help, and which resources count as old. Random scripts check these, with a slow closer, and opens and closers that fail (tests/model.tests).
+- That `request` calls `open`, and `change` its action, once and only if there's room, that a change passes on its action's failure, that a refused one names the room that it needed, that `close_queued` and `make_room` hand each queued item to your closer once in a call, stuck or not, and report its first failure, that `make_room` says `CloseFirst` only while you hold a release, that a request or a change which doesn't fit collects only if that could help, and which resources count as old, changed or not. Random scripts check these, with a slow closer, and opens, actions and closers that fail (tests/model.tests).
 - The order of the release queue, when to collect, which collection to choose, and backing off (ledger.tests, pacer.tests, ballast.tests), and, by random scripts, that sharing a buffer changes none of that, and that the third row's wait doubles and resets as it should (tests/pacing.tests).
+- How changes are paced (tests/change.tests). Random scripts check that growing or moving collects as the request would, that a young resource's shrinking is like closing it, and that old ones which swing bring on nothing (tests/pacing.tests). test/scale.stet checks that a million views don't slow a change.

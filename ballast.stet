@@ -121,12 +121,18 @@ pub unique type Collector<Value: Plain, Item: Owned> {
     @graph.keeps_reachable(old @graph)
   }
 
-  // Its buffer stays open, and stays the same buffer, unless it's closed by hand.
-  claim every pub method except [value, item, close, close_all] { @keeps_buffers(old self) }
+  // Its buffer stays open, and stays the same buffer, unless it's closed by hand. change
+  // claims this and the next for itself, apart from what its action does to one item.
+  claim every pub method except [value, item, close, close_all, change] { @keeps_buffers(old self) }
 
   // An item only leaves by next_release, and no call puts another in its place.
-  claim every pub method except [value, item, next_release, close_queued, make_room] {
+  claim every pub method except [value, item, next_release, close_queued, make_room, change] {
     keeps_items(old @items, @items)
+  }
+
+  // Until it's released, a resource counts as it was opened or last changed.
+  claim every pub method except [value, item, change] {
+    ledger.keeps_unreleased_weights(old @ledger.entries, @ledger.entries)
   }
 
   // A kind keeps the limit that it was added with.
@@ -286,6 +292,7 @@ fn Collector.add_resource(
   claim @is_held_once(result) and identical(@item(result), some(old item))
   claim @graph.keeps_reachable(old @graph) and keeps_items(old @items, @items)
   claim @keeps_buffers(old self)
+  claim ledger.keeps_unreleased_weights(old @ledger.entries, @ledger.entries)
   claim @ledger.accounts[kind].total == old @ledger.accounts[kind].total + amount
 
   id = @ledger.open(kind, amount)
@@ -439,6 +446,43 @@ pub fn Collector.change<Value: Plain, Item: Owned, E>(
   action: fn(edit Item) fails E,
   kind: Kind? = none,
 ) fails NotOpen | CloseFirst | Refused | E {
+  spec changed = old @open_resource(view)
+
+  claim (fails NotOpen) == (changed is none or not @has(view))
+  claim if changed is none { identical(self, old self) }
+  claim if fails Refused { @is_exhausted() }
+  claim if old @graph.is_settled { @graph.is_settled }
+
+  claim if (old self).weight(view) is some(before) {
+    after = Weight { kind: kind else before.kind, amount }
+    extra = extra_room(before, after)
+    (if succeeds { @weight(view) == after })
+      and (if fails CloseFirst(_) or fails Refused(_) { not @has_room(after.kind, extra) })
+      and (if fails CloseFirst(_) {
+        @has_no_garbage() or @has_room_coming(after.kind.index, extra)
+      })
+      and if after.kind == before.kind and extra == 0 {
+        identical(@graph, old @graph) and @stats() == old @stats()
+      }
+  }
+
+  // It happens whole or not at all, and to no other resource.
+  claim @keeps_resources(old self) and @ledger.keeps_viewed_stages(old @ledger)
+  claim if fails {
+    ledger.same_weights(old @ledger.entries, @ledger.entries)
+      and ledger.same_totals(old @ledger.accounts, @ledger.accounts)
+  }
+
+  claim if fails NotOpen(_) or fails CloseFirst(_) or fails Refused(_) {
+    identical(@items, old @items)
+  }
+
+  claim every id, entry in old @ledger.entries {
+    if changed is some(changed_id) and id != changed_id {
+      ledger.same_weight(entry, @ledger.entries[id]) and identical(@items[id], (old @items)[id])
+    }
+  }
+
   id = @open_resource(view) else fail NotOpen {}
   was = @ledger.entries[id]
   target = kind?.index else was.kind
@@ -678,6 +722,15 @@ spec fn Collector.keeps_buffers(self, before: Collector<Value, Item>) -> Bool {
   }
 }
 
+// Every object that was reachable is still a view of the same open resource, or of none.
+spec fn Collector.keeps_resources(self, before: Collector<Value, Item>) -> Bool {
+  every handle: Handle {
+    if before.is_reachable(handle) {
+      @has(handle) and @open_resource(handle) == before.open_resource(handle)
+    }
+  }
+}
+
 // What any number of collections leave alone.
 spec fn Collector.has_only_collected(self, before: Collector<Value, Item>) -> Bool {
   @graph.keeps_reachable(before.graph)
@@ -685,6 +738,7 @@ spec fn Collector.has_only_collected(self, before: Collector<Value, Item>) -> Bo
     and ledger.same_totals(before.ledger.accounts, @ledger.accounts)
     and identical(@items, before.items)
     and @ledger.keeps_viewed_stages(before.ledger)
+    and ledger.same_weights(before.ledger.entries, @ledger.entries)
 }
 
 // The same resources are open, and have the same items.
@@ -708,6 +762,11 @@ spec fn Collector.limit(self, kind: Kind) -> Int { @ledger.accounts[kind.index].
 // This doesn't call shortfall, which is what the code decides by.
 spec fn Collector.has_room(self, kind: Kind, amount: Size) -> Bool {
   @total(kind) + amount <= @limit(kind)
+}
+
+// How much more the new kind has to hold after a change.
+spec fn extra_room(before: Weight, after: Weight) -> Size {
+  max(after.amount - if before.kind == after.kind { before.amount } else { 0 }, 0)
 }
 
 // The amount will fit once the pending releases that aren't stuck are completed.

@@ -103,6 +103,23 @@ pub spec fn Ledger.keeps_viewed_stages(self, before: Ledger) -> Bool {
   }
 }
 
+pub spec fn same_weight(before: Entry, after: Entry) -> Bool {
+  after.kind == before.kind and after.amount == before.amount
+}
+
+// The same resources count, each with the same kind and amount.
+pub spec fn same_weights(before: [Entry], after: [Entry]) -> Bool {
+  after.size == before.size and every id, entry in before {
+    same_weight(entry, after[id]) and (after[id].stage is :released) == (entry.stage is :released)
+  }
+}
+
+// A released resource's id may have gone to another.
+pub spec fn keeps_unreleased_weights(before: [Entry], after: [Entry]) -> Bool {
+  before.size <= after.size
+    and every id, entry in before { entry.stage is :released or same_weight(entry, after[id]) }
+}
+
 pub spec fn keeps_limits(before: [Account], after: [Account]) -> Bool {
   before.size <= after.size and every kind, account in before { after[kind].limit == account.limit }
 }
@@ -218,6 +235,10 @@ pub fn Ledger.open(edit self, kind: Size, amount: Size) -> u32 {
 // Gives an open resource a new kind and amount. It keeps its age and its views.
 pub fn Ledger.change(edit self, id: u32, kind: Size, amount: Size) {
   require @entries[id].stage.is_open
+  require @shortfall(kind, amount)
+    <= if kind == @entries[id].kind { @entries[id].amount } else { 0 }
+  claim @entries[id] == Entry { ..(old @entries)[id], kind, amount }
+  claim others_kept(old @entries, @entries, id) and keeps_limits(old @accounts, @accounts)
 
   edit entry = @entries[id]
   @accounts[entry.kind].add_open(entry.stage, -entry.amount)
