@@ -27,7 +27,7 @@ fn main() {
 }
 ```
 
-An open resource can grow, shrink or move to another kind, through any of its views. You give the new amount, and an action that edits or replaces the item. With `import io`, these lines could come before `face` is dropped:
+An open resource can grow, shrink or move to another kind, through any of its views. You give the new amount, and an action that edits or replaces the item. Here `face` is still held, and the program imports `io`:
 
 ```stet
 // Growing only needs room for the difference.
