@@ -100,6 +100,50 @@ fn files_beside_journal(old_count: Int, count: Int) {
   check(heap.stats().full_collections - fulls <= 20, "full collections didn't back off")
 }
 
+// Nor must a reference scan, while the latest scan stays on show until the next has loaded.
+fn batch_beside_reference(old_count: Int, count: Int) {
+  var heap = Studio.new()
+  pixels = heap.add_kind("pixel bytes", 40 * scan_bytes)
+  _ = build_chain(edit heap, old_count)
+  _ = heap.request(pixels, scan_bytes, 0, () => 0)
+  heap.collect(:full)
+  heap.collect(:full)
+  fulls = heap.stats().full_collections
+
+  start = Clock.monotonic()
+  var on_show = heap.request(pixels, scan_bytes, 0, () => 0)
+  for n in 1..count {
+    heap.make_room(pixels, scan_bytes, (edit _item) => {})
+    heap.drop(replace(edit on_show, heap.request(pixels, scan_bytes, n, () => n)))
+  }
+
+  report("scans on show beside a reference and an old heap", heap, start, count)
+  check(heap.stats().full_collections - fulls <= 12, "full collections didn't back off")
+}
+
+// Here the objects bring on every young collection, since previews never build up to a step.
+fn dropped_scans_among_objects(old_count: Int) {
+  var heap = Studio.new(), released = 0
+  pixels = heap.add_kind("pixel bytes", 16_000)
+  _ = build_chain(edit heap, old_count)
+  scans = List.filled_by(80, _ => heap.request(pixels, 100, 0, () => 1))
+  heap.collect(:full)
+  heap.collect(:full)
+  for scan in scans { heap.drop(scan) }
+
+  rounds = 13_000
+  start = Clock.monotonic()
+  for _ in 0..rounds {
+    heap.make_room(pixels, 5, (edit item) => { released += item })
+    heap.drop(heap.request(pixels, 5, 0, () => 0))
+    for n in 0..1000 { heap.drop(heap.allocate(n)) }
+    heap.close_queued((edit item) => { released += item })
+  }
+
+  report("rounds of a preview and 1,000 objects", heap, start, rounds)
+  check(released == scans.size, "the dropped scans didn't come back")
+}
+
 fn many_resources(count: Int) {
   var heap = Studio.new(), released = 0
   tiles = heap.add_kind("tiles", count)
@@ -159,6 +203,8 @@ fn main() {
   long_chain(5_000_000)
   scans_beside_old_heap(1_000_000, 1_000_000)
   files_beside_journal(1_000_000, 2_000_000)
+  dropped_scans_among_objects(1_000_000)
+  batch_beside_reference(1_000_000, 20_000)
   many_resources(2_000_000)
   many_stuck_files(2_000_000)
   with_one_view = changes_with_views(1, 10_000_000)

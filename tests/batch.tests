@@ -1,0 +1,144 @@
+// Restores scans in a batch, beside an old reference scan.
+import ballast { CloseFirst, Collector, Handle, Kind, Step }
+
+// A resource's item says whether it's a reference.
+type Studio = Collector<Int, Bool>
+
+const scan_size = 100
+
+data Habits {
+  makes_room: Bool = true,
+  // How many of the latest scans stay on show.
+  shown: Int = 1,
+  // A scan is opened at one piece, and grown by each of the others.
+  pieces: Int = 1,
+}
+
+type Batch {
+  heap: Studio,
+  pixels: Kind,
+  habits: Habits,
+  on_show: Deque<Handle> = Deque(),
+  peak: Int = 0,
+  released_references: Int = 0,
+  uncounted_fulls: Int = 0,
+}
+
+fn Batch.new(limit: Size, step: Step? = none, habits: Habits = Habits {}) -> Batch {
+  var heap = Studio.new()
+  pixels = heap.add_kind("pixel bytes", limit, step)
+  Batch { heap, pixels, habits }
+}
+
+fn Batch.open_reference(edit self) -> ignorable Handle {
+  reference = @heap.request(@pixels, scan_size, 0, () => true)
+  @heap.collect(:full)
+  @heap.collect(:full)
+  @uncounted_fulls = @heap.stats().full_collections
+  reference
+}
+
+fn Batch.fulls(self) -> Int { @heap.stats().full_collections - @uncounted_fulls }
+
+fn Batch.close_queued(edit self) {
+  var count = 0
+  @heap.close_queued((edit is_reference) => { count += Int(is_reference) })
+  @released_references += count
+}
+
+// Makes room if that's the habit, and then asks for it. If it's told to close first, it asks again.
+fn Batch.ask<T: Owned, E>(
+  edit self,
+  amount: Size,
+  call: fn(edit Studio) -> T fails CloseFirst | E,
+) -> T {
+  if @habits.makes_room {
+    var count = 0
+    @heap.make_room(@pixels, amount, (edit is_reference) => { count += Int(is_reference) })
+    @released_references += count
+  }
+
+  answer = call(edit @heap) catch CloseFirst {} {
+    @close_queued()
+    call(edit @heap)
+  }
+
+  @peak = max(@peak, @heap.usage(@pixels).total)
+  answer
+}
+
+fn Batch.restore(edit self, count: Int) {
+  pixels = @pixels
+  piece: Size = scan_size / @habits.pieces
+  for _ in 0..count {
+    scan = @ask(piece, (edit heap) => heap.request(pixels, piece, 0, () => false))
+    for pieces in 2..=@habits.pieces {
+      @ask(piece, (edit heap) => heap.change(scan, piece * pieces, (edit _item) => {}))
+    }
+
+    @close_queued()
+    @on_show.push_back(scan)
+    if @on_show.size > @habits.shown and @on_show.pop_front() is some(oldest) { @heap.drop(oldest) }
+  }
+}
+
+// Returns a batch, and the peak that it mustn't pass beside an open reference and a dropped one.
+fn each_batch() -> (Batch, Int, Int) {
+  (limit, step, habits, open_peak, dropped_peak) = each(
+    (4000, 250, Habits {}, 600, 500),
+    (4000, 250, Habits { makes_room: false }, 600, 600),
+    (16_000, 1000, Habits { shown: 3 }, 1700, 1600),
+    (16_000, 1000, Habits { shown: 3, makes_room: false }, 1700, 1600),
+    (16_000, 1000, Habits { pieces: 4 }, 1300, 1200),
+    (16_000, 1000, Habits { pieces: 4, makes_room: false }, 1500, 1400),
+    (1000, 1000, Habits {}, 1000, 1000),
+    (1000, 1000, Habits { makes_room: false }, 1000, 1000),
+  )
+
+  (Batch.new(limit, step, habits), open_peak, dropped_peak)
+}
+
+test "a batch beside an open reference takes few full collections" {
+  var (batch, peak, _) = each_batch()
+  batch.open_reference()
+  batch.restore(20_000)
+  expect batch.fulls() <= 12
+  expect batch.peak <= peak and batch.released_references == 0
+}
+
+test "a batch takes no more full collections once a dropped reference is back" {
+  var (batch, _, peak) = each_batch()
+  batch.heap.drop(batch.open_reference())
+  batch.restore(20_000)
+  expect batch.fulls() <= 2
+  expect batch.peak <= peak and batch.released_references == 1
+}
+
+test "a batch that's four times as long takes two more full collections" {
+  var batch = Batch.new(4000)
+  batch.open_reference()
+  batch.restore(80_000)
+  expect batch.fulls() <= 14 and batch.peak <= 600
+}
+
+test "a reference that's dropped before the batch comes back within 50 scans" {
+  var batch = Batch.new(4000)
+  batch.heap.drop(batch.open_reference())
+  batch.restore(50)
+  expect batch.released_references == 1
+}
+
+test "a reference that's dropped after a long batch comes back within another" {
+  var batch = Batch.new(4000)
+  reference = batch.open_reference()
+  batch.restore(20_000)
+  batch.heap.drop(reference)
+  batch.restore(20_000)
+  expect batch.released_references == 1
+}
+
+test "a batch with no reference takes only young collections" {
+  var batch = Batch.new(4000)
+  batch.restore(20_000)
+  expect batch.heap.stats().young_collections == 6666 and batch.fulls() == 0 and batch.peak == 400
+}
