@@ -1,5 +1,6 @@
 // Restores scans in a batch, beside an old reference scan.
 import ballast { CloseFirst, Collector, Handle, Kind, Step }
+import random
 
 // A resource's item says whether it's a reference.
 type Studio = Collector<Int, Bool>
@@ -24,8 +25,13 @@ type Batch {
   uncounted_fulls: Int = 0,
 }
 
-fn Batch.new(limit: Size, step: Step? = none, habits: Habits = Habits {}) -> Batch {
-  var heap = Studio.new()
+fn Batch.new(
+  limit: Size,
+  step: Step? = none,
+  habits: Habits = Habits {},
+  heap_step: Step = 1 << 20,
+) -> Batch {
+  var heap = Studio.new(heap_step)
   pixels = heap.add_kind("pixel bytes", limit, step)
   Batch { heap, pixels, habits }
 }
@@ -141,4 +147,62 @@ test "a batch with no reference takes only young collections" {
   var batch = Batch.new(4000)
   batch.restore(20_000)
   expect batch.heap.stats().young_collections == 6666 and batch.fulls() == 0 and batch.peak == 400
+}
+
+// What else a batch does after a scan, which may bring on a young collection.
+type Chore = nothing | objects | scratch_file | collect_by_hand
+
+fn Batch.do_chore(edit self, chore: Chore, files: Kind) {
+  match chore {
+    :nothing => {}
+    :objects => @heap.drop(@heap.allocate(0, links: 250))
+    :scratch_file => @heap.drop(@heap.request(files, 1, 0, () => false))
+    :collect_by_hand => @heap.collect(:young)
+  }
+}
+
+fn Batch.collections(self) -> Int { @heap.stats().young_collections + @fulls() }
+
+// One batch runs alone and beside a reference, with the same room for its scans. If they grow old
+// even when it's alone, there's nothing to compare.
+test "a reference adds no collection to a batch, and its full ones come half as often each time" (
+  seed: u32,
+) {
+  var rng = random.new(seed)
+  chore = each(Chore.all)
+  habits = Habits { makes_room: rng.below(2) == 0, shown: rng.below(4), pieces: 1 << rng.below(3) }
+  tight_room = scan_size * (2 * habits.shown + 3) + rng.below(500)
+  (room, step) = each((100_000, 50 + rng.below(1000)), (tight_room, tight_room + scan_size))
+  period = 2 + rng.below(12)
+  var alone = Batch.new(room, step, habits, heap_step: 1000 * period)
+  var beside = Batch.new(room + scan_size, step, habits, heap_step: 1000 * period)
+  files = alone.heap.add_kind("files", 1000, step: period)
+  _ = beside.heap.add_kind("files", 1000, step: period)
+
+  // These are so large that the objects never call for a full collection of their own.
+  _ = alone.heap.allocate(0, links: 40_000)
+  _ = beside.heap.allocate(0, links: 40_000)
+  alone.heap.close(alone.open_reference())
+  alone.close_queued()
+  beside.open_reference()
+
+  var collections_after_chore = alone.collections()
+  for count in 1..=600 {
+    alone.restore(1)
+    beside.restore(1)
+
+    // The batch never runs two collections in a row by hand.
+    if chore is not :collect_by_hand
+        or (count % period == 0 and alone.collections() > collections_after_chore) {
+      alone.do_chore(chore, files)
+      beside.do_chore(chore, files)
+      collections_after_chore = alone.collections()
+    }
+
+    if alone.heap.usage(alone.pixels).old > 0 or alone.fulls() > 0 { return }
+    expect beside.collections() == alone.collections()
+    expect beside.heap.usage(beside.pixels).old == scan_size
+    expect beside.peak == alone.peak + scan_size
+    expect (2.pow(beside.fulls()) - 1) * 16 * step <= count * scan_size
+  }
 }
