@@ -1,8 +1,8 @@
 # Notes
 
 ## Open questions
-- **After an old resource has shrunk or moved away, how far does closing one by hand lower the level from which old growth is measured?** We assume that it falls as if what was given up were still there. That's kept for the whole kind, until the next full collection, and it's grown back by any old resource that grows or moves in. So if A of 5,000 shrinks to 100 and is then closed, the level is 4,900, and if it grew back first, 0.
-- **Does what an old resource gave up still count as having grown old, when a full collection is judged?** We assume so, unless it's been grown back, since otherwise shrinking could turn a poor collection into a good one. What a young resource gave up doesn't count, just as if it had been closed by hand.
+- **Should the objects' own third row back off without end, and wait for a young collection, as a kind's does?** We assume not, since the objects are to keep their schedule. But then a batch of millions of scans does get full collections at a steady, low rate, as README.md says, although a batch's are meant to come less often without end.
+- **May the third row turn a `collect(:young)` into a full collection?** We assume not, since you asked for a quick one. If it could, a batch that runs all its own young collections would back off too.
 
 ## Rules that must always hold
 1. Nothing that my script can still reach is collected, and its buffer stays open unless I close it.
@@ -10,9 +10,10 @@
 3. A resource is released exactly once, after its last view dies or I close it, and gives back what it last counted.
 4. A request or a change is refused only after a full collection has been tried and its releases completed.
 5. Each kind's total is the sum of its unreleased resources, and is never over its limit.
-6. Outside resources bring on a collection even when the heap is nearly empty, and collections that release little come less and less often. While what's old stays as it is and my requests fit, a kind's fruitless full collections do so without end.
+6. Outside resources bring on a collection even when the heap is nearly empty, and collections that release little come less and less often. While what's old stays as it is and my requests fit, a kind's fruitless full collections do so without end, even if I keep the latest scans on show.
 7. A resource that won't close never keeps another from being closed, or denies me room that a collection could find.
 8. A change happens whole or not at all. The resource always counts in exactly one kind, at the amount of its last successful change, and stays the same resource for all its views.
+9. A dropped old resource comes back without my asking, so long as young collections go on recovering its kind.
 
 ## Other rules
 - A resource has one kind and one amount at a time. To count a file's bytes and its descriptor, link two resources.
@@ -34,8 +35,12 @@
 - A changed resource keeps its age, so an old one that grows or moves in is old growth for that kind.
 - Closing a resource by hand takes its pressure away, so it brings on no collection. So does a young one's shrinking or moving away.
 - An old resource's shrinking or moving away doesn't lower the level from which old growth is measured until the next full collection.
+- Until then, closing an old resource by hand lowers that level as if what was given up were still there. That's kept for the whole kind, and it's grown back by any old resource that grows or moves in. So if A of 5,000 shrinks to 100 and is then closed, the level is 4,900, and if it grew back first, 0.
+- When a full collection is judged, what an old resource gave up still counts as having grown old, unless it's been grown back. What a young one gave up doesn't count.
 - What's given up by shrinking or moving away makes no collection good, and changes no back-off.
 - A poor collection makes only the kind that asked for it back off. A good one counts for every kind that it helped.
 - A full collection is good for a kind if it releases something old, and at least a quarter of what has grown old since the last one.
 - If the second and third rows of README.md's table call for a full collection together, it counts as the third row's too.
+- A full collection that replaces a young one counts as the third row's for every kind that was waiting for it. Whoever asked for the young one is judged only on what that would have found.
+- Any other full collection starts the third row's wait again, even if it was up. If no young collection comes, nor does the third row's.
 - A kind's default step is a sixteenth of its limit. The objects' own step is 1 MiB, at 32 bytes an object and 4 a link, and backs off to 16 times that.

@@ -83,7 +83,7 @@ An object or a resource is young until it has survived two collections. Each kin
 |-|-|
 | The young amount has grown by its allowance, which starts at the step | Young |
 | The old amount has grown by half, and by at least a step | Full |
-| Young collections have recovered 16 times that growth since the last full one, and something is old | Full |
+| Young collections have recovered 16 times that growth since the last full one, and something is old | Full. For a kind of resource, it replaces the next young one |
 | A request doesn't fit, the young amount could cover it, and young collections are paying off | Young, and then full if that wasn't enough |
 | A request doesn't fit otherwise | Full |
 
@@ -91,15 +91,22 @@ A collection that recovers less than a quarter of what had built up doubles the 
 
 The exception is the third row, for a kind of resource, whose wait is its own and has no ceiling. Each poor full collection that the row brings on doubles it, and nothing else does. Any full collection that's good for the kind takes it straight back to its usual length. So after a long quiet spell, a dead old resource may wait about as long again, unless a request needs its room. Close it by hand, or call `collect(:full)`, if it has to go sooner.
 
+Once that wait is up, **the full collection takes the place of the next young one,** whichever kind or row brings that on, or the objects do. So it adds no collection, and makes no scan old that would have died young. Only your own `collect(:young)` is never replaced, and after two of those, the full one comes at the kind's next request.
+
+A steady batch beside an old scan therefore takes one more full collection each time that the run doubles in length. Three sorts still don't back off:
+- **One whose scans live through two collections.** They die old, so its full collections are needed, and are good. Keeping the last four scans of 100 with a step of 250 does that. Give it a step, and room under the limit, well above what it keeps.
+- **One that calls `collect(:young)` so often that the collector runs none of its own in between.** The full collection is then an extra one, which makes the scan on show old, so the next is good. Leave the young collections to the collector.
+- **One that goes through enough objects to bring on their own third row,** which has a ceiling and doesn't wait for a young collection. That takes 16 MiB of them or more, or half a million scans. It can make the scan on show old too, and the kind's wait then starts again. With one scan on show in a small heap, 1 million scans take 14 full collections, and 16 million take 143.
+
 Growing a resource is paced as a request for the difference, and moving it as a request to the new kind for the whole amount. Shrinking collects nothing. A resource keeps its age, so an old one's growth counts in the second row. What an old one gives up doesn't lower the level from which that row measures until the next full collection, so a buffer can swing between two sizes without bringing one on each time.
 
-On one core, test/scale.stet takes about 20 ns to make and collect a short-lived object, and 160 ns for a scan with a crop beside a million old objects. A change that collects nothing takes about 20 ns, with one view or a million. A full collection stops the caller for about 70 ns an object, in a randomly linked heap of five million. The figure for a scan is with no old scan open. If one stays open, the third row adds one full collection each time that the run doubles in length.
+On one core, test/scale.stet takes about 20 ns to make and collect a short-lived object, and 160 ns for a scan with a crop beside a million old objects. A change that collects nothing takes about 20 ns, with one view or a million. A full collection stops the caller for about 70 ns an object, in a randomly linked heap of five million. The figure for a scan is with no old scan open. With one, a batch of 20,000 takes 8 full collections, and about 0.5 s beside a million objects.
 
 ## What's proved
 An object is *reachable* if it's held, or a chain of links leads to it from one that is (reach.stet).
 
 - **Nothing reachable is collected,** by a young collection or a full one, whichever call brings it on. Its holds and links change only as `hold`, `drop` and `set_link` say. Its resource stays open, with the same item, unless you call `close` or `close_all`, or your action in `change` edits or replaces that item.
-- **A full collection leaves nothing else.** Afterward every object is reachable, and every open resource has a reachable view.
+- **A full collection leaves nothing else.** Afterward every object is reachable, and every open resource has a reachable view. `collect` runs one if and only if you ask for one.
 - **A resource's count of views** is the number of its objects that haven't been collected. A collection queues an open resource if and only if it takes the last of them. `close` queues just that view's resource, and `close_all` every open one.
 - **A resource is released at most once.** It's never in the queue twice, and a released one is never queued again. `close_queued` succeeds if and only if everything that was queued has been released, and whatever it leaves in the queue is stuck.
 - **The item in a release is the one that was opened,** with any edits of yours, or the one that your action left or that you put back. The collector has it exactly while the resource is open or queued.
@@ -118,5 +125,6 @@ The proofs stop in three places.
 - That a young collection frees all that it should and no old object, when an object grows old, and what objects weigh, against a plain search (graph.tests).
 - That a collected object's handle never refers to anything again, and that an object keeps its value (graph.tests, tests/model.tests).
 - That `request` calls `open`, and `change` its action, once and only if there's room, that a change passes on its action's failure, that a refused one names the room that it needed, that `close_queued` and `make_room` hand each queued item to your closer once in a call, stuck or not, and report its first failure, that `make_room` says `CloseFirst` only while you hold a release, that a request or a change which doesn't fit collects only if that could help, and which resources count as old, changed or not. Random scripts check these, with a slow closer, and opens, actions and closers that fail (tests/model.tests).
-- The order of the release queue, when to collect, which collection to choose, and backing off (ledger.tests, pacer.tests, ballast.tests), and, by random scripts, that sharing a buffer changes none of that, and that the third row's wait doubles and resets as it should (tests/pacing.tests).
+- The order of the release queue, when to collect, which collection to choose, and backing off (ledger.tests, pacer.tests, ballast.tests), and, by random scripts, that sharing a buffer changes none of that, and that the third row's wait doubles, resets and ends as it should (tests/pacing.tests).
+- That a batch beside an old scan backs off, and that a dropped one comes back (tests/batch.tests, test/scale.stet). Random batches check that the old scan adds no collection, and raises the peak only by its own size.
 - How changes are paced (tests/change.tests). Random scripts check that growing or moving collects as the request would, that a young resource's shrinking is like closing it, and that old ones which swing bring on nothing (tests/pacing.tests). test/scale.stet checks that a million views don't slow a change.

@@ -540,6 +540,7 @@ pub fn Collector.close_all(edit self) {
 
 // Collects now. You needn't call this, but an idle moment is a good time for a full collection.
 pub fn Collector.collect(edit self, scope: Scope) {
+  claim @has_run_full(old self) == (scope is :full)
   claim if scope is :full {
     @has_no_garbage() and every handle: Handle { @has(handle) == (old self).is_reachable(handle) }
   }
@@ -548,15 +549,27 @@ pub fn Collector.collect(edit self, scope: Scope) {
   proof settled_has_no_garbage(self)
 }
 
-fn Collector.run_collection(edit self, scope: Scope, cause: Cause) {
+// Only the caller is sure to get a young collection by asking for one.
+fn Collector.run_collection(edit self, asked: Scope, cause: Cause) {
   claim @has_only_collected(old self)
-  claim @graph.is_settled == (scope is :full or old @graph.is_settled)
+  claim if asked is :full or cause is :caller { @has_run_full(old self) == (asked is :full) }
+  claim @graph.is_settled == (@has_run_full(old self) or old @graph.is_settled)
 
+  replaced_young =
+    asked is :young and cause is not :caller and @pacers.any(each => each.wants_to_replace_young)
+  scope: Scope = if replaced_young { :full } else { asked }
   if scope is :young { @young_collections += 1 } else { @full_collections += 1 }
 
   heap_before = @graph.load()
   swept = @graph.collect(scope)
-  heap_outcome = Outcome { scope, before: heap_before, freed: swept.freed, after: @graph.load() }
+  heap_outcome = Outcome {
+    scope,
+    replaced_young,
+    before: heap_before,
+    freed: swept.freed,
+    after: @graph.load(),
+  }
+
   @heap_pacer.learn(heap_outcome, if cause == :heap { :due } else { none })
   @heap_quiet_until = 0
 
@@ -582,7 +595,7 @@ fn Collector.run_collection(edit self, scope: Scope, cause: Cause) {
       old: before[kind].old - left[kind].old,
     }
 
-    outcome = Outcome { scope, before: before[kind], freed, after: @load(kind) }
+    outcome = Outcome { scope, replaced_young, before: before[kind], freed, after: @load(kind) }
     reason = if cause is :resources(asker, why) and asker == kind { some(why) } else { none }
     @pacers[kind].learn(outcome, reason)
   }
@@ -739,6 +752,10 @@ spec fn Collector.has_only_collected(self, before: Collector<Value, Item>) -> Bo
     and identical(@items, before.items)
     and @ledger.keeps_viewed_stages(before.ledger)
     and ledger.same_weights(before.ledger.entries, @ledger.entries)
+}
+
+spec fn Collector.has_run_full(self, before: Collector<Value, Item>) -> Bool {
+  @full_collections > before.full_collections
 }
 
 // The same resources are open, and have the same items.

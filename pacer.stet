@@ -10,11 +10,23 @@ const max_full_factor = 4
 // recovered this many times the growth that would bring one on.
 const turnover_factor = 16
 
+// An endless pacer's full collection for turnover waits to replace a young one. The caller's can't
+// be replaced, and may be the only ones, so it stops waiting after this many. If it stopped after
+// one, a caller's occasional collection would keep it from backing off.
+const max_missed_youngs = 2
+
 // Why a pacer asked for a collection: it was due, or a request didn't fit.
 pub type Reason = due | shortfall
 
 // What one collection did to a pacer's load.
-pub data Outcome { scope: Scope, before: Load, freed: Load, after: Load }
+pub data Outcome {
+  scope: Scope,
+  // It was a full collection for some pacer's turnover, in place of a young one.
+  replaced_young: Bool = false,
+  before: Load,
+  freed: Load,
+  after: Load,
+}
 
 pub type Pacer {
   step: Step,
@@ -32,9 +44,16 @@ pub type Pacer {
   // What young collections have recovered since the last full one, while something was old. With
   // no ceiling on the wait, large amounts would overflow an Int.
   turnover: i128 = 0,
-  // Whether the wait for turnover backs off by its own doublings, and not by full_factor.
+  // Whether the wait for turnover backs off by its own doublings, and not by full_factor, and ends
+  // in place of a young collection.
   is_endless: Bool,
   turnover_doublings: Size = 0,
+  // That wait is up, so the next young collection should be a full one. An extra collection would
+  // come straight after a young one, and make whatever was in use old. The next would find that
+  // dead and count as good, so the wait would never lengthen.
+  pub readonly wants_to_replace_young: Bool = false,
+  // How many of the caller's young collections have run since then.
+  missed_youngs: Size = 0,
 }
   // Backing off never turns collections off, and success never makes them constant.
   claim @step <= @young_allowance <= @ceiling and 1 <= @full_factor <= max_full_factor
@@ -61,10 +80,17 @@ fn Pacer.has_turned_over(self, load: Load) -> Bool {
 // The young load at which a young collection is due.
 pub fn Pacer.young_trigger(self) -> Int { @floor.young + @young_allowance }
 
-// Returns the collection that this load calls for, if any.
+// Returns the collection that this load calls for now, if any.
 pub fn Pacer.due(edit self, load: Load) -> Scope? {
   @lower_floor(load)
-  if load.old - @floor.old >= @full_allowance() or @has_turned_over(load) { return :full }
+  @wants_to_replace_young = false
+  if @has_turned_over(load) {
+    if not @is_endless { return :full }
+    @wants_to_replace_young = true
+    if @missed_youngs >= max_missed_youngs { return :full }
+  }
+
+  if load.old - @floor.old >= @full_allowance() { return :full }
   if load.young >= @young_trigger() { :young } else { none }
 }
 
@@ -91,17 +117,18 @@ pub fn Pacer.expects_young_to_free(self, load: Load, shortfall: Int) -> Bool {
 
 // Backs off after a poor collection, and comes back after a good one. A poor one only counts if
 // this pacer had a reason to ask for it, since otherwise there may have been next to nothing to
-// find.
-pub fn Pacer.learn(edit self, outcome: Outcome, reason: Reason?) {
-  Outcome { scope, before, freed, after } = outcome
-  did_ask = reason is not none
+// find. If its young collection was replaced, it's judged only on the young one.
+pub inline fn Pacer.learn(edit self, outcome: Outcome, reason: Reason?) {
+  Outcome { scope, replaced_young, before, freed, after } = outcome
+  asked_for_young = reason is not none and (scope is :young or replaced_young)
+  asked_for_full = reason is not none and not asked_for_young
   @lower_floor(before)
 
   // A full collection also shows what a young one would have found.
   if is_good(freed.young, before.young) {
     @young_allowance = max(@young_allowance / 2, @step)
     @was_young_poor = false
-  } else if did_ask and scope is :young {
+  } else if asked_for_young {
     @young_allowance = min(@young_allowance * 2, @ceiling)
     @was_young_poor = true
   }
@@ -109,20 +136,24 @@ pub fn Pacer.learn(edit self, outcome: Outcome, reason: Reason?) {
   @floor.young = after.young
   if scope is :young {
     @turnover = if before.old > 0 { @turnover + freed.young } else { 0 }
+    @missed_youngs = if @wants_to_replace_young { @missed_youngs + 1 } else { 0 }
     return
   }
 
+  was_for_turnover = @wants_to_replace_young and (replaced_young or reason == :due)
   if is_good(freed.old, @built_up_old(before)) {
     @full_factor = max(@full_factor / 2, 1)
     @turnover_doublings = 0
-  } else if did_ask {
-    if @is_endless and reason == :due and @has_turned_over(before) { @turnover_doublings += 1 }
+  } else if asked_for_full or was_for_turnover {
+    if was_for_turnover { @turnover_doublings += 1 }
     @full_factor = min(@full_factor * 2, max_full_factor)
   }
 
   @floor.old = after.old
   @given_up = 0
   @turnover = 0
+  @wants_to_replace_young = false
+  @missed_youngs = 0
 }
 
 // A good collection recovers at least a quarter of what had built up.

@@ -70,7 +70,7 @@ test "enough young turnover brings on a full collection, if anything is old" {
 // Runs young collections until a full one is due, and returns how many it took.
 fn turn_over(edit pacer: Pacer) -> Int {
   var count = 0
-  while pacer.due(load(0, 50)) is none {
+  while pacer.due(load(0, 50)) is none and not pacer.wants_to_replace_young {
     pacer.learn(young_outcome(100, 50), :due)
     count += 1
   }
@@ -85,7 +85,7 @@ test "the wait for turnover has a ceiling unless it's endless, and the wait for 
   var pacer = Pacer.new(100, 800, is_endless), waits = List<Int>(), allowances = List<Int>()
   for freed in [0, 0, 0, 0, 10, 0] {
     waits.push(turn_over(edit pacer))
-    pacer.learn(full_outcome(50, freed), :due)
+    pacer.learn(Outcome { ..full_outcome(50, freed), replaced_young: is_endless }, :due)
     allowances.push(pacer.full_allowance())
   }
 
@@ -98,6 +98,26 @@ test "a poor full collection for growth or for a shortfall doesn't lengthen an e
   expect turn_over(edit pacer) == 16
   pacer.learn(full_outcome(50, 0), :shortfall)
   expect turn_over(edit pacer) == 16
+}
+
+test "a full collection for growth counts for turnover too, if that was waiting" {
+  var pacer = Pacer.new(100, 800, is_endless: true)
+  expect turn_over(edit pacer) == 16 and pacer.due(load(0, 100)) == :full
+  pacer.learn(full_outcome(100, 0), :due)
+  expect turn_over(edit pacer) == 32
+}
+
+test "a pacer whose young collection was replaced backs off only its young ones" {
+  var pacer = Pacer.new(100, 800, is_endless: each(true, false))
+  pacer.learn(Outcome { ..young_outcome(0, 50), scope: :full, replaced_young: true }, :due)
+  expect pacer.young_allowance == 200 and not pacer.expects_young_to_free(load(100, 50), 100)
+  expect pacer.full_allowance() == 100 and turn_over(edit pacer) == 16
+}
+
+test "turnover no longer replaces a young collection once nothing is old" {
+  var pacer = Pacer.new(100, 800, is_endless: true)
+  expect turn_over(edit pacer) == 16 and pacer.wants_to_replace_young
+  expect pacer.due(load(0, 0)) is none and not pacer.wants_to_replace_young
 }
 
 test "turnover is forgotten after a full collection, and doesn't count once nothing is old" {

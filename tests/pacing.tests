@@ -1,5 +1,5 @@
 // Checks when random scripts are collected.
-import ballast { Collector, Handle, Kind }
+import ballast { Collector, Handle, Kind, Stats }
 import random
 
 // A script that keeps some buffers open, by one view each, while others come and go.
@@ -82,13 +82,13 @@ test "only its own fruitless full collections lengthen a kind's wait, and a good
   limit: Size = unit * 32
   kind = heap.add_kind("units", limit, step)
   other = heap.add_kind("other units", 0)
+  files = heap.add_kind("files", 10, step: 1)
   var journal = open_old(edit heap, kind, kept)
 
   usual: i128 = 16 * max(step, kept / 2)
-  var wait = usual, recovered: i128 = 0
+  var wait = usual, recovered: i128 = 0, is_due = false, missed = 0
   for _ in 0..1000 {
-    fulls = heap.stats().full_collections
-    is_due = recovered >= wait
+    Stats { young_collections: youngs, full_collections: fulls, .. } = heap.stats()
     match rng.below(600) {
       0 => heap.collect(:full)
       1 => expect heap.request(kind, limit, 0, () => 0) fails _
@@ -100,16 +100,35 @@ test "only its own fruitless full collections lengthen a kind's wait, and a good
         journal = open_old(edit heap, kind, kept)
         wait = usual
       }
+      4..=120 => {
+        heap.collect(:young)
+        expect heap.stats().full_collections == fulls
+        if is_due { missed += 1 }
+      }
       else => {
-        amount: Size = unit * (1 + rng.below(8))
-        heap.drop(heap.request(kind, amount, 0, () => amount))
-        expect heap.stats().full_collections == fulls + Int(is_due)
-        if is_due { wait *= 2 }
+        // The full collection replaces a young one of either kind, unless it has missed two.
+        (target, amount) = if rng.below(6) == 0 {
+          (files, 1)
+        } else {
+          (kind, unit * (1 + rng.below(8)))
+        }
+
+        if target == kind { is_due = recovered >= wait }
+        usage = heap.usage(target)
+        collects = usage.young >= usage.allowance or (target == kind and missed >= 2)
+        heap.drop(heap.request(target, amount, 0, () => if target == kind { amount } else { 0 }))
+        expect heap.stats().full_collections == fulls + Int(collects and is_due)
+        expect heap.stats().young_collections == youngs + Int(collects and not is_due)
+        if collects and is_due { wait *= 2 }
       }
     }
 
     recovered += recover(edit heap)
-    if heap.stats().full_collections > fulls { recovered = 0 }
+    if heap.stats().full_collections > fulls {
+      recovered = 0
+      is_due = false
+      missed = 0
+    }
   }
 }
 
