@@ -96,6 +96,10 @@ pub unique type Collector<Value: Plain, Item: Owned> {
   heap_quiet_until: Int = 0,
   young_collections: Int = 0,
   full_collections: Int = 0,
+  // Each kind's load before a collection, and what its deaths leave. They're kept to reuse their
+  // memory.
+  loads_before: List<Load> = [],
+  loads_left: List<Load> = [],
 }
   claim @graph.is_valid()
 
@@ -401,6 +405,11 @@ fn Collector.load(self, kind: Size) -> Load { load_of(@ledger.accounts[kind]) }
 
 fn load_of(account: Account) -> Load { Load { young: account.young, old: account.old } }
 
+fn read_loads(edit loads: List<Load>, accounts: [Account]) {
+  loads.clear()
+  for account in accounts { loads.push(load_of(account)) }
+}
+
 // Returns another view of the same resource, held once. It weighs nothing more, and it keeps the
 // resource open but not the first view alive.
 pub fn Collector.share(edit self, view: Handle, take value: Value, links: u32 = 0) -> Handle
@@ -574,7 +583,7 @@ fn Collector.run_collection(edit self, asked: Scope, cause: Cause) {
   @heap_quiet_until = 0
 
   // Deaths go in before promotions, so that what was freed can be told from what only grew old.
-  before = @ledger.accounts.map(load_of)
+  read_loads(edit @loads_before, @ledger.accounts)
   for at, id in swept.died {
     // A resource that still has a view stays as it was.
     invariant @ledger.keeps_viewed_stages(old @ledger)
@@ -586,16 +595,14 @@ fn Collector.run_collection(edit self, asked: Scope, cause: Cause) {
     @ledger.remove_view(id)
   }
 
-  left = @ledger.accounts.map(load_of)
+  read_loads(edit @loads_left, @ledger.accounts)
   @ledger.age()
 
   for kind in 0..@pacers.size {
-    freed = Load {
-      young: before[kind].young - left[kind].young,
-      old: before[kind].old - left[kind].old,
-    }
-
-    outcome = Outcome { scope, replaced_young, before: before[kind], freed, after: @load(kind) }
+    before = @loads_before[kind]
+    left = @loads_left[kind]
+    freed = Load { young: before.young - left.young, old: before.old - left.old }
+    outcome = Outcome { scope, replaced_young, before, freed, after: @load(kind) }
     reason = if cause is :resources(asker, why) and asker == kind { some(why) } else { none }
     @pacers[kind].learn(outcome, reason)
   }
