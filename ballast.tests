@@ -683,6 +683,20 @@ test "the objects' own pacer backs off to 16 steps, and comes back" {
   expect heap.stats().young_collections == before + 10
 }
 
+test "the objects back off as usual when a kind's full collection replaces their young one" {
+  var heap = Studio.new(heap_step: 320)
+  files = heap.add_kind("files", 8)
+  _ = load(edit heap, files, 1, "journal")
+  heap.collect(:full)
+  heap.collect(:full)
+  scratch(edit heap, files, 17)
+  expect heap.stats().full_collections == 2
+
+  // The last scratch file's view is the tenth object.
+  expect allocate_until_collection(edit heap).size == 9 and heap.stats().full_collections == 3
+  expect allocate_until_collection(edit heap).size == 20 and heap.stats().full_collections == 3
+}
+
 test "objects that own nothing and die old bring on a full collection" {
   var heap = Studio.new(heap_step: 3200)
   for _ in 0..2 {
