@@ -91,12 +91,12 @@ A collection that recovers less than a quarter of what had built up doubles the 
 
 The exception is the third row, for a kind of resource, whose wait is its own and has no ceiling. Each poor full collection that the row brings on doubles it, and nothing else does. Any full collection that's good for the kind takes it straight back to its usual length. So after a long quiet spell, a dead old resource may wait about as long again, unless a request needs its room. Close it by hand, or call `collect(:full)`, if it has to go sooner.
 
-Once that wait is up, **the full collection takes the place of the next young one,** whichever kind or row brings that on, or the objects do. So it adds no collection, and makes no scan old that would have died young. Only your own `collect(:young)` is never replaced, and after two of those, the full one comes at the kind's next request.
+Once that wait is up, **the full collection takes the place of the next young one,** whether that's for this kind, another kind or the objects, and even at the limit. So it adds no collection, and makes no scan old that would have died young. Only your own `collect(:young)` is never replaced, and after two of those, the full one comes at the kind's next request.
 
 A steady batch beside an old scan therefore takes one more full collection each time that the run doubles in length. Three sorts still don't back off:
 - **One whose scans live through two collections.** They die old, so its full collections are needed, and are good. Keeping the last four scans of 100 with a step of 250 does that. Give it a step, and room under the limit, well above what it keeps.
 - **One that calls `collect(:young)` so often that the collector runs none of its own in between.** The full collection is then an extra one, which makes the scan on show old, so the next is good. Leave the young collections to the collector.
-- **One that goes through enough objects to bring on their own third row,** which has a ceiling and doesn't wait for a young collection. That takes 16 MiB of them or more, or half a million scans. It can make the scan on show old too, and the kind's wait then starts again. With one scan on show in a small heap, 1 million scans take 14 full collections, and 16 million take 143.
+- **One that goes through enough objects to bring on their own third row,** which has a ceiling and doesn't wait for a young collection. By default that takes at least 16 MiB of them, or half a million scans. It can make the scan on show old too, and the kind's wait then starts again. With one scan on show in a small heap, 1 million scans take 14 full collections, and 16 million take 143.
 
 Growing a resource is paced as a request for the difference, and moving it as a request to the new kind for the whole amount. Shrinking collects nothing. A resource keeps its age, so an old one's growth counts in the second row. What an old one gives up doesn't lower the level from which that row measures until the next full collection, so a buffer can swing between two sizes without bringing one on each time.
 
