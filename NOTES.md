@@ -1,19 +1,20 @@
 # Notes
 
 ## Open questions
-- **Should the objects' own third row back off without end, and wait for a young collection, as a kind's does?** We assume not, since the objects are to keep their schedule. But then a batch of millions of scans does get full collections at a steady, low rate, as README.md says, although a batch's are meant to come less often without end.
-- **May the third row turn a `collect(:young)` into a full collection?** We assume not, since you asked for a quick one. If it could, a batch that runs all its own young collections would back off too.
+- **What should setting a limit below what's still in use do?** You asked for any amount at any time, but a total is never over its limit (rule 5), and what you can reach stays open (rule 11). We keep both rules, so the call collects what it can, and then fails and leaves the limit as it was. To accept such a limit, and refuse requests until the total is under it, rule 5 would have to go.
 
 ## Rules that must always hold
 1. Nothing that my script can still reach is collected, and its buffer stays open unless I close it.
 2. A shared buffer is counted once, however many views it has.
 3. A resource is released exactly once, after its last view dies or I close it, and gives back what it last counted.
-4. A request or a change is refused only after a full collection has been tried and its releases completed.
+4. A request, a change or a lower limit is refused only after a full collection has been tried and its releases completed.
 5. Each kind's total is the sum of its unreleased resources, and is never over its limit.
-6. Outside resources bring on a collection even when the heap is nearly empty, and collections that release little come less and less often. While what's old stays as it is and my requests fit, a kind's fruitless full collections do so without end, even if I keep the latest scans on show.
+6. Outside resources bring on a collection even when the heap is nearly empty, and collections that release little come less and less often. While what's old stays as it is and my requests fit, a kind's fruitless full collections do so without end, even if I keep the latest scans on show. But the objects keep their own schedule, and a young collection that I ask for stays young, even where that restarts a kind's wait.
 7. A resource that won't close never keeps another from being closed, or denies me room that a collection could find.
 8. A change happens whole or not at all. The resource always counts in exactly one kind, at the amount of its last successful change, and stays the same resource for all its views.
 9. A dropped old resource comes back without my asking, so long as young collections go on recovering its kind.
+10. A kind's limit changes only when I set it, and setting it changes no other kind's limit.
+11. Setting a limit leaves everything that I can still reach open, with the same item, kind and amount.
 
 ## Other rules
 - A resource has one kind and one amount at a time. To count a file's bytes and its descriptor, link two resources.
@@ -43,4 +44,10 @@
 - If the second and third rows of README.md's table call for a full collection together, it counts as the third row's too.
 - A full collection that replaces a young one counts as the third row's for every kind that was waiting for it. Whoever asked for the young one is judged only on what that would have found.
 - Any other full collection starts the third row's wait again, even if it was up. If no young collection comes, nor does the third row's.
-- A kind's default step is a sixteenth of its limit. The objects' own step is 1 MiB, at 32 bytes an object and 4 a link, and backs off to 16 times that.
+- Setting a limit that the kind's total fits under collects nothing, even if a collection is due. Setting the one that it has does nothing.
+- A limit below the total collects as a request that's short by as much would, and waits for releases of every kind. But it isn't pressure, so a poor collection makes no kind back off. A limit that fails isn't remembered.
+- If the third row's wait is up, its full collection replaces the young one that a limit below the total needs. Otherwise a batch that lowers its limit often would never back off (rule 6).
+- A new limit moves the young allowance only as far as it must, to be at least the step and at most the larger of the step and the limit. All else that the kind has learned stays.
+- The third row's wait keeps its doublings, and is measured by the new step from when the kind's pressure is next looked at.
+- A kind's default step is a sixteenth of its current limit, and at least 1. A step that I gave never changes.
+- The objects' own step is 1 MiB, at 32 bytes an object and 4 a link, and backs off to 16 times that.
