@@ -64,6 +64,15 @@ Refused is Shown {
   }
 }
 
+// The limit that you asked for is below what's still in use.
+pub data LimitTooLow { kind_name: Text, in_use: Size, limit: Size }
+
+LimitTooLow is Shown {
+  fn text(self) -> Text {
+    "can't lower the limit on {@kind_name} to {@limit}: {@in_use} in use"
+  }
+}
+
 // The object isn't a view of an open resource.
 pub data NotOpen {}
 
@@ -139,8 +148,8 @@ pub unique type Collector<Value: Plain, Item: Owned> {
     ledger.keeps_unreleased_weights(old @ledger.entries, @ledger.entries)
   }
 
-  // A kind keeps the limit that it was added with.
-  claim every pub method except [value, item] {
+  // A kind keeps its limit until that's set.
+  claim every pub method except [value, item, set_limit] {
     ledger.keeps_limits(old @ledger.accounts, @ledger.accounts)
   }
 
@@ -166,6 +175,19 @@ pub fn Collector.add_kind(edit self, take name: Text, limit: Size, step: Step? =
   @pacers.push(Pacer.new(step else max(limit / steps_per_limit, 1), limit, is_endless: true))
   @kind_names.push(name)
   Kind { index: @ledger.add_kind(limit) }
+}
+
+pub fn Collector.limit(self, kind: Kind) -> Size { @ledger.accounts[kind.index].limit }
+
+// Gives the kind a new limit. A total is never over its limit, so one that's below the total fails,
+// and leaves the limit as it was.
+pub fn Collector.set_limit(edit self, kind: Kind, limit: Size) fails LimitTooLow {
+  in_use = @ledger.accounts[kind.index].total
+  if in_use > limit {
+    fail LimitTooLow { kind_name: @kind_names[kind.index], in_use, limit }
+  }
+
+  @ledger.set_limit(kind.index, limit)
 }
 
 pub fn Collector.usage(self, kind: Kind) -> Usage {
@@ -780,8 +802,6 @@ spec fn keeps_items<Item: Exact>(before: [Item?], after: [Item?]) -> Bool {
 }
 
 spec fn Collector.total(self, kind: Kind) -> Int { @ledger.accounts[kind.index].total }
-
-spec fn Collector.limit(self, kind: Kind) -> Int { @ledger.accounts[kind.index].limit }
 
 // This doesn't call shortfall, which is what the code decides by.
 spec fn Collector.has_room(self, kind: Kind, amount: Size) -> Bool {

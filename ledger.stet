@@ -203,6 +203,12 @@ pub fn Ledger.add_kind(edit self, limit: Size) -> Size {
   @accounts.size - 1
 }
 
+pub fn Ledger.set_limit(edit self, kind: Size, limit: Size) {
+  require @accounts[kind].total <= limit
+
+  @accounts[kind].limit = limit
+}
+
 // How much has to be released before this amount fits. It fits if that isn't positive.
 pub fn Ledger.shortfall(self, kind: Size, amount: Size) -> Int {
   @accounts[kind].total + amount - @accounts[kind].limit
