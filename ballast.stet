@@ -48,7 +48,7 @@ pub data Stats { objects: Size, young_collections: Int, full_collections: Int }
 // complete.
 pub unique type Release<Item: Owned> { pub item: Item, id: u32 } must finish
 
-// The request doesn't fit yet. Complete the releases, and ask again.
+// The request or the lower limit doesn't fit yet. Complete the releases, and ask again.
 pub data CloseFirst {}
 
 CloseFirst is Shown {
@@ -80,8 +80,8 @@ NotOpen is Shown {
   fn text(self) -> Text { "the object has no open resource" }
 }
 
-// What brought on a collection.
-type Cause = caller | heap | resources(Size, Reason)
+// What brought on a collection. A lower limit isn't pressure, so no pacer answers for that one.
+type Cause = caller | heap | resources(Size, Reason) | lower_limit
 
 // Each object has a Value, such as a crop's rectangle. It's plain so that it can't own a buffer,
 // and it isn't weighed, so keep it small. A handle in a Value or an Item keeps nothing alive, so
@@ -179,11 +179,14 @@ pub fn Collector.add_kind(edit self, take name: Text, limit: Size, step: Step? =
 
 pub fn Collector.limit(self, kind: Kind) -> Size { @ledger.accounts[kind.index].limit }
 
-// Gives the kind a new limit. A total is never over its limit, so one that's below the total fails,
-// and leaves the limit as it was.
-pub fn Collector.set_limit(edit self, kind: Kind, limit: Size) fails LimitTooLow {
+// Gives the kind a new limit, and collects nothing if its total fits under that. A total is never
+// over its limit, so otherwise this collects as a request that doesn't fit would, and fails with
+// the limit as it was. After CloseFirst, complete the releases and set it again.
+pub fn Collector.set_limit(edit self, kind: Kind, limit: Size) fails CloseFirst | LimitTooLow {
   in_use = @ledger.accounts[kind.index].total
   if in_use > limit {
+    // It's short by as much as a request for the room that's being given up.
+    @collect_for_shortfall(kind.index, @limit(kind) - limit, :lower_limit)
     fail LimitTooLow { kind_name: @kind_names[kind.index], in_use, limit }
   }
 
@@ -397,23 +400,32 @@ fn Collector.collect_for(edit self, kind: Size, amount: Size) fails CloseFirst |
     return
   }
 
+  @collect_for_shortfall(kind, amount, :resources(kind, :shortfall))
+  account = @ledger.accounts[kind]
+  fail Refused { kind_name: @kind_names[kind], amount, in_use: account.total, limit: account.limit }
+}
+
+// Collects for an amount that doesn't fit. It returns only if there's no more room to be had.
+fn Collector.collect_for_shortfall(edit self, kind: Size, amount: Size, cause: Cause)
+    fails CloseFirst {
+  require @ledger.shortfall(kind, amount) > 0
+  claim @has_only_collected(old self) and @keeps_buffers(old self)
+  claim if succeeds { @is_exhausted() }
+  claim if fails { @ledger.pending_count > 0 }
+  claim if fails { @graph.is_settled or @has_room_coming(kind, amount) }
+
   if @needed_from_collection(kind, amount) is some(needed)
       and @pacers[kind].expects_young_to_free(@load(kind), needed) {
-    @run_collection(:young, :resources(kind, :shortfall))
+    @run_collection(:young, cause)
   }
 
-  if @needed_from_collection(kind, amount) is not none {
-    @run_collection(:full, :resources(kind, :shortfall))
-  }
-
+  if @needed_from_collection(kind, amount) is not none { @run_collection(:full, cause) }
   if @ledger.pending_count > 0 { fail CloseFirst {} }
-  account = @ledger.accounts[kind]
 
   // With nothing pending, a collection would still be needed unless there's nothing to find.
   prove every entry in @ledger.entries { not entry.stage.is_pending }
-  prove account.pending() == 0
+  prove @ledger.accounts[kind].pending() == 0
   proof settled_has_no_garbage(self)
-  fail Refused { kind_name: @kind_names[kind], amount, in_use: account.total, limit: account.limit }
 }
 
 // How much a collection would have to find for this amount to fit. It's none if the releases

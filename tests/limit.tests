@@ -1,5 +1,5 @@
 // Sets a kind's limit while it's in use.
-import ballast { Collector, Handle, Kind, LimitTooLow, Refused, Stats, Weight }
+import ballast { CloseFirst, Collector, Handle, Kind, LimitTooLow, Refused, Stats, Weight }
 
 type Studio = Collector<Int, Text>
 
@@ -9,6 +9,13 @@ fn load(edit heap: Studio, kind: Kind, amount: Size, name: Str) -> Handle {
 
 fn change(edit heap: Studio, view: Handle, amount: Size, kind: Kind? = none) {
   heap.change(view, amount, (edit _name) => {}, kind)
+}
+
+// Completes every queued release, and returns their names.
+fn drain(edit heap: Studio) -> List<Text> {
+  var names = List<Text>()
+  heap.close_queued((edit name) => names.push(name))
+  names
 }
 
 // How many young collections have run, and how many full ones.
@@ -73,4 +80,64 @@ test "a limit can come down to what's in use, and no further" {
 
   heap.set_limit(pixels, 900)
   expect heap.limit(pixels) == 900
+}
+
+test "dropped scans don't keep a limit up, and take a full collection only if they're old" {
+  var heap = Studio.new()
+  pixels = heap.add_kind("pixels", 1000, step: 1000)
+  _ = load(edit heap, pixels, 300, "kept")
+  scan = load(edit heap, pixels, 600, "dropped")
+  (aging, expected) = each((0, (1, 0)), (2, (0, 3)))
+  for _ in 0..aging { heap.collect(:full) }
+  heap.drop(scan)
+
+  // The second time, what's queued already covers it.
+  for _ in 0..2 {
+    expect heap.set_limit(pixels, 300) fails CloseFirst {}
+    expect collections(heap) == expected and heap.limit(pixels) == 1000
+  }
+
+  expect drain(edit heap) == ["dropped"]
+  heap.set_limit(pixels, 300)
+  expect collections(heap) == expected and heap.limit(pixels) == 300
+}
+
+test "a limit is too low only after a full collection, and its releases of any kind" {
+  var heap = Studio.new()
+  files = heap.add_kind("files", 8)
+  pixels = heap.add_kind("pixels", 1000, step: 1000)
+  _ = load(edit heap, pixels, 900, "scan")
+  heap.drop(load(edit heap, files, 1, "undo"))
+  expect heap.set_limit(pixels, 0) fails CloseFirst {}
+  expect collections(heap) == (1, 1) and drain(edit heap) == ["undo"]
+
+  // Nothing has been let go since, so there's nothing more to collect.
+  expect heap.set_limit(pixels, 0) fails LimitTooLow { in_use: 900, limit: 0, .. }
+  expect collections(heap) == (1, 1) and heap.limit(pixels) == 1000
+}
+
+test "a lower limit doesn't count on a stuck file" {
+  var heap = Studio.new()
+  files = heap.add_kind("files", 8, step: 8)
+  heap.close(load(edit heap, files, 1, "stuck"))
+  heap.put_back(heap.next_release() else panic("it was closed"))
+  heap.drop(load(edit heap, files, 1, "dropped"))
+  expect heap.set_limit(files, 1) fails CloseFirst {}
+  expect heap.usage(files).releasing == 2
+}
+
+test "a lower limit's fruitless collections don't make the kind back off" {
+  var heap = Studio.new()
+  pixels = heap.add_kind("pixels", 1600)
+  _ = load(edit heap, pixels, 90, "A")
+  heap.drop(heap.allocate(0))
+  expect heap.set_limit(pixels, 50) fails LimitTooLow { .. }
+  expect collections(heap) == (1, 1) and heap.usage(pixels).allowance == 100
+
+  // One step of old growth still brings on a full collection.
+  _ = load(edit heap, pixels, 100, "B")
+  heap.collect(:young)
+  heap.collect(:young)
+  _ = load(edit heap, pixels, 0, "C")
+  expect collections(heap) == (3, 2)
 }
