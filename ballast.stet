@@ -99,6 +99,7 @@ pub unique type Collector<Value: Plain, Item: Owned> {
   items: List<Item?>,
   // By a kind's index.
   kind_names: List<Text>,
+  given_steps: List<Step?>,
   pacers: List<Pacer>,
   heap_pacer: Pacer,
   // Until the young objects take this many bytes, heap_pacer has nothing to say.
@@ -161,6 +162,7 @@ pub fn Collector.new(heap_step: Step = 1 << 20) -> Collector<Value, Item> {
     values: [],
     items: [],
     kind_names: [],
+    given_steps: [],
     pacers: [],
     heap_pacer: Pacer.new(heap_step, heap_step * max_heap_steps),
   }
@@ -168,14 +170,17 @@ pub fn Collector.new(heap_step: Step = 1 << 20) -> Collector<Value, Item> {
 
 // Adds a kind of resource, in a unit of your choice. The name is for messages, as in "pixel bytes".
 // The step is how much may build up before a young collection, while those are paying off. By
-// default it's a sixteenth of the limit.
+// default it's a sixteenth of the limit, and follows that when it's set.
 pub fn Collector.add_kind(edit self, take name: Text, limit: Size, step: Step? = none) -> Kind {
   claim @limit(result) == limit and result.index == old @ledger.accounts.size
 
-  @pacers.push(Pacer.new(step else max(limit / steps_per_limit, 1), limit, is_endless: true))
+  @pacers.push(Pacer.new(step else default_step(limit), limit, is_endless: true))
   @kind_names.push(name)
+  @given_steps.push(step)
   Kind { index: @ledger.add_kind(limit) }
 }
+
+fn default_step(limit: Size) -> Step { max(limit / steps_per_limit, 1) }
 
 pub fn Collector.limit(self, kind: Kind) -> Size { @ledger.accounts[kind.index].limit }
 
@@ -191,6 +196,7 @@ pub fn Collector.set_limit(edit self, kind: Kind, limit: Size) fails CloseFirst 
   }
 
   @ledger.set_limit(kind.index, limit)
+  @pacers[kind.index].rescale(@given_steps[kind.index] else default_step(limit), limit)
 }
 
 pub fn Collector.usage(self, kind: Kind) -> Usage {

@@ -64,6 +64,14 @@ pub fn Pacer.new(step: Step, ceiling: Int, is_endless: Bool = false) -> Pacer {
   Pacer { step, ceiling: max(ceiling, step), young_allowance: step, is_endless }
 }
 
+// Takes a new step and ceiling. The young allowance moves only as far as it must, and all else
+// that's been learned stays.
+pub fn Pacer.rescale(edit self, step: Step, ceiling: Int) {
+  @step = step
+  @ceiling = max(ceiling, step)
+  @young_allowance = @young_allowance.clamp(step, @ceiling)
+}
+
 // How far the old load may grow before a full collection.
 pub fn Pacer.full_allowance(self) -> Int { @usual_growth() * @full_factor }
 

@@ -92,6 +92,16 @@ test "the wait for turnover has a ceiling unless it's endless, and the wait for 
   expect waits == expected and allowances == [200, 400, 400, 400, 200, 400]
 }
 
+test "a pacer that's rescaled keeps how far it has backed off, measured by its new step" {
+  var pacer = Pacer.new(100, 800, is_endless: true)
+  expect turn_over(edit pacer) == 16
+  pacer.learn(Outcome { ..full_outcome(50, 0), replaced_young: true }, :due)
+  pacer.learn(young_outcome(0, 50), :due)
+  pacer.rescale(300, 4800)
+  expect pacer.full_allowance() == 600 and not pacer.expects_young_to_free(load(100, 50), 100)
+  expect turn_over(edit pacer) == 96
+}
+
 test "a poor full collection for growth or for a shortfall doesn't lengthen an endless wait" {
   var pacer = Pacer.new(100, 800, is_endless: true)
   pacer.learn(full_outcome(100, 0), :due)

@@ -149,6 +149,42 @@ test "a batch with no reference takes only young collections" {
   expect batch.heap.stats().young_collections == 6666 and batch.fulls() == 0 and batch.peak == 400
 }
 
+// Sets the next of these limits before each scan. If it's told to close first, it sets it again.
+fn Batch.restore_under(edit self, limits: [Size], count: Int) {
+  for n in 0..count {
+    limit = limits[n % limits.size]
+    @heap.set_limit(@pixels, limit) catch CloseFirst {} {
+      @close_queued()
+      @heap.set_limit(@pixels, limit)
+    }
+
+    @restore(1)
+  }
+}
+
+test "a batch that sets its limit before every scan is collected as if it never did" {
+  var heap = Studio.new()
+  _ = heap.add_kind("files", 8)
+  pixels = heap.add_kind("pixel bytes", 4000, step: 250)
+  var batch = Batch { heap, pixels, habits: Habits {} }
+  batch.open_reference()
+  if each(true, false) { batch.restore_under([5000, 4000], 20_000) } else { batch.restore(20_000) }
+  expect batch.heap.stats().young_collections == 6658 and batch.fulls() == 8 and batch.peak <= 500
+}
+
+// In the first, the step changes at every scan. In the second, the lower limit brings on every
+// collection.
+test "a batch whose limit swings backs off, and still gets a dropped reference back" {
+  (step, low) = each((none, 4000), (some(Step(1000)), 500))
+  var batch = Batch.new(5000, step)
+  reference = batch.open_reference()
+  batch.restore_under([low, 5000], 20_000)
+  expect 1 <= batch.fulls() <= 12 and batch.released_references == 0
+  batch.heap.drop(reference)
+  batch.restore_under([low, 5000], 20_000)
+  expect batch.released_references == 1
+}
+
 // What else a batch does after a scan, which may bring on a young collection.
 type Chore = nothing | objects | scratch_file | collect_by_hand
 

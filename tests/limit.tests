@@ -141,3 +141,63 @@ test "a lower limit's fruitless collections don't make the kind back off" {
   _ = load(edit heap, pixels, 0, "C")
   expect collections(heap) == (3, 2)
 }
+
+test "a default step follows the limit, and the allowance moves only as far as it must" {
+  var heap = Studio.new()
+  kinds = [heap.add_kind("default", 1600), heap.add_kind("given", 1600, step: 100)]
+  expect kinds.map(kind => heap.usage(kind).allowance) == [100, 100]
+  for (limit, allowances) in [
+    (16_000, [1000, 100]),
+    (1600, [1000, 100]),
+    (50, [50, 100]),
+    (0, [1, 100]),
+    (1 << 56, [1 << 52, 100]),
+  ] {
+    for kind in kinds { heap.set_limit(kind, limit) }
+    expect kinds.map(kind => heap.usage(kind).allowance) == allowances
+  }
+}
+
+test "a kind whose limit was raised is paced like one that was added with it" {
+  var heap = Studio.new()
+  pixels = heap.add_kind("pixels", each(1600, 16_000))
+  heap.set_limit(pixels, 16_000)
+  for _ in 0..1000 {
+    heap.drop(load(edit heap, pixels, 100, "scan"))
+    _ = drain(edit heap)
+  }
+
+  expect collections(heap) == (99, 0)
+}
+
+test "the allowance backs off as far as the new limit, and comes back to the new step" {
+  var heap = Studio.new()
+  pixels = heap.add_kind("pixels", each(160, 160_000))
+  heap.set_limit(pixels, 1600)
+
+  // Each scan brings on a young collection, which it survives.
+  for _ in 0..6 {
+    scan = load(edit heap, pixels, 1600, "scan")
+    _ = load(edit heap, pixels, 0, "nothing")
+    heap.close(scan)
+    _ = drain(edit heap)
+  }
+
+  expect heap.usage(pixels).allowance == 1600
+  for _ in 0..100 {
+    heap.make_room(pixels, 100, (edit _name) => {})
+    heap.drop(load(edit heap, pixels, 100, "scan"))
+  }
+
+  expect heap.usage(pixels).allowance == 100
+}
+
+test "setting a limit that fits leaves a collection that's due for the next request" {
+  var heap = Studio.new()
+  pixels = heap.add_kind("pixels", 1600)
+  heap.drop(load(edit heap, pixels, 500, "scan"))
+  heap.set_limit(pixels, each(500, 1600, 3200))
+  expect collections(heap) == (0, 0)
+  _ = load(edit heap, pixels, 0, "nothing")
+  expect collections(heap) == (1, 0)
+}
