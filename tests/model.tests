@@ -1,6 +1,8 @@
 // Runs random scripts on the collector, beside a plain record of what each script did. The record
 // doesn't know when collections happen, so it checks the rules whatever the schedule is.
-import ballast { CloseFirst, Collector, Handle, Kind, NotOpen, Refused, Release, Step, Weight }
+import ballast {
+  CloseFirst, Collector, Handle, Kind, LimitTooLow, NotOpen, Refused, Release, Step, Weight,
+}
 import random
 
 // An object's value, and a resource's item, is its position in the record.
@@ -31,8 +33,11 @@ data Locked { id: Int }
 // What the closer was given during one call, and which of those it failed on.
 data Attempts { tried: List<Int> = [], failed: List<Int> = [] }
 
+const first_limits: List<Size> = [40, 12]
+
 data Record {
   kinds: List<Kind>,
+  limits: List<Size> = first_limits,
   paces_objects: Bool,
   objects: List<Object> = [],
   resources: List<Resource> = [],
@@ -41,8 +46,6 @@ data Record {
   // The queued resources that have been put back, in the order that they have to come out again.
   returned: List<Int> = [],
 }
-
-const limits: List<Size> = [40, 12]
 
 fn Record.reachable(self) -> List<Int> {
   var found = List.filled_by(@objects.size, at => at).filter(at => @objects[at].holds > 0), done = 0
@@ -82,12 +85,12 @@ fn Record.stuck(self, kind: Int) -> Int {
 
 // Whether the amount would fit if all the garbage were released, apart from what's stuck.
 fn Record.could_fit(self, kind: Int, amount: Size) -> Bool {
-  @in_use(kind) + @stuck(kind) + amount <= limits[kind]
+  @in_use(kind) + @stuck(kind) + amount <= @limits[kind]
 }
 
 // Whether it will fit once the releases so far are completed, apart from what's stuck.
 fn Record.will_fit(self, heap: Studio, kind: Int, amount: Size) -> Bool {
-  @total(kind) - heap.usage(@kinds[kind]).releasing + @stuck(kind) + amount <= limits[kind]
+  @total(kind) - heap.usage(@kinds[kind]).releasing + @stuck(kind) + amount <= @limits[kind]
 }
 
 // Whether an amount that doesn't fit could gain nothing from a collection.
@@ -156,7 +159,8 @@ fn expect_same_usage(heap: Studio, record: Record) {
     }
 
     usage = heap.usage(kind)
-    expect usage.total == record.total(index) and record.total(index) <= limits[index]
+    expect heap.limit(kind) == record.limits[index]
+    expect usage.total == record.total(index) and record.total(index) <= record.limits[index]
     expect usage.releasing == record.total(index) - open
     expect usage.young + usage.old == open and old <= usage.old <= may_be_old
   }
@@ -188,7 +192,7 @@ fn request(edit rng: random.Rng, edit heap: Studio, edit record: Record, links: 
   amount: Size = rng.below(14)
   can_open = rng.below(8) > 0
   id = record.resources.size
-  fits = record.total(kind) + amount <= limits[kind]
+  fits = record.total(kind) + amount <= record.limits[kind]
   before = collections(heap)
   needs_no_collection = record.needs_no_collection(heap, kind, amount)
   var opened = 0
@@ -241,7 +245,7 @@ fn change(edit rng: random.Rng, edit heap: Studio, edit record: Record) {
   was = record.resources[id]
   kind = named else was.kind
   needed: Size = if kind == was.kind { max(amount - was.amount, 0) } else { amount }
-  fits = record.total(kind) + needed <= limits[kind]
+  fits = record.total(kind) + needed <= record.limits[kind]
   needs_no_collection = record.needs_no_collection(heap, kind, needed)
   can_act = rng.below(8) > 0
   var given = List<Int>()
@@ -277,6 +281,31 @@ fn change(edit rng: random.Rng, edit heap: Studio, edit record: Record) {
     expect given == [id]
     if can_act { record.resources[id] = Resource { ..was, kind, amount } }
   }
+}
+
+fn set_limit(edit rng: random.Rng, edit heap: Studio, edit record: Record) {
+  kind = rng.below(2)
+  target = record.kinds[kind]
+  limit: Size = rng.below(first_limits[kind] * 3 / 2)
+  before = collections(heap)
+  given_up: Size = max(record.limits[kind] - limit, 0)
+  needs_no_collection = record.needs_no_collection(heap, kind, given_up)
+  heap.set_limit(target, limit) catch e {
+    expect record.total(kind) > limit
+    expect (collections(heap) == before) == needs_no_collection
+    expect record.will_fit(heap, kind, given_up) == record.could_fit(kind, given_up)
+    match e {
+      CloseFirst(_) => expect record.has_garbage()
+      LimitTooLow(low) => {
+        expect not record.has_garbage() and low.in_use == record.in_use(kind) and low.limit == limit
+      }
+    }
+
+    return
+  }
+
+  expect record.total(kind) <= limit and collections(heap) == before
+  record.limits[kind] = limit
 }
 
 fn use_object(edit rng: random.Rng, edit heap: Studio, edit record: Record) {
@@ -361,7 +390,7 @@ fn make_room(edit rng: random.Rng, edit heap: Studio, edit record: Record, is_cl
   var attempts = Attempts {}
   heap.make_room(target, amount, (edit id) => record.close(edit rng, edit attempts, id)) catch e {
     expect_each_tried_once(heap, record, attempts)
-    expect record.total(kind) + amount > limits[kind]
+    expect record.total(kind) + amount > record.limits[kind]
     expect record.will_fit(heap, kind, amount) == record.could_fit(kind, amount)
     if attempts.failed.first() is some(first) {
       expect e is Locked(locked) and locked.id == first
@@ -369,7 +398,7 @@ fn make_room(edit rng: random.Rng, edit heap: Studio, edit record: Record, is_cl
     } else if is_closing {
       expect e is CloseFirst {}
     } else {
-      expect e is Refused { .. } and record.in_use(kind) + amount > limits[kind]
+      expect e is Refused { .. } and record.in_use(kind) + amount > record.limits[kind]
     }
 
     // A second collection of either sort could find nothing more.
@@ -380,7 +409,7 @@ fn make_room(edit rng: random.Rng, edit heap: Studio, edit record: Record, is_cl
   }
 
   expect_each_tried_once(heap, record, attempts)
-  expect record.total(kind) + amount <= limits[kind]
+  expect record.total(kind) + amount <= record.limits[kind]
 }
 
 fn close_all(edit heap: Studio, edit record: Record) {
@@ -405,9 +434,10 @@ fn step(edit rng: random.Rng, edit heap: Studio, edit record: Record) {
 
 test "every rule holds through a random script with a slow closer" (seed: u32) {
   heap_step: Step = each(1, 300, 1 << 20)
+  sets_limits = each(false, true)
   var rng = random.new(seed), heap = Studio.new(heap_step)
   var record = Record {
-    kinds: limits.map(limit => heap.add_kind("units", limit, step: 1 + rng.below(limit))),
+    kinds: first_limits.map(limit => heap.add_kind("units", limit, step: 1 + rng.below(limit))),
     paces_objects: heap_step < 1 << 20,
   }
 
@@ -415,6 +445,11 @@ test "every rule holds through a random script with a slow closer" (seed: u32) {
   for _ in 0..200 {
     if rng.below(10) == 0 {
       make_room(edit rng, edit heap, edit record, not closing.is_empty())
+      expect_same(heap, record)
+    }
+
+    if sets_limits and rng.below(8) == 0 {
+      set_limit(edit rng, edit heap, edit record)
       expect_same(heap, record)
     }
 

@@ -56,6 +56,30 @@ test "which views keep a buffer open makes no difference to the schedule" (seed:
   }
 }
 
+test "a limit that's put back before it's used makes no difference to the schedule" (seed: u32) {
+  var rng = random.new(seed)
+  step = 1 + rng.below(200)
+  var setting = Script.new(step), steady = Script.new(step)
+  for _ in 0..200 {
+    // A limit below the total would collect, and one below the allowance would move that.
+    usage = setting.heap.usage(setting.pixels)
+    setting.heap.set_limit(setting.pixels, max(usage.total, usage.allowance) + rng.below(2000))
+    setting.heap.set_limit(setting.pixels, 1000)
+
+    if rng.below(15) == 0 and not steady.kept.is_empty() {
+      setting.heap.drop(setting.kept.remove(0))
+      steady.heap.drop(steady.kept.remove(0))
+    }
+
+    is_kept = rng.below(10) == 0
+    amount: Size = rng.below(200)
+    setting.load(amount, is_kept)
+    steady.load(amount, is_kept)
+    expect setting.heap.stats() == steady.heap.stats()
+    expect setting.heap.usage(setting.pixels) == steady.heap.usage(steady.pixels)
+  }
+}
+
 // Opens a resource and ages it, by full collections that find nothing old to release.
 fn open_old(edit heap: Collector<Int, Int>, kind: Kind, amount: Size) -> Handle {
   view = heap.request(kind, amount, 0, () => amount)
