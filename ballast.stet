@@ -188,6 +188,27 @@ pub fn Collector.limit(self, kind: Kind) -> Size { @ledger.accounts[kind.index].
 // over its limit, so otherwise this collects as a request that doesn't fit would, and fails with
 // the limit as it was. After CloseFirst, complete the releases and set it again.
 pub fn Collector.set_limit(edit self, kind: Kind, limit: Size) fails CloseFirst | LimitTooLow {
+  claim succeeds == (old @total(kind) <= limit)
+  claim @limit(kind) == if succeeds { limit } else { old @limit(kind) }
+  claim @ledger.accounts.size == old @ledger.accounts.size
+  claim every index, account in old @ledger.accounts {
+    @ledger.accounts[index].total == account.total
+      and (index == kind.index or @ledger.accounts[index].limit == account.limit)
+  }
+
+  claim if limit == old @limit(kind) { identical(self, old self) }
+  claim if succeeds {
+    identical(@graph, old @graph)
+      and @ledger.entries == old @ledger.entries
+      and @stats() == old @stats()
+  }
+
+  // It never stops short of a collection that could make the limit fit.
+  claim if fails LimitTooLow { @is_exhausted() }
+  claim if fails CloseFirst { @ledger.pending_count > 0 }
+  claim if fails CloseFirst { @has_no_garbage() or @staying(kind.index) <= limit }
+
+  if limit == @limit(kind) { return }
   in_use = @ledger.accounts[kind.index].total
   if in_use > limit {
     // It's short by as much as a request for the room that's being given up.
@@ -831,13 +852,16 @@ spec fn extra_room(before: Weight, after: Weight) -> Size {
   max(after.amount - if before.kind == after.kind { before.amount } else { 0 }, 0)
 }
 
-// The amount will fit once the pending releases that aren't stuck are completed.
-spec fn Collector.has_room_coming(self, kind: Int, amount: Size) -> Bool {
-  staying = ledger.amount_at(@ledger.entries, kind, :young)
+// What will still count once the pending releases that aren't stuck are completed.
+spec fn Collector.staying(self, kind: Int) -> Int {
+  ledger.amount_at(@ledger.entries, kind, :young)
     + ledger.amount_at(@ledger.entries, kind, :old)
     + ledger.stuck_amount(@ledger.entries, kind)
+}
 
-  staying + amount <= @ledger.accounts[kind].limit
+// The amount will fit by then.
+spec fn Collector.has_room_coming(self, kind: Int, amount: Size) -> Bool {
+  @staying(kind) + amount <= @ledger.accounts[kind].limit
 }
 
 // Every object is reachable, and every open resource has a reachable view.

@@ -67,6 +67,19 @@ pub fn Pacer.new(step: Step, ceiling: Int, is_endless: Bool = false) -> Pacer {
 // Takes a new step and ceiling. The young allowance moves only as far as it must, and all else
 // that's been learned stays.
 pub fn Pacer.rescale(edit self, step: Step, ceiling: Int) {
+  spec was = old self
+
+  claim identical(self, Pacer {
+    ..was,
+    step,
+    ceiling: max(ceiling, step),
+    young_allowance: @young_allowance,
+  })
+
+  claim every allowed in step..=@ceiling {
+    (@young_allowance - was.young_allowance).abs() <= (allowed - was.young_allowance).abs()
+  }
+
   @step = step
   @ceiling = max(ceiling, step)
   @young_allowance = @young_allowance.clamp(step, @ceiling)
