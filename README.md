@@ -43,7 +43,21 @@ heap.change(face, 110_000_000, (edit buffer) => {
 }, kind: disk)
 ```
 
-demo/main.stet is a longer program, with links, scratch files, and a scan that grows and moves to disk. Build it with `stet build demo/main.stet -o tmp/demo`.
+You can raise or lower a kind's limit while you work. A total is never over its limit, so **it can't go below what's still in use.** Here the program also imports `CloseFirst`:
+
+```stet
+heap.set_limit(pixels, 400_000_000)  // If the total fits, this succeeds and collects nothing.
+
+// If it doesn't, this collects, and the limit stays as it was until the total has come down.
+heap.set_limit(pixels, 50_000_000) catch CloseFirst {} {
+  heap.close_queued(close)
+  heap.set_limit(pixels, 50_000_000)  // This fails with LimitTooLow if you can still reach more.
+}
+
+Console.print("{heap.limit(pixels)}")
+```
+
+demo/main.stet is a longer program, with links, scratch files, a scan that grows and moves to disk, and a limit that comes down. Build it with `stet build demo/main.stet -o tmp/demo`.
 
 ## The calls
 An object lives while it's held, or while links lead to it from one that is. A new object starts out held once.
@@ -51,6 +65,7 @@ An object lives while it's held, or while links lead to it from one that is. A n
 | Call | What it does |
 |-|-|
 | `add_kind(name, limit, step)` | Adds a kind of resource, in any unit. The step is optional. |
+| `set_limit(kind, limit)`, `limit(kind)` | Set a kind's limit, and read it. Setting one below the total fails with `CloseFirst`, or with `LimitTooLow` once there's nothing left to collect or complete. |
 | `allocate(value, links)` | Makes an object that owns nothing, with that many empty links. |
 | `hold`, `drop`, `has`, `value`, `link`, `set_link`, `link_count` | Work on an object. |
 | `request(kind, amount, value, open, links)` | Opens a resource and returns its first view. Fails with `CloseFirst` or `Refused` if it doesn't fit. |
@@ -67,7 +82,7 @@ If you close resources in the background, leave out `make_room`. Take from the q
 
 A resource is *stuck* once your closer has failed on it, or you've put it back. `request` and `make_room` then collect as if its room weren't coming. It's still an unfinished release, so a request that doesn't fit gets `CloseFirst`, and never `Refused`.
 
-- Any call that makes an object, makes room, or grows or moves a resource may collect, so hold what you'll use afterward. Using a collected object's handle panics.
+- Any call that makes an object, makes room, grows or moves a resource, or sets a limit below the total may collect, so hold what you'll use afterward. Using a collected object's handle panics.
 - `change` doesn't hold its view, and fails with `NotOpen` if its own collection takes it. If your action fails, the resource counts as before, but the action's edits stay.
 - A handle inside a value or an item keeps nothing alive. Use a link.
 - Keep values small. An object weighs the same whatever its value, so put anything large in a resource.
@@ -100,6 +115,8 @@ A steady batch beside an old scan therefore takes one more full collection each 
 
 Growing a resource is paced as a request for the difference, and moving it as a request to the new kind for the whole amount. Shrinking collects nothing. A resource keeps its age, so an old one's growth counts in the second row. What an old one gives up doesn't lower the level from which that row measures until the next full collection, so a buffer can swing between two sizes without bringing one on each time.
 
+Pacing follows the limit. A default step is a sixteenth of the latest limit, and at least 1, and a step that you gave stays. The young allowance moves only as far as it must, to be at least the step and at most the larger of the step and the limit. All else that the kind has learned stays, so you can set the limit before every scan. Setting it isn't pressure, so a limit that the total fits under collects nothing, even if a collection is due. One below the total collects by the last two rows, and the kind doesn't back off if that finds little. Its young collection can still be replaced by a full one whose wait is up.
+
 On one core, test/scale.stet takes about 20 ns to make and collect a short-lived object, and 160 ns for a scan with a crop beside a million old objects. A change that collects nothing takes about 20 ns, with one view or a million. A full collection stops the caller for about 70 ns an object, in a randomly linked heap of five million. The figure for a scan is with no old scan open. With one, a batch of 20,000 takes 8 full collections, and about 0.5 s beside a million objects.
 
 ## What's proved
@@ -114,6 +131,8 @@ An object is *reachable* if it's held, or a chain of links leads to it from one 
 - **A request that fits is never turned away.** One is refused only after a full collection, with no garbage left and every release completed, so that each resource which still counts has a reachable view. `make_room` succeeds if and only if the amount fits when it ends.
 - **A change happens whole or not at all.** If it succeeds, the view reads the kind and amount that you gave. If it fails, no resource's kind or amount has changed, and nor has any total. Either way, every reachable view has the same resource, still open, and no other resource's kind, amount or item is touched. No other call changes the kind or amount of an unreleased resource.
 - **A change that fits is never turned away.** One is refused only after a full collection, with no garbage left and every release completed. A change fails with `NotOpen` if and only if the object had no open resource, in which case nothing happens, or the change collected it. Shrinking or keeping the amount collects nothing, and no change lets anything go.
+- **A kind's limit changes only when you set it.** `set_limit` succeeds if and only if the total fits under the new limit, which then reads back, and it has collected nothing. If it fails, the limit is as it was. Either way, no total and no other kind's limit has changed, and every reachable view's resource is still open, with the same item, kind and amount. Setting the limit that a kind has does nothing.
+- **Garbage doesn't keep a limit up.** One is too low only after a full collection, with no garbage left and every release completed. `set_limit` says `CloseFirst` only while a release is unfinished, and only if no garbage is left, or the total will fit when the releases that aren't stuck are completed.
 - **A stuck resource hides no room.** `make_room` passes on your closer's failure only once no garbage is left. It, `request` and `change` say `CloseFirst` only if no garbage is left, or the amount will fit when the releases that aren't stuck are completed.
 
 The proofs stop in three places.
@@ -128,3 +147,4 @@ The proofs stop in three places.
 - The order of the release queue, when to collect, which collection to choose, and backing off (ledger.tests, pacer.tests, ballast.tests), and, by random scripts, that sharing a buffer changes none of that, and that the third row's wait doubles, resets and ends as it should (tests/pacing.tests).
 - That a batch beside an old scan backs off, and that a dropped one comes back (tests/batch.tests, test/scale.stet). Random batches check that the old scan adds no collection, and raises the peak only by its own size.
 - How changes are paced (tests/change.tests). Random scripts check that growing or moving collects as the request would, that a young resource's shrinking is like closing it, and that old ones which swing bring on nothing (tests/pacing.tests). test/scale.stet checks that a million views don't slow a change.
+- How pacing follows a limit, what `LimitTooLow` names, and which collections a limit below the total runs (tests/limit.tests, tests/batch.tests, tests/model.tests). Random scripts check that a limit which is put back before it's used changes no schedule (tests/pacing.tests).

@@ -1,7 +1,7 @@
 // A photo restorer's batch script. It cleans a box of scans, keeps a crop of a few of them in an
 // album, and writes an undo file for each. Then it enlarges one more scan, and moves that to disk.
 // It never frees a buffer or removes a file by hand.
-import ballast { Collector, Handle, Kind, NotOpen, Refused }
+import ballast { CloseFirst, Collector, Handle, Kind, LimitTooLow, NotOpen, Refused }
 import io
 
 // The run of a buffer's pixels that a view shows.
@@ -68,6 +68,14 @@ fn Studio.move_to_disk(edit self, view: Handle, path: Path) {
   }, kind: @files)
 }
 
+// Changes how much memory there is for pixels. Dead buffers may have to be closed first.
+fn Studio.spare(edit self, limit: Size) {
+  @heap.set_limit(@pixels, limit) catch CloseFirst {} {
+    @heap.close_queued(close)
+    @heap.set_limit(@pixels, limit)
+  }
+}
+
 fn Studio.describe(self, view: Handle) -> Text {
   weight = @heap.weight(view) else return "nothing"
   "{weight.amount} {if weight.kind == @pixels { "pixel bytes" } else { "scratch file" }}"
@@ -114,8 +122,13 @@ fn restore(folder: Path, scan_size: Size) {
   eyes = studio.heap.share(portrait, Window { start: scan_size / 4, size: scan_size / 8 })
   studio.add_margin(portrait, scan_size / 10)
   Console.print("with a margin, the portrait's crop has {studio.describe(eyes)}")
+
+  // Another program needs the memory, which can't be spared until the portrait is on disk.
+  studio.spare(scan_size / 2) catch LimitTooLow(too_low) { Console.print("{too_low}") }
   studio.move_to_disk(portrait, "{folder}/portrait")
   Console.print("on disk, it has {studio.describe(eyes)}")
+  studio.spare(scan_size / 2)
+  Console.print("the limit is now {studio.heap.limit(studio.pixels)}")
   studio.report("at the end")
 
   studio.heap.close_all()

@@ -13,7 +13,9 @@ test "the batch stays well under its limits, and leaves no file behind"
     "panorama: no room for 800 more pixel bytes: 300 in use, and the limit is 1000",
     "without the album, it fits: buffers 0, files 0, collections 11 young and 3 full",
     "with a margin, the portrait's crop has 110 pixel bytes",
+    "can't lower the limit on pixel bytes to 50: 110 in use",
     "on disk, it has 1 scratch file",
+    "the limit is now 50",
     "at the end: buffers 0, files 1, collections 11 young and 3 full",
   ]
 }

@@ -1,5 +1,5 @@
 // Runs the collector on large heaps, checks what it keeps, and prints how long each job took.
-import ballast { Collector, Handle }
+import ballast { CloseFirst, Collector, Handle }
 import random
 
 type Studio = Collector<Int, Int>
@@ -155,6 +155,27 @@ fn many_resources(count: Int) {
   check(released == count, "a tile wasn't released once")
 }
 
+// A limit that fits has to be quick to set, however many resources are open.
+fn limits_beside_resources(open_count: Int, count: Int) {
+  var heap = Studio.new(), released = 0
+  tiles = heap.add_kind("tiles", open_count)
+  held = List.filled_by(open_count, n => heap.request(tiles, 1, n, () => n))
+  for tile in held { heap.drop(tile) }
+  before = heap.stats()
+
+  start = Clock.monotonic()
+  for n in 0..count { heap.set_limit(tiles, open_count + n) }
+  report("limits that are set beside many resources", heap, start, count)
+  check(heap.stats() == before, "a limit that fits collected")
+
+  heap.set_limit(tiles, 0) catch CloseFirst {} {
+    heap.close_queued((edit _item) => { released += 1 })
+    heap.set_limit(tiles, 0)
+  }
+
+  check(released == open_count and heap.limit(tiles) == 0, "dropped tiles kept the limit up")
+}
+
 // Getting past stuck files has to take time in proportion to their number.
 fn many_stuck_files(count: Int) {
   var heap = Studio.new(), tried = 0
@@ -206,6 +227,7 @@ fn main() {
   dropped_scans_among_objects(1_000_000)
   batch_beside_reference(1_000_000, 20_000)
   many_resources(2_000_000)
+  limits_beside_resources(2_000_000, 10_000_000)
   many_stuck_files(2_000_000)
   with_one_view = changes_with_views(1, 10_000_000)
   check(changes_with_views(1_000_000, 10_000_000) < with_one_view * 20, "views slowed a change")
