@@ -120,25 +120,28 @@ Pacing follows the limit. A default step is a sixteenth of the latest limit, and
 On one core, test/scale.stet takes about 20 ns to make and collect a short-lived object, and 160 ns for a scan with a crop beside a million old objects. A change that collects nothing takes about 20 ns, with one view or a million. A full collection stops the caller for about 70 ns an object, in a randomly linked heap of five million. The figure for a scan is with no old scan open. With one, a batch of 20,000 takes 8 full collections, and about 0.5 s beside a million objects.
 
 ## What's proved
-An object is *reachable* if it's held, or a chain of links leads to it from one that is (reach.stet).
+An object is *reachable* if it's held, or a chain of links leads to it from one that is (reach.stet). *No garbage is left* when every object is reachable, and every open resource has a reachable view. An amount *fits* if the kind's total leaves room for it under the limit. That total includes what you've dropped, until it's released.
 
-- **Nothing reachable is collected,** by a young collection or a full one, whichever call brings it on. Its holds and links change only as `hold`, `drop` and `set_link` say. Its resource stays open, with the same item, unless you call `close` or `close_all`, or your action in `change` edits or replaces that item.
-- **A full collection leaves nothing else.** Afterward every object is reachable, and every open resource has a reachable view. `collect` runs one if and only if you ask for one.
-- **A resource's count of views** is the number of its objects that haven't been collected. A collection queues an open resource if and only if it takes the last of them. `close` queues just that view's resource, and `close_all` every open one.
-- **A resource is released at most once.** It's never in the queue twice, and a released one is never queued again. `close_queued` succeeds if and only if everything that was queued has been released, and whatever it leaves in the queue is stuck.
+- **Nothing reachable is collected,** by a young collection or a full one, whichever call brings it on. Its holds and links change only as `hold`, `drop` and `set_link` say. Its resource stays open unless you call `close` or `close_all`, and only you can edit or replace its item.
+- **A full collection leaves no garbage.** `collect` runs one if and only if you ask for one.
+- **A resource stays open until its last view is collected, or you close it.** The collection that takes the last view queues it. `close` queues just that view's resource, and `close_all` every open one.
+- **A resource is released at most once.** It's never in the queue twice, and a released one is never queued again. `close_queued` succeeds if and only if it empties the queue, and whatever it leaves there is stuck.
 - **The item in a release is the one that was opened,** with any edits of yours, or the one that your action left or that you put back. The collector has it exactly while the resource is open or queued.
-- **Each kind's total** is the sum of its unreleased resources, and is never over its limit. The young, old and releasing amounts are the sums of theirs. A granted request adds its amount, and a failed one, a new view or a collection changes no total.
-- **A request that fits is never turned away.** One is refused only after a full collection, with no garbage left and every release completed, so that each resource which still counts has a reachable view. `make_room` succeeds if and only if the amount fits when it ends.
-- **A change happens whole or not at all.** If it succeeds, the view reads the kind and amount that you gave. If it fails, no resource's kind or amount has changed, and nor has any total. Either way, every reachable view has the same resource, still open, and no other resource's kind, amount or item is touched. No other call changes the kind or amount of an unreleased resource.
-- **A change that fits is never turned away.** One is refused only after a full collection, with no garbage left and every release completed. A change fails with `NotOpen` if and only if the object had no open resource, in which case nothing happens, or the change collected it. Shrinking or keeping the amount collects nothing, and no change lets anything go.
-- **A kind's limit changes only when you set it.** `set_limit` succeeds if and only if the total fits under the new limit, which then reads back, and it has collected nothing. If it fails, the limit is as it was. Either way, no total and no other kind's limit has changed, and every reachable view's resource is still open, with the same item, kind and amount. Setting the limit that a kind has does nothing.
-- **Garbage doesn't keep a limit up.** One is too low only after a full collection, with no garbage left and every release completed. `set_limit` says `CloseFirst` only while a release is unfinished, and only if no garbage is left, or the total will fit when the releases that aren't stuck are completed.
-- **A stuck resource hides no room.** `make_room` passes on your closer's failure only once no garbage is left. It, `request` and `change` say `CloseFirst` only if no garbage is left, or the amount will fit when the releases that aren't stuck are completed.
+- **Each kind's total is the sum of its unreleased resources, and is never over its limit.** The young, old and releasing amounts in `usage` add up in the same way. A granted request adds its amount. A failed request, a new view or a collection changes no total.
+- **A request or a change that fits is never turned away for lack of room.** `make_room` succeeds if and only if the amount fits when it ends.
+- **You get `Refused` or `LimitTooLow` only after a full collection,** with no garbage left and every release completed. So each resource that still counts has a reachable view.
+- **A stuck resource never puts off a collection that you need.** You get `CloseFirst` only if no garbage is left, or if completing the releases that aren't stuck will be enough. `make_room` passes on your closer's failure only once no garbage is left.
+- **A change happens whole or not at all.** If it succeeds, the view reads the kind and amount that you gave. If it fails, no kind, amount or total has changed. Either way, every reachable view has the same resource, still open, and no other resource's kind, amount or item is touched. No other call changes the kind or amount of an unreleased resource.
+- **A change fails with `NotOpen` in just two cases.** Either the object had no open resource, and then nothing happens, or the change's own collection took that object. A change that stays in its kind and doesn't grow collects nothing.
+- **A kind's limit changes only when you set it.** `set_limit` succeeds if and only if the total is already within the new limit. Then that limit reads back, and nothing has been collected. If it fails, the limit is as it was, and it says `CloseFirst` only while a release is unfinished. Setting the limit that a kind has does nothing.
+- **Setting a limit changes no total, and no other kind's limit,** whether or not it succeeds. Every reachable view's resource is still open, with the same item, kind and amount.
 
-The proofs stop in three places.
-- They're about calls that return or fail. They don't show that a call ends, or that it never panics.
-- The claims on generic calls are proved for the types and closures that the demo and test/scale.stet use.
-- They don't cover what your tool does with a release. The compiler makes you complete or put back each one exactly once, and that it's still being closed is checked at run time. So is that a handle's object hasn't been collected.
+The proofs stop in five places.
+- **They don't show that your closer, your `open` or your action is called as it should be.** To them, a resource is released when it stops counting. It's only tested that `close_queued` and `make_room` give your closer each queued item and release just those that it succeeds on, and that `make_room` does so before it gives up.
+- **They don't show that a dropped resource comes back by itself.** Any full collection queues it, and it's always back before anything is refused. But the schedule that should bring it back sooner is only tested.
+- **They're about calls that return or fail.** They don't show that a call ends, or that it never panics.
+- **They're for the values, items and closures that the demo and test/scale.stet use,** and not for yours. If a closure of yours fails with `CloseFirst`, `Refused` or `NotOpen`, that's passed on like any other failure, and the rules above don't apply to it.
+- **They don't cover what your tool does with a release.** The compiler makes you complete or put back each one exactly once. Using a collected object's handle is caught at run time, by a panic.
 
 ## What's only tested
 - That a young collection frees all that it should and no old object, when an object grows old, and what objects weigh, against a plain search (graph.tests).
