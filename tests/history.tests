@@ -1,5 +1,6 @@
 // Keeps the end of an undo history, in which each scan links to the next.
-import ballast { Collector, Step }
+import ballast { Collector, Handle, Step }
+import random
 
 type Studio = Collector<Int, Int>
 
@@ -49,4 +50,50 @@ test "a history that keeps more than a step stays near what it keeps" {
 test "scans that die old cost less if they aren't linked" {
   cost = run_history(1_000_000, 250, kept: 4, makes_room: each(true, false), is_linked: false)
   expect cost.peak <= 1300 and cost.fulls <= 1333
+}
+
+// What holds a scan's place in the history.
+type Entry = scan | crop | object | file
+
+// Links only lead to later entries, so the script can reach just the scans that it keeps.
+test "the total stays in proportion to what can be reached, however scans are linked" (seed: u32) {
+  var rng = random.new(seed), heap = Studio.new(), latest = List<Handle>()
+  entry = each(Entry.all)
+  step = 1 + rng.below(400)
+  kept = 1 + rng.below(8)
+  reference: Size = rng.below(2) * rng.below(500)
+  room_odds = 1 + rng.below(3)
+  is_tangled = rng.below(2) == 0
+  pixels = heap.add_kind("pixels", 1 << 40, step)
+  files = heap.add_kind("files", 1 << 40, step: 1 + rng.below(2000))
+  _ = heap.request(pixels, reference, 0, () => 0)
+  for n in 0..1000 {
+    amount: Size = 50 + rng.below(51)
+    if rng.below(room_odds) == 0 {
+      heap.make_room(pixels, amount, (edit _item) => {})
+    }
+
+    scan = heap.request(pixels, amount, 0, () => 0, links: 3)
+    next = match entry {
+      :scan => scan
+      :crop => heap.share(scan, 0, links: 3)
+      :object => heap.allocate(0, links: 3)
+      :file => heap.request(files, 1, 0, () => 0, links: 3)
+    }
+
+    if entry is :object | :file { heap.set_link(next, 2, scan) }
+    if next != scan { heap.drop(scan) }
+    if latest.last() is some(last) { heap.set_link(last, 0, next) }
+    if is_tangled and rng.choice(latest) is some(earlier) { heap.set_link(earlier, 1, next) }
+    latest.push(next)
+    if latest.size > kept { heap.drop(latest.remove(0)) }
+
+    // The history starts out old, and the tool collects now and then.
+    if n < 2 or rng.below(500) == 0 {
+      heap.collect(if rng.below(2) == 0 { :young } else { :full })
+    }
+
+    heap.close_queued((edit _item) => {})
+    expect heap.usage(pixels).total <= 16 * max(reference + (kept + 1) * 100, step)
+  }
 }
