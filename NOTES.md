@@ -15,6 +15,7 @@
 9. A dropped old resource comes back without my asking, so long as young collections go on recovering its kind.
 10. A kind's limit changes only when I set it, and setting it changes no other kind's limit.
 11. Setting a limit leaves everything that I can still reach open, with the same item, kind and amount.
+12. While full collections go on releasing most of a kind, its dead resources don't pile up further and further, however they're linked.
 
 ## Other rules
 - A resource has one kind and one amount at a time. To count a file's bytes and its descriptor, link two resources.

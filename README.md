@@ -108,8 +108,10 @@ The exception is the third row, for a kind of resource, whose wait is its own an
 
 Once that wait is up, **the full collection takes the place of the next young one,** whether that's for this kind, another kind or the objects, and even at the limit. So it adds no collection, and makes no scan old that would have died young. Only your own `collect(:young)` is never replaced, and after two of those, the full one comes at the kind's next request.
 
-A steady batch beside an old scan therefore takes one more full collection each time that the run doubles in length. Three sorts still don't back off:
-- **One whose scans live through two collections.** They die old, so its full collections are needed, and are good. Keeping the last four scans of 100 with a step of 250 does that. Give it a step, and room under the limit, well above what it keeps.
+A young collection takes old objects for alive, so in an undo history, one dead old scan can keep all the later ones open. So **a good full collection brings the kind's young allowance down to twice what's left of the kind,** if it was higher, though never below the step. If it also recovers a quarter of the young amount, when the kind's last young collection was poor, the third row's wait is up at once. That lets the latest scans die young again.
+
+A steady batch beside an old scan takes one more full collection each time that the run doubles in length. Three sorts still don't back off:
+- **One whose scans live through two collections.** They die old, so its full collections are needed, and are good. Keeping the last four scans of 100 with a step of 250 does that, and takes a full collection about every 15 scans. If each scan links to the next, it's about every 11, and the total peaks at 2,900. Give it a step, and room under the limit, well above what it keeps.
 - **One that calls `collect(:young)` so often that the collector runs none of its own in between.** The full collection is then an extra one, which makes the scan on show old, so the next is good. Leave the young collections to the collector.
 - **One that goes through enough objects to bring on their own third row,** which has a ceiling and doesn't wait for a young collection. By default that takes at least 16 MiB of them, or half a million scans. It can make the scan on show old too, and the kind's wait then starts again. With one scan on show in a small heap, 1 million scans take 14 full collections, and 16 million take 143.
 

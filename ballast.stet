@@ -174,7 +174,7 @@ pub fn Collector.new(heap_step: Step = 1 << 20) -> Collector<Value, Item> {
 pub fn Collector.add_kind(edit self, take name: Text, limit: Size, step: Step? = none) -> Kind {
   claim @limit(result) == limit and result.index == old @ledger.accounts.size
 
-  @pacers.push(Pacer.new(step else default_step(limit), limit, is_endless: true))
+  @pacers.push(Pacer.new(step else default_step(limit), limit, is_for_resources: true))
   @kind_names.push(name)
   @given_steps.push(step)
   Kind { index: @ledger.add_kind(limit) }

@@ -10,10 +10,13 @@ const max_full_factor = 4
 // recovered this many times the growth that would bring one on.
 const turnover_factor = 16
 
-// An endless pacer's full collection for turnover waits to replace a young one. The caller's can't
-// be replaced, and may be the only ones, so it stops waiting after this many. If it stopped after
-// one, a caller's occasional collection would keep it from backing off.
+// A kind's full collection for turnover waits to replace a young one. The caller's can't be
+// replaced, and may be the only ones, so it stops waiting after this many. If it stopped after one,
+// a caller's occasional collection would keep it from backing off.
 const max_missed_youngs = 2
+
+// After a good full collection, a kind's young allowance is at most this many times what's left.
+const max_allowance_factor = 2
 
 // Why a pacer asked for a collection: it was due, or a request didn't fit.
 pub type Reason = due | shortfall
@@ -44,9 +47,9 @@ pub type Pacer {
   // What young collections have recovered since the last full one, while something was old. With
   // no ceiling on the wait, large amounts would overflow an Int.
   turnover: i128 = 0,
-  // Whether the wait for turnover backs off by its own doublings, and not by full_factor, and ends
-  // in place of a young collection.
-  is_endless: Bool,
+  // A kind's wait for turnover backs off by its own doublings, and not by full_factor, and ends in
+  // place of a young collection.
+  is_for_resources: Bool,
   turnover_doublings: Size = 0,
   // That wait is up, so the next young collection should be a full one. An extra collection would
   // come straight after a young one, and make whatever was in use old. The next would find that
@@ -54,14 +57,17 @@ pub type Pacer {
   pub readonly wants_to_replace_young: Bool = false,
   // How many of the caller's young collections have run since then.
   missed_youngs: Size = 0,
+  // The last full collection found young things that dead old ones had kept alive. What it left old
+  // is likely to do the same, so there's no wait before the next.
+  was_young_misled: Bool = false,
 }
   // Backing off never turns collections off, and success never makes them constant.
   claim @step <= @young_allowance <= @ceiling and 1 <= @full_factor <= max_full_factor
 
-// The young allowance starts at step, and backs off as far as ceiling. An endless pacer's wait for
-// turnover has no ceiling.
-pub fn Pacer.new(step: Step, ceiling: Int, is_endless: Bool = false) -> Pacer {
-  Pacer { step, ceiling: max(ceiling, step), young_allowance: step, is_endless }
+// The young allowance starts at step, and backs off as far as ceiling. A kind of resource's wait
+// for turnover has no ceiling.
+pub fn Pacer.new(step: Step, ceiling: Int, is_for_resources: Bool = false) -> Pacer {
+  Pacer { step, ceiling: max(ceiling, step), young_allowance: step, is_for_resources }
 }
 
 // Takes a new step and ceiling. The young allowance moves only as far as it must, and all else
@@ -94,8 +100,8 @@ fn Pacer.usual_growth(self) -> Int { max(Int(@step), @floor.old / 2) }
 // Whether young collections have recovered enough to call for a full one.
 fn Pacer.has_turned_over(self, load: Load) -> Bool {
   if load.old == 0 { return false }
-  if not @is_endless { return @turnover >= @full_allowance() * turnover_factor }
-  (@turnover >> @turnover_doublings) >= @usual_growth() * turnover_factor
+  if not @is_for_resources { return @turnover >= @full_allowance() * turnover_factor }
+  @was_young_misled or (@turnover >> @turnover_doublings) >= @usual_growth() * turnover_factor
 }
 
 // The young load at which a young collection is due.
@@ -106,7 +112,7 @@ pub fn Pacer.due(edit self, load: Load) -> Scope? {
   @lower_floor(load)
   @wants_to_replace_young = false
   if @has_turned_over(load) {
-    if not @is_endless { return :full }
+    if not @is_for_resources { return :full }
     @wants_to_replace_young = true
     if @missed_youngs >= max_missed_youngs { return :full }
   }
@@ -146,7 +152,9 @@ pub inline fn Pacer.learn(edit self, outcome: Outcome, reason: Reason?) {
   @lower_floor(before)
 
   // A full collection also shows what a young one would have found.
-  if is_good(freed.young, before.young) {
+  is_young_good = is_good(freed.young, before.young)
+  has_young_improved = is_young_good and @was_young_poor
+  if is_young_good {
     @young_allowance = max(@young_allowance / 2, @step)
     @was_young_poor = false
   } else if asked_for_young {
@@ -162,9 +170,17 @@ pub inline fn Pacer.learn(edit self, outcome: Outcome, reason: Reason?) {
   }
 
   was_for_turnover = @wants_to_replace_young and (replaced_young or reason == :due)
+  @was_young_misled = false
   if is_good(freed.old, @built_up_old(before)) {
     @full_factor = max(@full_factor / 2, 1)
     @turnover_doublings = 0
+
+    // A young collection takes dead old things for alive, so their links can make every one poor.
+    if @is_for_resources {
+      left = after.young + after.old
+      @young_allowance = (left * max_allowance_factor).clamp(@step, @young_allowance)
+      @was_young_misled = has_young_improved and after.old > 0
+    }
   } else if asked_for_full or was_for_turnover {
     if was_for_turnover { @turnover_doublings += 1 }
     @full_factor = min(@full_factor * 2, max_full_factor)

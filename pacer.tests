@@ -78,14 +78,14 @@ fn turn_over(edit pacer: Pacer) -> Int {
   count
 }
 
-test "the wait for turnover has a ceiling unless it's endless, and the wait for growth always has" {
-  (is_endless, expected) =
+test "only the objects' wait for turnover has a ceiling, and the wait for growth always has" {
+  (is_for_resources, expected) =
     each((true, [16, 32, 64, 128, 256, 16]), (false, [16, 32, 64, 64, 64, 32]))
 
-  var pacer = Pacer.new(100, 800, is_endless), waits = List<Int>(), allowances = List<Int>()
+  var pacer = Pacer.new(100, 800, is_for_resources), waits = List<Int>(), allowances = List<Int>()
   for freed in [0, 0, 0, 0, 10, 0] {
     waits.push(turn_over(edit pacer))
-    pacer.learn(Outcome { ..full_outcome(50, freed), replaced_young: is_endless }, :due)
+    pacer.learn(Outcome { ..full_outcome(50, freed), replaced_young: is_for_resources }, :due)
     allowances.push(pacer.full_allowance())
   }
 
@@ -93,7 +93,7 @@ test "the wait for turnover has a ceiling unless it's endless, and the wait for 
 }
 
 test "a pacer that's rescaled keeps how far it has backed off, measured by its new step" {
-  var pacer = Pacer.new(100, 800, is_endless: true)
+  var pacer = Pacer.new(100, 800, is_for_resources: true)
   expect turn_over(edit pacer) == 16
   pacer.learn(Outcome { ..full_outcome(50, 0), replaced_young: true }, :due)
   pacer.learn(young_outcome(0, 50), :due)
@@ -102,8 +102,8 @@ test "a pacer that's rescaled keeps how far it has backed off, measured by its n
   expect turn_over(edit pacer) == 96
 }
 
-test "a poor full collection for growth or for a shortfall doesn't lengthen an endless wait" {
-  var pacer = Pacer.new(100, 800, is_endless: true)
+test "a poor full collection for growth or for a shortfall doesn't lengthen a kind's wait" {
+  var pacer = Pacer.new(100, 800, is_for_resources: true)
   pacer.learn(full_outcome(100, 0), :due)
   expect turn_over(edit pacer) == 16
   pacer.learn(full_outcome(50, 0), :shortfall)
@@ -111,21 +111,21 @@ test "a poor full collection for growth or for a shortfall doesn't lengthen an e
 }
 
 test "a full collection for growth counts for turnover too, if that was waiting" {
-  var pacer = Pacer.new(100, 800, is_endless: true)
+  var pacer = Pacer.new(100, 800, is_for_resources: true)
   expect turn_over(edit pacer) == 16 and pacer.due(load(0, 100)) == :full
   pacer.learn(full_outcome(100, 0), :due)
   expect turn_over(edit pacer) == 32
 }
 
 test "a pacer whose young collection was replaced backs off only its young ones" {
-  var pacer = Pacer.new(100, 800, is_endless: each(true, false))
+  var pacer = Pacer.new(100, 800, is_for_resources: each(true, false))
   pacer.learn(Outcome { ..young_outcome(0, 50), scope: :full, replaced_young: true }, :due)
   expect pacer.young_allowance == 200 and not pacer.expects_young_to_free(load(100, 50), 100)
   expect pacer.full_allowance() == 100 and turn_over(edit pacer) == 16
 }
 
 test "turnover no longer replaces a young collection once nothing is old" {
-  var pacer = Pacer.new(100, 800, is_endless: true)
+  var pacer = Pacer.new(100, 800, is_for_resources: true)
   expect turn_over(edit pacer) == 16 and pacer.wants_to_replace_young
   expect pacer.due(load(0, 0)) is none and not pacer.wants_to_replace_young
 }
@@ -170,4 +170,31 @@ test "at the limit, a young collection has to be able to help, and to have helpe
   expect not pacer.expects_young_to_free(load(30, 0), 30)
   pacer.learn(Outcome { ..young_outcome(100), scope: :full }, :due)
   expect pacer.expects_young_to_free(load(30, 0), 30)
+}
+
+test "a good full collection brings only a kind's allowance down, to twice what's left or a step" {
+  (is_for_resources, left, allowance) =
+    each((true, 150, 300), (true, 10, 100), (true, 500, 800), (false, 150, 800))
+
+  var pacer = Pacer.new(100, 800, is_for_resources)
+  for _ in 0..3 { pacer.learn(young_outcome(0), :due) }
+  pacer.learn(full_outcome(1000, 1000 - left), none)
+  expect pacer.young_allowance == allowance
+}
+
+test "a full collection that finds what a kind's young one missed has the next replaced, once" {
+  is_for_resources = each(true, false)
+  missed = each(true, false)
+  found = each(true, false)
+  old_left = each(0, 50)
+  var pacer = Pacer.new(100, 800, is_for_resources)
+  pacer.learn(young_outcome(if missed { 0 } else { 100 }, 200), :due)
+  freed = load(if found { 100 } else { 0 }, 200 - old_left)
+  after = load(100 - freed.young, old_left)
+  pacer.learn(Outcome { scope: :full, before: load(100, 200), freed, after }, :due)
+
+  expect pacer.due(load(0, 50)) is none
+  expect pacer.wants_to_replace_young == (is_for_resources and missed and found and old_left > 0)
+  pacer.learn(Outcome { ..young_outcome(100, 50), scope: :full, replaced_young: true }, :due)
+  expect pacer.due(load(0, 50)) is none and not pacer.wants_to_replace_young
 }
