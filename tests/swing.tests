@@ -1,5 +1,6 @@
 // Swings old buffers between sizes and kinds, while nothing old dies.
 import ballast { Collector, Handle, Kind }
+import random
 
 // A resource's item says whether it's one of the buffers.
 type Studio = Collector<Int, Bool>
@@ -67,4 +68,50 @@ test "buffers of two kinds that take turns to grow take few full collections" {
   }
 
   expect fulls(heap) <= 12
+}
+
+// Nothing is requested, so only the second row can collect. The tool's own full collections come at
+// any point in a swing.
+test "old buffers bring on a full collection only by taking a kind to a new height" (seed: u32) {
+  var rng = random.new(seed), heap = Studio.new()
+  step = 1 + rng.below(500)
+  kinds = List.filled_by(1 + rng.below(12), _ => heap.add_kind("units", 1 << 40, step))
+  buffers = List.filled_by(1 + rng.below(8), _ => heap.request(kinds[0], 0, 0, () => true))
+  grow_old(edit heap)
+
+  // The most that a full collection has seen of each kind.
+  var heights = kinds.map(_ => 0)
+  for _ in 0..500 {
+    at = rng.below(kinds.size)
+    buffer = buffers[rng.below(buffers.size)]
+    heap.change(buffer, rng.below(2) * rng.below(5000), (edit _item) => {}, kinds[at])
+
+    before = fulls(heap)
+    heap.make_room(kinds[at], 0, (edit _item) => {})
+    if fulls(heap) > before { expect heap.usage(kinds[at]).old >= heights[at] + step }
+    if rng.below(20) == 0 { heap.collect(:full) }
+    if fulls(heap) > before {
+      for each, kind in kinds { heights[each] = max(heights[each], heap.usage(kind).old) }
+    }
+  }
+}
+
+test "a round of swings that's repeated takes fewer and fewer full collections" (seed: u32) {
+  var rng = random.new(seed), heap = Studio.new()
+  step = 20 + rng.below(100)
+  kinds = List.filled_by(2 + rng.below(5), _ => heap.add_kind("units", 1 << 40, step))
+  buffers = List.filled_by(1 + rng.below(4), _ => heap.request(kinds[0], 0, 0, () => true))
+  grow_old(edit heap)
+  round = List.filled_by(2 + rng.below(9), _ => {
+    (buffers[rng.below(buffers.size)], rng.below(2) * rng.below(5000), kinds[rng.below(kinds.size)])
+  })
+
+  // Once the first rounds have set the heights, twice the run takes each kind about one more.
+  var at_halfway = 0
+  for count in 1..=400 {
+    for (buffer, amount, kind) in round { change_and_preview(edit heap, buffer, amount, kind) }
+    if count == 200 { at_halfway = fulls(heap) }
+  }
+
+  expect fulls(heap) - at_halfway <= 2 * kinds.size
 }
