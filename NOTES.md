@@ -16,6 +16,7 @@
 10. A kind's limit changes only when I set it, and setting it changes no other kind's limit.
 11. Setting a limit leaves everything that I can still reach open, with the same item, kind and amount.
 12. While full collections go on releasing most of a kind, its dead resources don't pile up further and further, however they're linked.
+13. Old buffers that swing between sizes or kinds don't keep bringing on fruitless full collections, however many kinds there are.
 
 ## Other rules
 - A resource has one kind and one amount at a time. To count a file's bytes and its descriptor, link two resources.
@@ -38,7 +39,8 @@
 - Closing a resource by hand takes its pressure away, so it brings on no collection. So does a young one's shrinking or moving away.
 - An old resource's shrinking or moving away doesn't lower the level from which old growth is measured until the next full collection.
 - Until then, closing an old resource by hand lowers that level as if what was given up were still there. That's kept for the whole kind, and it's grown back by any old resource that grows or moves in. So if A of 5,000 shrinks to 100 and is then closed, the level is 4,900, and if it grew back first, 0.
-- When a full collection is judged, what an old resource gave up still counts as having grown old, unless it's been grown back. What a young one gave up doesn't count.
+- A full collection sets that level to what it leaves, and sets aside what's been given up, as far as the old amount has fallen. An old resource that grows or moves in raises the level by what it takes of that. One that merely grows old takes none.
+- When a full collection is judged, what an old resource gave up since the last one still counts as having grown old, unless it's been grown back. What a young one gave up doesn't count.
 - What's given up by shrinking or moving away makes no collection good, and changes no back-off.
 - A poor collection makes only the kind that asked for it back off. A good one counts for every kind that it helped.
 - A full collection is good for a kind if it releases something old, and at least a quarter of what has grown old since the last one.

@@ -115,7 +115,7 @@ A steady batch beside an old scan takes one more full collection each time that 
 - **One that calls `collect(:young)` so often that the collector runs none of its own in between.** The full collection is then an extra one, which makes the scan on show old, so the next is good. Leave the young collections to the collector.
 - **One that goes through enough objects to bring on their own third row,** which has a ceiling and doesn't wait for a young collection. By default that takes at least 16 MiB of them, or half a million scans. It can make the scan on show old too, and the kind's wait then starts again. With one scan on show in a small heap, 1 million scans take 14 full collections, and 16 million take 143.
 
-Growing a resource is paced as a request for the difference, and moving it as a request to the new kind for the whole amount. Shrinking collects nothing. A resource keeps its age, so an old one's growth counts in the second row. What an old one gives up doesn't lower the level from which that row measures until the next full collection, so a buffer can swing between two sizes without bringing one on each time.
+Growing a resource is paced as a request for the difference, and moving it as a request to the new kind for the whole amount. Shrinking collects nothing. A resource keeps its age, so an old one's growth counts in the second row. But **taking back what a kind's old resources gave up isn't growth,** however many full collections have run since. So buffers can swing between any sizes and kinds, and that row only collects when they take a kind to a new height.
 
 Pacing follows the limit. A default step is a sixteenth of the latest limit, and at least 1, and a step that you gave stays. The young allowance moves only as far as it must, to be at least the step and at most the larger of the step and the limit. All else that the kind has learned stays, so you can set the limit before every scan. Setting it isn't pressure, so a limit that the total fits under collects nothing, even if a collection is due. One below the total collects by the last two rows, and the kind doesn't back off if that finds little. Its young collection can still be replaced by a full one whose wait is up.
 

@@ -44,6 +44,9 @@ pub type Pacer {
   // What the old load has lost by shrinking or moving away since the last full collection, and
   // hasn't grown back. Many large resources may do that in turn, which would overflow an Int.
   given_up: i128 = 0,
+  // What it had given up before that. Taking this back raises the floor, so it isn't growth. It's
+  // kept out of the floor until then, so that it leaves no room for new resources to die old in.
+  set_aside: Size = 0,
   // What young collections have recovered since the last full one, while something was old. With
   // no ceiling on the wait, large amounts would overflow an Int.
   turnover: i128 = 0,
@@ -134,7 +137,21 @@ fn Pacer.built_up_old(self, load: Load) -> i128 { load.old + @given_up - @floor.
 // it gives up doesn't lower the floor.
 pub fn Pacer.note_change(edit self, before: Load, after: Load) {
   @lower_floor(before)
-  @given_up = max(@given_up + before.old - after.old, 0)
+  balance = @given_up + before.old - after.old
+  @given_up = max(balance, 0)
+  if balance >= 0 { return }
+  taken_back = min(Int(-balance), @set_aside)
+  @set_aside -= taken_back
+  @floor.old += taken_back
+}
+
+// Starts measuring old growth from what a full collection left. What's been given up is set aside,
+// but only as far as the old load has fallen, or it would add up over many resources.
+fn Pacer.reset_old_floor(edit self, left: Int) {
+  fallen = max(@floor.old + @set_aside - left, 0)
+  @set_aside = Int(min(@set_aside + @given_up, fallen))
+  @floor.old = left
+  @given_up = 0
 }
 
 // Whether to try a young collection before a full one, for a request that's short by this much.
@@ -186,8 +203,7 @@ pub inline fn Pacer.learn(edit self, outcome: Outcome, reason: Reason?) {
     @full_factor = min(@full_factor * 2, max_full_factor)
   }
 
-  @floor.old = after.old
-  @given_up = 0
+  @reset_old_floor(after.old)
   @turnover = 0
   @wants_to_replace_young = false
   @missed_youngs = 0

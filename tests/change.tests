@@ -267,16 +267,45 @@ fn grow_until_full(edit heap: Studio, view: Handle) -> Int {
   }
 }
 
-test "the next full collection measures from a shrunken resource's new size" {
+test "what an old resource gave up may be taken back after any number of full collections" {
   var heap = Studio.new()
   pixels = heap.add_kind("pixels", 16_000, step: 1000)
   a = load(edit heap, pixels, 5000, "A")
   b = load(edit heap, pixels, 2000, "B")
   grow_old(edit heap)
   change(edit heap, a, 100)
-  heap.collect(:full)
+  for _ in 0..each(1, 5) { heap.collect(:full) }
   heap.close(b)
-  expect grow_until_full(edit heap, a) == 100 + 1000
+  expect grow_until_full(edit heap, a) == 5000 + 2500
+}
+
+test "after a full collection, what was given up leaves no room for others to grow old in" {
+  var heap = Studio.new()
+  pixels = heap.add_kind("pixels", 16_000, step: 1000)
+  a = load(edit heap, pixels, 5000, "A")
+  grow_old(edit heap)
+  change(edit heap, a, 100)
+  heap.collect(:full)
+  b = load(edit heap, pixels, 1000, "B")
+  heap.collect(:young)
+  heap.collect(:young)
+  heap.drop(b)
+  heap.make_room(pixels, 0, (edit _name) => {})
+  expect heap.usage(pixels).total == 100
+}
+
+test "resources that give up the same room in turn can take it back only once" {
+  var heap = Studio.new()
+  pixels = heap.add_kind("pixels", 16_000, step: 1000)
+  a = load(edit heap, pixels, 0, "A")
+  for _ in 0..3 {
+    b = load(edit heap, pixels, 4000, "B")
+    grow_old(edit heap)
+    change(edit heap, b, 0)
+    heap.collect(:full)
+  }
+
+  expect grow_until_full(edit heap, a) == 4000 + 2000
 }
 
 test "closing by hand still lowers the level, but not by what was given up" {
