@@ -144,6 +144,33 @@ fn dropped_scans_among_objects(old_count: Int) {
   check(released == scans.size, "the dropped scans didn't come back")
 }
 
+// Each scan's buffer grows old, but its crop doesn't, so young collections still recover it.
+fn dropped_reference_among_crops(old_count: Int) {
+  var heap = Studio.new(), released = 0
+  pixels = heap.add_kind("pixel bytes", 4000)
+  files = heap.add_kind("files", 8)
+  _ = build_chain(edit heap, old_count)
+  reference = heap.request(pixels, 1000, 0, () => 1)
+  heap.collect(:full)
+  heap.collect(:full)
+  heap.drop(reference)
+
+  rounds = 100
+  start = Clock.monotonic()
+  for _ in 0..rounds {
+    scan = heap.request(pixels, 100, 0, () => 0)
+    heap.drop(heap.request(files, 1, 0, () => 0))
+    crop = heap.share(scan, 0)
+    heap.drop(scan)
+    heap.drop(heap.request(files, 1, 0, () => 0))
+    heap.drop(crop)
+    heap.close_queued((edit item) => { released += item })
+  }
+
+  report("rounds of a cropped scan and two files", heap, start, rounds)
+  check(released == 1, "the dropped reference didn't come back")
+}
+
 fn many_resources(count: Int) {
   var heap = Studio.new(), released = 0
   tiles = heap.add_kind("tiles", count)
@@ -226,6 +253,7 @@ fn main() {
   files_beside_journal(1_000_000, 2_000_000)
   dropped_scans_among_objects(1_000_000)
   batch_beside_reference(1_000_000, 20_000)
+  dropped_reference_among_crops(1_000_000)
   many_resources(2_000_000)
   limits_beside_resources(2_000_000, 10_000_000)
   many_stuck_files(2_000_000)
