@@ -1,5 +1,6 @@
 // Drops an old reference, and checks how soon it comes back unasked.
 import ballast { Collector, Handle, Kind, Step }
+import random
 
 // A resource's item says whether it's a reference.
 type Batch {
@@ -74,4 +75,50 @@ test "a batch that crops its scans beside an open reference takes few full colle
   batch.open_reference(1000)
   for _ in 0..20_000 { crop_scan(edit batch) }
   expect batch.fulls() <= 12 and batch.released_references == 0
+}
+
+// Passes a scan from view to view, with at most one collection in the life of each, and returns its
+// amount. So a young collection always recovers it, however old the buffer has grown.
+fn Batch.pass_scan(edit self, edit rng: random.Rng, most_crops: Int, is_by_hand: Bool) -> Int {
+  amount: Size = 1 + rng.below(100)
+  var view = @heap.request(@pixels, amount, 0, () => false)
+  for _ in 0..rng.below(most_crops + 1) {
+    if is_by_hand { @heap.collect(:young) } else { @use_file() }
+    @close_queued()
+    crop = @heap.share(view, 0)
+    @heap.drop(replace(edit view, crop))
+  }
+
+  @heap.drop(view)
+  @close_queued()
+  amount
+}
+
+test "a reference's wait goes by what young collections recover, however scans are shared" (
+  seed: u32,
+) {
+  var rng = random.new(seed)
+  step = 101 + rng.below(200)
+  amount: Size = 1 + rng.below(1000)
+  most_crops = rng.below(6)
+  is_by_hand = each(false, true)
+  var batch = Batch.new(100_000, step)
+  usual = 16 * max(step, amount / 2)
+
+  batch.heap.drop(batch.open_reference(amount))
+  var used = 0
+  while batch.released_references == 0 {
+    // The wait ends at a young collection, and the full one replaces the next.
+    expect used <= usual + 2 * (step + 200)
+    used += batch.pass_scan(edit rng, most_crops, is_by_hand)
+  }
+
+  // One that's kept has to double the wait at each full collection.
+  batch.open_reference(amount)
+  before = batch.fulls()
+  used = 0
+  for _ in 0..1000 {
+    used += batch.pass_scan(edit rng, most_crops, is_by_hand)
+    expect (2.pow(batch.fulls() - before) - 1) * usual <= used
+  }
 }
