@@ -12,7 +12,7 @@
 6. Outside resources bring on a collection even when the heap is nearly empty, and collections that release little come less and less often. While what's old stays as it is and my requests fit, a kind's fruitless full collections do so without end, even if I keep the latest scans on show. But the objects keep their own schedule, and a young collection that I ask for stays young, even where that restarts a kind's wait.
 7. A resource that won't close never keeps another from being closed, or denies me room that a collection could find.
 8. A change happens whole or not at all. The resource always counts in exactly one kind, at the amount of its last successful change, and stays the same resource for all its views.
-9. A dropped old resource comes back without my asking, so long as young collections go on recovering its kind.
+9. A dropped old resource comes back without my asking, however my scans are shared, so long as young collections go on recovering its kind.
 10. A kind's limit changes only when I set it, and setting it changes no other kind's limit.
 11. Setting a limit leaves everything that I can still reach open, with the same item, kind and amount.
 12. While full collections go on releasing most of a kind, its dead resources don't pile up further and further, however they're linked.

@@ -102,7 +102,7 @@ An object or a resource is young until it has survived two collections. Each kin
 | A request doesn't fit, the young amount could cover it, and young collections are paying off | Young, and then full if that wasn't enough |
 | A request doesn't fit otherwise | Full |
 
-A collection that recovers less than a quarter of what had built up doubles the wait for the next one like it, and a better one halves it again. The young allowance can grow as far as the limit, and the wait for a full collection to four times its usual length.
+A collection that recovers less than a quarter of what had built up doubles the wait for the next one like it, and a better one halves it again. The young allowance can grow as far as the limit, and the wait for a full collection to four times its usual length. In judging a collection, **a released resource counts as young if its last views all were,** as when a scan is passed from crop to crop.
 
 The exception is the third row, for a kind of resource, whose wait is its own and has no ceiling. Each poor full collection that the row brings on doubles it, and nothing else does. Any full collection that's good for the kind takes it straight back to its usual length. So after a long quiet spell, a dead old resource may wait about as long again, unless a request needs its room. Close it by hand, or call `collect(:full)`, if it has to go sooner.
 

@@ -106,10 +106,11 @@ pub unique type Collector<Value: Plain, Item: Owned> {
   heap_quiet_until: Int = 0,
   young_collections: Int = 0,
   full_collections: Int = 0,
-  // Each kind's load before a collection, and what its deaths leave. They're kept to reuse their
-  // memory.
-  loads_before: List<Load> = [],
+  // What a collection's deaths free of each kind, and what they leave. These and the marks, which
+  // are by a resource's id and false between collections, are kept to reuse their memory.
+  loads_freed: List<Load> = [],
   loads_left: List<Load> = [],
+  lost_old_view: List<Bool> = [],
 }
   claim @graph.is_valid()
 
@@ -644,7 +645,7 @@ fn Collector.run_collection(edit self, asked: Scope, cause: Cause) {
   @heap_quiet_until = 0
 
   // Deaths go in before promotions, so that what was freed can be told from what only grew old.
-  read_loads(edit @loads_before, @ledger.accounts)
+  already_queued = @ledger.queue.size
   for at, id in swept.died {
     // A resource that still has a view stays as it was.
     invariant @ledger.keeps_viewed_stages(old @ledger)
@@ -656,17 +657,35 @@ fn Collector.run_collection(edit self, asked: Scope, cause: Cause) {
     @ledger.remove_view(id)
   }
 
+  @weigh_freed(already_queued, swept.died[..swept.old_views])
   read_loads(edit @loads_left, @ledger.accounts)
   @ledger.age()
 
   for kind in 0..@pacers.size {
-    before = @loads_before[kind]
+    freed = @loads_freed[kind]
     left = @loads_left[kind]
-    freed = Load { young: before.young - left.young, old: before.old - left.old }
+    before = Load { young: left.young + freed.young, old: left.old + freed.old }
     outcome = Outcome { scope, replaced_young, before, freed, after: @load(kind) }
     reason = if cause is :resources(asker, why) and asker == kind { some(why) } else { none }
     @pacers[kind].learn(outcome, reason)
   }
+}
+
+// Adds up what a collection has queued. A resource counts as old only if it lost an old view, since
+// otherwise its age didn't hide it from a young collection.
+fn Collector.weigh_freed(edit self, already_queued: Size, old_views: [u32]) {
+  @loads_freed.clear()
+  @loads_freed.grow_to(@ledger.accounts.size, Load { young: 0, old: 0 })
+  @lost_old_view.grow_to(@ledger.entries.size, false)
+  for id in old_views { @lost_old_view[id] = true }
+  for at in already_queued..@ledger.queue.size {
+    id = @ledger.queue[at]
+    Entry { kind, amount, .. } = @ledger.entries[id]
+    edit freed = @loads_freed[kind]
+    if @lost_old_view[id] { freed.old += amount } else { freed.young += amount }
+  }
+
+  for id in old_views { @lost_old_view[id] = false }
 }
 
 // Takes the resource that has been in the release queue longest.

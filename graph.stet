@@ -58,8 +58,9 @@ type Object {
 
 type LinkSlot { owner: u32, slot: u32 }
 
-// What a collection did. The list has a resource's id once for each view of it that died.
-pub data Swept { freed: Load, died: List<u32> = [] }
+// What a collection did. The list has a resource's id once for each view of it that died, and
+// starts with the views that were old.
+pub data Swept { freed: Load, died: List<u32> = [], old_views: Size = 0 }
 
 pub type Graph {
   objects: List<Object>,
@@ -446,7 +447,13 @@ fn Graph.sweep(edit self) -> Swept {
     if not object.is_marked {
       if object.resource != no_resource { swept.died.push(object.resource) }
       bytes = object_bytes + Int(object.link_count) * link_bytes
-      if object.age is :old { swept.freed.old += bytes } else { swept.freed.young += bytes }
+      if object.age is :old {
+        swept.freed.old += bytes
+        swept.old_views = swept.died.size
+      } else {
+        swept.freed.young += bytes
+      }
+
       object.is_in_use = false
       object.generation += 1
       if object.generation < last_generation { @vacant.push(index) }

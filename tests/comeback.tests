@@ -122,3 +122,14 @@ test "a reference's wait goes by what young collections recover, however scans a
     expect (2.pow(batch.fulls() - before) - 1) * usual <= used
   }
 }
+
+test "a full collection is good if it releases a reference, even one with a young crop" {
+  var batch = Batch.new(4000)
+  first = batch.open_reference(1000)
+  for _ in 0..1000 { crop_scan(edit batch) }
+  batch.heap.drop(batch.heap.share(first, 0))
+  batch.heap.drop(first)
+  batch.heap.collect(:full)
+  batch.close_queued()
+  expect batch.gets_back(batch.open_reference(1000), 100, crop_scan)
+}
