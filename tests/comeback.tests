@@ -133,3 +133,26 @@ test "a full collection is good if it releases a reference, even one with a youn
   batch.close_queued()
   expect batch.gets_back(batch.open_reference(1000), 100, crop_scan)
 }
+
+fn quiet_scan(edit batch: Batch) {
+  var count = 0
+  batch.heap.make_room(batch.pixels, 100, (edit is_reference) => { count += Int(is_reference) })
+  batch.released_references += count
+  batch.heap.drop(batch.heap.request(batch.pixels, 100, 0, () => false))
+}
+
+test "a dropped scan of any size waits no longer than a quiet spell, and not long without one" {
+  (spell, amount, rounds) = each(
+    (20_000, 100, 20_000),
+    (20_000, 8000, 20_000),
+    (20_000, 50_000, 20_000),
+    (0, 100, 100),
+    (0, 8000, 1000),
+    (0, 50_000, 5000),
+  )
+
+  var batch = Batch.new(100_000, 250)
+  batch.open_reference(100)
+  for _ in 0..spell { quiet_scan(edit batch) }
+  expect batch.gets_back(batch.open_reference(amount), rounds, quiet_scan)
+}
