@@ -156,3 +156,32 @@ test "a dropped scan of any size waits no longer than a quiet spell, and not lon
   for _ in 0..spell { quiet_scan(edit batch) }
   expect batch.gets_back(batch.open_reference(amount), rounds, quiet_scan)
 }
+
+// Returns how many scans it takes a dropped reference to come back after a spell, during which the
+// limit was another.
+fn wait_after(spell: Int, spell_limit: Size, kept: Size, dropped: Size) -> Int {
+  var batch = Batch.new(spell_limit)
+  batch.open_reference(kept)
+  for _ in 0..spell { quiet_scan(edit batch) }
+  batch.heap.set_limit(batch.pixels, 8000)
+  batch.heap.drop(batch.open_reference(dropped))
+  var scans = 0
+  while batch.released_references == 0 {
+    quiet_scan(edit batch)
+    scans += 1
+  }
+
+  scans
+}
+
+test "a quiet spell adds no more than its own length to a wait, whatever the sizes" (seed: u32) {
+  var rng = random.new(seed)
+  spell = rng.below(2000)
+  spell_limit: Size = 2000 + rng.below(6000)
+  kept: Size = 1 + rng.below(1000)
+  dropped: Size = 1 + rng.below(6000)
+
+  // Either wait may end anywhere between two young collections, which are five scans apart.
+  expect wait_after(spell, spell_limit, kept, dropped)
+    <= spell + wait_after(0, spell_limit, kept, dropped) + 5
+}
