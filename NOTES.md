@@ -51,6 +51,7 @@
 - A limit below the total collects as a request that's short by as much would, and waits for releases of every kind. But it isn't pressure, so a poor collection makes no kind back off. A limit that fails isn't remembered.
 - If the third row's wait is up, its full collection replaces the young one that a limit below the total needs. Otherwise a batch that lowers its limit often would never back off (rule 6).
 - A new limit moves the young allowance only as far as it must, to be at least the step and at most the larger of the step and the limit. All else that the kind has learned stays.
-- The third row's wait keeps its doublings, and is measured by the new step from when the kind's pressure is next looked at.
+- The third row's wait keeps what a quiet spell added to it. Its usual part is measured by the new step from when the kind's pressure is next looked at.
+- A quiet spell, like a wait, is measured by the amount that young collections recover, and not in requests or in time.
 - A kind's default step is a sixteenth of its current limit, and at least 1. A step that I gave never changes.
 - The objects' own step is 1 MiB, at 32 bytes an object and 4 a link, and backs off to 16 times that.

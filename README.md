@@ -104,7 +104,7 @@ An object or a resource is young until it has survived two collections. Each kin
 
 A collection that recovers less than a quarter of what had built up doubles the wait for the next one like it, and a better one halves it again. The young allowance can grow as far as the limit, and the wait for a full collection to four times its usual length. In judging a collection, **a released resource counts as young if its last views all were,** as when a scan is passed from crop to crop.
 
-The exception is the third row, for a kind of resource, whose wait is its own and has no ceiling. Each poor full collection that the row brings on doubles it, and nothing else does. Any full collection that's good for the kind takes it straight back to its usual length. So after a long quiet spell, a dead old resource may wait about as long again, unless a request needs its room. Close it by hand, or call `collect(:full)`, if it has to go sooner.
+The exception is the third row, for a kind of resource, whose wait is its own and has no ceiling. It's the usual one in the table, **plus all the waits that have ended in a poor full collection** since the last that was good for the kind. So it doubles each time while what's old stays as it is, and any good full collection takes it straight back. After a long quiet spell, a dead old resource of any size may wait about as long again on top of its usual wait, unless a request needs its room. Close it by hand, or call `collect(:full)`, if it has to go sooner.
 
 Once that wait is up, **the full collection takes the place of the next young one,** whether that's for this kind, another kind or the objects, and even at the limit. So it adds no collection, and makes no scan old that would have died young. Only your own `collect(:young)` is never replaced, and after two of those, the full one comes at the kind's next request.
 

@@ -51,11 +51,13 @@ pub type Pacer {
   // What young collections have recovered since the last full one, while something was old. With
   // no ceiling on the wait, large amounts would overflow an Int.
   turnover: i128 = 0,
-  // A kind's wait for turnover backs off by its own doublings, and not by full_factor, and ends in
+  // A kind's wait for turnover backs off by its quiet spell, and not by full_factor, and ends in
   // place of a young collection.
   is_for_resources: Bool,
-  turnover_doublings: Size = 0,
-  // That wait is up, so the next young collection should be a full one. An extra collection would
+  // The sum of the waits that have ended in a poor full collection since the last good one. Adding
+  // this doubles a steady wait. A factor would also multiply whatever grew old later.
+  quiet_spell: i128 = 0,
+  // The wait is up, so the next young collection should be a full one. An extra collection would
   // come straight after a young one, and make whatever was in use old. The next would find that
   // dead and count as good, so the wait would never lengthen.
   pub readonly wants_to_replace_young: Bool = false,
@@ -101,11 +103,10 @@ pub fn Pacer.full_allowance(self) -> Int { @usual_growth() * @full_factor }
 // This scales with the load, so that loading a large project takes few full collections.
 fn Pacer.usual_growth(self) -> Int { max(Int(@step), @floor.old / 2) }
 
-// Whether young collections have recovered enough to call for a full one.
-fn Pacer.has_turned_over(self, load: Load) -> Bool {
-  if load.old == 0 { return false }
-  if not @is_for_resources { return @turnover >= @full_allowance() * turnover_factor }
-  @was_young_misled or (@turnover >> @turnover_doublings) >= @usual_growth() * turnover_factor
+// How much young collections have to recover to call for a full one.
+fn Pacer.turnover_wait(self) -> i128 {
+  if not @is_for_resources { return @full_allowance() * turnover_factor }
+  if @was_young_misled { 0 } else { @quiet_spell + @usual_growth() * turnover_factor }
 }
 
 // The young load at which a young collection is due.
@@ -115,7 +116,7 @@ pub fn Pacer.young_trigger(self) -> Int { @floor.young + @young_allowance }
 pub fn Pacer.due(edit self, load: Load) -> Scope? {
   @lower_floor(load)
   @wants_to_replace_young = false
-  if @has_turned_over(load) {
+  if load.old > 0 and @turnover >= @turnover_wait() {
     if not @is_for_resources { return :full }
     @wants_to_replace_young = true
     if @missed_youngs >= max_missed_youngs { return :full }
@@ -188,10 +189,13 @@ pub inline fn Pacer.learn(edit self, outcome: Outcome, reason: Reason?) {
   }
 
   was_for_turnover = @wants_to_replace_young and (replaced_young or reason == :due)
+
+  // A new step or floor may have put the wait beyond what was really waited.
+  waited = min(@turnover, @turnover_wait())
   @was_young_misled = false
   if is_good(freed.old, @built_up_old(before)) {
     @full_factor = max(@full_factor / 2, 1)
-    @turnover_doublings = 0
+    @quiet_spell = 0
 
     // A young collection takes dead old things for alive, so their links can make every one poor.
     if @is_for_resources {
@@ -200,7 +204,7 @@ pub inline fn Pacer.learn(edit self, outcome: Outcome, reason: Reason?) {
       @was_young_misled = has_young_improved and after.old > 0
     }
   } else if asked_for_full or was_for_turnover {
-    if was_for_turnover { @turnover_doublings += 1 }
+    if was_for_turnover { @quiet_spell += waited }
     @full_factor = min(@full_factor * 2, max_full_factor)
   }
 

@@ -92,14 +92,14 @@ test "only the objects' wait for turnover has a ceiling, and the wait for growth
   expect waits == expected and allowances == [200, 400, 400, 400, 200, 400]
 }
 
-test "a pacer that's rescaled keeps how far it has backed off, measured by its new step" {
+test "a pacer that's rescaled keeps its quiet spell, and adds the usual wait of its new step" {
   var pacer = Pacer.new(100, 800, is_for_resources: true)
   expect turn_over(edit pacer) == 16
   pacer.learn(Outcome { ..full_outcome(50, 0), replaced_young: true }, :due)
   pacer.learn(young_outcome(0, 50), :due)
   pacer.rescale(300, 4800)
   expect pacer.full_allowance() == 600 and not pacer.expects_young_to_free(load(100, 50), 100)
-  expect turn_over(edit pacer) == 96
+  expect turn_over(edit pacer) == 16 + 48
 }
 
 test "a poor full collection for growth or for a shortfall doesn't lengthen a kind's wait" {
@@ -197,4 +197,13 @@ test "a full collection that finds what a kind's young one missed has the next r
   expect pacer.wants_to_replace_young == (is_for_resources and missed and found and old_left > 0)
   pacer.learn(Outcome { ..young_outcome(100, 50), scope: :full, replaced_young: true }, :due)
   expect pacer.due(load(0, 50)) is none and not pacer.wants_to_replace_young
+}
+
+test "a step that's raised once the wait is up doesn't lengthen the quiet spell" {
+  var pacer = Pacer.new(100, 800, is_for_resources: true)
+  expect turn_over(edit pacer) == 16
+  pacer.rescale(10_000, 10_000)
+  pacer.learn(Outcome { ..full_outcome(50, 0), replaced_young: true }, none)
+  pacer.rescale(100, 800)
+  expect turn_over(edit pacer) == 16 + 16
 }
