@@ -185,3 +185,20 @@ test "a quiet spell adds no more than its own length to a wait, whatever the siz
   expect wait_after(spell, spell_limit, kept, dropped)
     <= spell + wait_after(0, spell_limit, kept, dropped) + 5
 }
+
+fn plain_scan(edit batch: Batch) {
+  batch.heap.drop(batch.heap.request(batch.pixels, 100, 0, () => false))
+  batch.close_queued()
+}
+
+test "a dropped old resource comes back as soon if it's empty" {
+  var batch = Batch.new(4000)
+  expect batch.gets_back(batch.open_reference(each(1, 0)), 100, plain_scan)
+}
+
+test "a batch beside an open empty resource takes few full collections" {
+  var batch = Batch.new(4000)
+  batch.open_reference(0)
+  for _ in 0..20_000 { plain_scan(edit batch) }
+  expect batch.fulls() <= 12 and batch.released_references == 0
+}
