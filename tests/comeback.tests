@@ -202,3 +202,47 @@ test "a batch beside an open empty resource takes few full collections" {
   for _ in 0..20_000 { plain_scan(edit batch) }
   expect batch.fulls() <= 12 and batch.released_references == 0
 }
+
+// How a reference comes to have its amount.
+type Origin = opened | shrunk | moved_in
+
+fn Batch.open_by(edit self, origin: Origin, amount: Size) -> Handle {
+  if origin is :opened { return @open_reference(amount) }
+  reference = @open_reference(1)
+  if origin is :moved_in {
+    @heap.change(reference, 0, (edit _item) => {}, @files)
+  }
+
+  @heap.change(reference, amount, (edit _item) => {}, @pixels)
+  reference
+}
+
+test "old resources that are empty are collected just when ones of 1 would be" (seed: u32) {
+  var rng = random.new(seed)
+  step = 10 + rng.below(300)
+  var empty = Batch.new(4000, step), small = Batch.new(4000, step)
+  var references = List<(Handle, Handle)>()
+  for _ in 0..1000 {
+    match rng.below(100) {
+      0 if references.size < 4 => {
+        origin = Origin.all[rng.below(3)]
+        references.push((empty.open_by(origin, 0), small.open_by(origin, 1)))
+      }
+      1 => if references.pop() is some(pair) {
+        empty.heap.drop(pair.0)
+        small.heap.drop(pair.1)
+      }
+      2 => if rng.choice(references) is some(pair) {
+        empty.heap.close(pair.0)
+        small.heap.close(pair.1)
+      }
+      else => {
+        plain_scan(edit empty)
+        plain_scan(edit small)
+      }
+    }
+
+    expect empty.heap.stats() == small.heap.stats()
+    expect empty.released_references == small.released_references
+  }
+}
