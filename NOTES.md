@@ -12,7 +12,7 @@
 6. Outside resources bring on a collection even when the heap is nearly empty, and collections that release little come less and less often. While what's old stays as it is and my requests fit, a kind's fruitless full collections do so without end, even if I keep the latest scans on show. But the objects keep their own schedule, and a young collection that I ask for stays young, even where that restarts a kind's wait.
 7. A resource that won't close never keeps another from being closed, or denies me room that a collection could find.
 8. A change happens whole or not at all. The resource always counts in exactly one kind, at the amount of its last successful change, and stays the same resource for all its views.
-9. A dropped old resource comes back without my asking, however my scans are shared, so long as young collections go on recovering its kind.
+9. A dropped old resource comes back without my asking, whatever its amount and however my scans are shared, so long as young collections go on recovering its kind.
 10. A kind's limit changes only when I set it, and setting it changes no other kind's limit.
 11. Setting a limit leaves everything that I can still reach open, with the same item, kind and amount.
 12. While full collections go on releasing most of a kind, its dead resources don't pile up further and further, however they're linked.
@@ -43,7 +43,7 @@
 - When a full collection is judged, what an old resource gave up since the last one still counts as having grown old, unless it's been grown back. What a young one gave up doesn't count.
 - What's given up by shrinking or moving away makes no collection good, and changes no back-off.
 - A poor collection makes only the kind that asked for it back off. A good one counts for every kind that it helped.
-- A full collection is good for a kind if it releases something old, and at least a quarter of what has grown old since the last one.
+- A full collection is good for a kind if it releases something old, even if that's empty, and at least a quarter of what has grown old since the last one.
 - If the second and third rows of README.md's table call for a full collection together, it counts as the third row's too.
 - A full collection that replaces a young one counts as the third row's for every kind that was waiting for it. Whoever asked for the young one is judged only on what that would have found.
 - Any other full collection starts the third row's wait again, even if it was up. If no young collection comes, nor does the third row's.

@@ -98,7 +98,7 @@ An object or a resource is young until it has survived two collections. Each kin
 |-|-|
 | The young amount has grown by its allowance, which starts at the step | Young |
 | The old amount has grown by half, and by at least a step | Full |
-| Young collections have recovered 16 times that growth since the last full one, and something is old | Full. For a kind of resource, it replaces the next young one |
+| Young collections have recovered 16 times that growth since the last full one, and something is old, even if it's empty | Full. For a kind of resource, it replaces the next young one |
 | A request doesn't fit, the young amount could cover it, and young collections are paying off | Young, and then full if that wasn't enough |
 | A request doesn't fit otherwise | Full |
 

@@ -465,7 +465,9 @@ fn Collector.needed_from_collection(self, kind: Size, amount: Size) -> Int? {
 
 fn Collector.load(self, kind: Size) -> Load { load_of(@ledger.accounts[kind]) }
 
-fn load_of(account: Account) -> Load { Load { young: account.young, old: account.old } }
+fn load_of(account: Account) -> Load {
+  Load { young: account.young, old: account.old, old_count: account.old_count }
+}
 
 fn read_loads(edit loads: List<Load>, accounts: [Account]) {
   loads.clear()
@@ -663,8 +665,7 @@ fn Collector.run_collection(edit self, asked: Scope, cause: Cause) {
 
   for kind in 0..@pacers.size {
     freed = @loads_freed[kind]
-    left = @loads_left[kind]
-    before = Load { young: left.young + freed.young, old: left.old + freed.old }
+    before = @loads_left[kind].plus(freed)
     outcome = Outcome { scope, replaced_young, before, freed, after: @load(kind) }
     reason = if cause is :resources(asker, why) and asker == kind { some(why) } else { none }
     @pacers[kind].learn(outcome, reason)
@@ -675,14 +676,19 @@ fn Collector.run_collection(edit self, asked: Scope, cause: Cause) {
 // otherwise its age didn't hide it from a young collection.
 fn Collector.weigh_freed(edit self, already_queued: Size, old_views: [u32]) {
   @loads_freed.clear()
-  @loads_freed.grow_to(@ledger.accounts.size, Load { young: 0, old: 0 })
+  @loads_freed.grow_to(@ledger.accounts.size, graph.no_load)
   @lost_old_view.grow_to(@ledger.entries.size, false)
   for id in old_views { @lost_old_view[id] = true }
   for at in already_queued..@ledger.queue.size {
     id = @ledger.queue[at]
     Entry { kind, amount, .. } = @ledger.entries[id]
     edit freed = @loads_freed[kind]
-    if @lost_old_view[id] { freed.old += amount } else { freed.young += amount }
+    if @lost_old_view[id] {
+      freed.old += amount
+      freed.old_count += 1
+    } else {
+      freed.young += amount
+    }
   }
 
   for id in old_views { @lost_old_view[id] = false }

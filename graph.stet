@@ -35,8 +35,19 @@ Handle is Equal
 // A young collection looks only at objects that have survived fewer than two collections.
 pub type Scope = young | full
 
-// An amount of memory or of a resource, by the age of the objects that own it.
-pub data Load { young: Int, old: Int }
+// An amount of memory or of a resource, by the age of the objects that own it. A resource may be
+// empty, so only the count says whether anything is old.
+pub data Load { young: Int, old: Int, old_count: Int }
+
+pub const no_load = Load { young: 0, old: 0, old_count: 0 }
+
+pub fn Load.plus(self, other: Load) -> Load {
+  Load {
+    young: @young + other.young,
+    old: @old + other.old,
+    old_count: @old_count + other.old_count,
+  }
+}
 
 // It takes two collections to grow old. If it took one, the picture being worked on would grow old
 // at every collection, and only a full one would get it back.
@@ -104,6 +115,7 @@ pub fn Graph.load(self) -> Load {
   Load {
     young: (@order.size - @old_count) * object_bytes + (@links.size - @old_link_count) * link_bytes,
     old: @old_count * object_bytes + @old_link_count * link_bytes,
+    old_count: @old_count,
   }
 }
 
@@ -428,7 +440,7 @@ fn Graph.sweep(edit self) -> Swept {
   claim every index, object in old @objects { is_swept(object, @objects[index]) }
   claim @has_lost_views(old self, result.died)
 
-  var swept = Swept { freed: Load { young: 0, old: 0 } }
+  var swept = Swept { freed: no_load }
   var kept: Int = @old_count, links_end: Int = @old_link_count
   for at in kept..@order.size {
     // Sliding a run down harms no other, so the links are right after every step.
@@ -449,6 +461,7 @@ fn Graph.sweep(edit self) -> Swept {
       bytes = object_bytes + Int(object.link_count) * link_bytes
       if object.age is :old {
         swept.freed.old += bytes
+        swept.freed.old_count += 1
         swept.old_views = swept.died.size
       } else {
         swept.freed.young += bytes

@@ -123,11 +123,12 @@ fn plain_collect(edit objects: List<PlainObject>, scope: Scope) {
 
 // What the objects that pass the test weigh, by their age.
 fn plain_load(objects: [PlainObject], is_counted: fn(Int) -> Bool) -> Load {
-  var load = Load { young: 0, old: 0 }
+  var load = no_load
   for at, object in objects {
     if object.is_freed or not is_counted(at) { continue }
     bytes = 32 + 4 * object.links.size
     if object.collections >= 2 { load.old += bytes } else { load.young += bytes }
+    load.old_count += Int(object.collections >= 2)
   }
 
   load

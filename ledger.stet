@@ -14,7 +14,15 @@ pub table Stage | is_open: Bool | is_pending: Bool {
 // tried again.
 pub data Entry { kind: Size, amount: Size, views: Size, stage: Stage, is_stuck: Bool = false }
 
-pub data Account { limit: Size, total: Size = 0, young: Size = 0, old: Size = 0, stuck: Size = 0 }
+pub data Account {
+  limit: Size,
+  total: Size = 0,
+  young: Size = 0,
+  old: Size = 0,
+  stuck: Size = 0,
+  // How many resources are old, including empty ones.
+  old_count: Size = 0,
+}
 
 // The amount that's queued or closing.
 pub fn Account.pending(self) -> Int { @total - @young - @old }
@@ -44,6 +52,10 @@ pub type Ledger {
   claim every kind, account in @accounts {
     account.young == amount_at(@entries, kind, :young)
       and account.old == amount_at(@entries, kind, :old)
+  }
+
+  claim every kind, account in @accounts {
+    account.old_count == @entries.count(entry => entry.kind == kind and entry.stage is :old)
   }
 
   claim every kind, account in @accounts { account.stuck == stuck_amount(@entries, kind) }
@@ -247,15 +259,20 @@ pub fn Ledger.change(edit self, id: u32, kind: Size, amount: Size) {
   claim others_kept(old @entries, @entries, id) and keeps_limits(old @accounts, @accounts)
 
   edit entry = @entries[id]
-  @accounts[entry.kind].add_open(entry.stage, -entry.amount)
-  @accounts[kind].add_open(entry.stage, amount)
+  @accounts[entry.kind].add_open(entry.stage, -entry.amount, count: -1)
+  @accounts[kind].add_open(entry.stage, amount, count: 1)
   entry.kind = kind
   entry.amount = amount
 }
 
-fn Account.add_open(edit self, stage: Stage, amount: Int) {
+fn Account.add_open(edit self, stage: Stage, amount: Int, count: Int) {
   @total += amount
-  if stage is :old { @old += amount } else { @young += amount }
+  if stage is :old {
+    @old += amount
+    @old_count += count
+  } else {
+    @young += amount
+  }
 }
 
 pub fn Ledger.add_view(edit self, id: u32) {
@@ -311,6 +328,7 @@ fn Ledger.promote(edit self, id: u32) {
   entry.stage = :old
   @accounts[entry.kind].young -= entry.amount
   @accounts[entry.kind].old += entry.amount
+  @accounts[entry.kind].old_count += 1
 }
 
 // Queues the resource, or returns false if it's no longer open.
@@ -321,7 +339,10 @@ pub fn Ledger.close(edit self, id: u32) -> Bool {
   edit entry = @entries[id]
   match entry.stage {
     :young => @accounts[entry.kind].young -= entry.amount
-    :old => @accounts[entry.kind].old -= entry.amount
+    :old => {
+      @accounts[entry.kind].old -= entry.amount
+      @accounts[entry.kind].old_count -= 1
+    }
     :queued | :closing | :released => return false
   }
 

@@ -46,9 +46,9 @@ test "a resource's weight moves to the old side once, when it has survived two c
   ledger.age()
   _ = ledger.open(kind, 5)
   ledger.age()
-  expect ledger.accounts[kind] == Account { limit: 100, total: 65, young: 5, old: 60 }
+  expect ledger.accounts[kind] == Account { limit: 100, total: 65, young: 5, old: 60, old_count: 1 }
   ledger.age()
-  expect ledger.accounts[kind] == Account { limit: 100, total: 65, young: 0, old: 65 }
+  expect ledger.accounts[kind] == Account { limit: 100, total: 65, young: 0, old: 65, old_count: 2 }
 }
 
 test "a resource doesn't take on the age of the last one that had its id" {

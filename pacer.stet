@@ -41,7 +41,7 @@ pub type Pacer {
   full_factor: Int = 1,
   // The lowest that each load has been since a collection last looked at it. For this, the old load
   // includes what's been given up.
-  floor: Load = Load { young: 0, old: 0 },
+  floor: Load = graph.no_load,
   // What the old load has lost by shrinking or moving away since the last full collection, and
   // hasn't grown back. Many large resources may do that in turn, which would overflow an Int.
   given_up: i128 = 0,
@@ -116,7 +116,7 @@ pub fn Pacer.young_trigger(self) -> Int { @floor.young + @young_allowance }
 pub fn Pacer.due(edit self, load: Load) -> Scope? {
   @lower_floor(load)
   @wants_to_replace_young = false
-  if load.old > 0 and @turnover >= @turnover_wait() {
+  if load.old_count > 0 and @turnover >= @turnover_wait() {
     if not @is_for_resources { return :full }
     @wants_to_replace_young = true
     if @missed_youngs >= max_missed_youngs { return :full }
@@ -171,7 +171,7 @@ pub inline fn Pacer.learn(edit self, outcome: Outcome, reason: Reason?) {
   @lower_floor(before)
 
   // A full collection also shows what a young one would have found.
-  is_young_good = is_good(freed.young, before.young)
+  is_young_good = freed.young > 0 and is_enough(freed.young, before.young)
   has_young_improved = is_young_good and @was_young_poor
   if is_young_good {
     @young_allowance = max(@young_allowance / 2, @step)
@@ -183,7 +183,7 @@ pub inline fn Pacer.learn(edit self, outcome: Outcome, reason: Reason?) {
 
   @floor.young = after.young
   if scope is :young {
-    @turnover = if before.old > 0 { @turnover + freed.young } else { 0 }
+    @turnover = if before.old_count > 0 { @turnover + freed.young } else { 0 }
     @missed_youngs = if @wants_to_replace_young { @missed_youngs + 1 } else { 0 }
     return
   }
@@ -193,7 +193,7 @@ pub inline fn Pacer.learn(edit self, outcome: Outcome, reason: Reason?) {
   // A new step or floor may have put the wait beyond what was really waited.
   waited = min(@turnover, @turnover_wait())
   @was_young_misled = false
-  if is_good(freed.old, @built_up_old(before)) {
+  if freed.old_count > 0 and is_enough(freed.old, @built_up_old(before)) {
     @full_factor = max(@full_factor / 2, 1)
     @quiet_spell = 0
 
@@ -201,7 +201,7 @@ pub inline fn Pacer.learn(edit self, outcome: Outcome, reason: Reason?) {
     if @is_for_resources {
       left = after.young + after.old
       @young_allowance = (left * max_allowance_factor).clamp(@step, @young_allowance)
-      @was_young_misled = has_young_improved and after.old > 0
+      @was_young_misled = has_young_improved and after.old_count > 0
     }
   } else if asked_for_full or was_for_turnover {
     if was_for_turnover { @quiet_spell += waited }
@@ -214,5 +214,5 @@ pub inline fn Pacer.learn(edit self, outcome: Outcome, reason: Reason?) {
   @missed_youngs = 0
 }
 
-// A good collection recovers at least a quarter of what had built up.
-fn is_good(freed: Int, built_up: i128) -> Bool { freed > 0 and freed * 4 >= built_up }
+// A good collection recovers something, and at least a quarter of what had built up.
+fn is_enough(freed: Int, built_up: i128) -> Bool { freed * 4 >= built_up }

@@ -207,6 +207,10 @@ test "a young resource's shrinking or moving away is paced like closing it by ha
   step = 1 + rng.below(200)
   var changing = Script.new(step), closing = Script.new(step)
   target = each(changing.pixels, changing.heap.add_kind("disk bytes", 0))
+
+  // What's shrunk to 0 stays open and grows old, so both ways have something old and empty.
+  _ = changing.heap.request(changing.pixels, 0, 0, () => 0)
+  _ = closing.heap.request(closing.pixels, 0, 0, () => 0)
   for _ in 0..200 {
     is_kept = rng.below(2) == 0
     amount: Size = rng.below(200)
