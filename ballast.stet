@@ -83,6 +83,9 @@ NotOpen is Shown {
 // What brought on a collection. A lower limit isn't pressure, so no pacer answers for that one.
 type Cause = caller | heap | resources(Size, Reason) | lower_limit
 
+// What a collection's deaths free of one kind, and what they leave.
+type Tally { was_pending: Int, freed: Load = graph.no_load, left: Load = graph.no_load }
+
 // Each object has a Value, such as a crop's rectangle. It's plain so that it can't own a buffer,
 // and it isn't weighed, so keep it small. A handle in a Value or an Item keeps nothing alive, so
 // use a link for that. Each resource has an Item, which is the buffer or the file, or whatever you
@@ -106,11 +109,11 @@ pub unique type Collector<Value: Plain, Item: Owned> {
   heap_quiet_until: Int = 0,
   young_collections: Int = 0,
   full_collections: Int = 0,
-  // What a collection's deaths free of each kind, and what they leave. These and the marks, which
-  // are by a resource's id and false between collections, are kept to reuse their memory.
-  loads_freed: List<Load> = [],
-  loads_left: List<Load> = [],
+  // These only matter during a collection, and are kept to reuse their memory. The tallies are by a
+  // kind's index. The marks are by a resource's id, and are all false in between.
+  tallies: List<Tally> = [],
   lost_old_view: List<Bool> = [],
+  spare_ids: List<u32> = [],
 }
   claim @graph.is_valid()
 
@@ -178,6 +181,7 @@ pub fn Collector.add_kind(edit self, take name: Text, limit: Size, step: Step? =
   @pacers.push(Pacer.new(step else default_step(limit), limit, is_for_resources: true))
   @kind_names.push(name)
   @given_steps.push(step)
+  @tallies.push(Tally { was_pending: 0 })
   Kind { index: @ledger.add_kind(limit) }
 }
 
@@ -466,12 +470,7 @@ fn Collector.needed_from_collection(self, kind: Size, amount: Size) -> Int? {
 fn Collector.load(self, kind: Size) -> Load { load_of(@ledger.accounts[kind]) }
 
 fn load_of(account: Account) -> Load {
-  Load { young: account.young, old: account.old, old_count: account.old_count }
-}
-
-fn read_loads(edit loads: List<Load>, accounts: [Account]) {
-  loads.clear()
-  for account in accounts { loads.push(load_of(account)) }
+  Load { young: account.young, old: account.old, has_old: account.old_count > 0 }
 }
 
 // Returns another view of the same resource, held once. It weighs nothing more, and it keeps the
@@ -634,7 +633,7 @@ fn Collector.run_collection(edit self, asked: Scope, cause: Cause) {
   if scope is :young { @young_collections += 1 } else { @full_collections += 1 }
 
   heap_before = @graph.load()
-  swept = @graph.collect(scope)
+  swept = @graph.collect(scope, replace(edit @spare_ids, []))
   heap_outcome = Outcome {
     scope,
     replaced_young,
@@ -648,6 +647,10 @@ fn Collector.run_collection(edit self, asked: Scope, cause: Cause) {
 
   // Deaths go in before promotions, so that what was freed can be told from what only grew old.
   already_queued = @ledger.queue.size
+  for kind, account in @ledger.accounts {
+    @tallies[kind] = Tally { was_pending: account.pending() }
+  }
+
   for at, id in swept.died {
     // A resource that still has a view stays as it was.
     invariant @ledger.keeps_viewed_stages(old @ledger)
@@ -659,36 +662,36 @@ fn Collector.run_collection(edit self, asked: Scope, cause: Cause) {
     @ledger.remove_view(id)
   }
 
-  @weigh_freed(already_queued, swept.died[..swept.old_views])
-  read_loads(edit @loads_left, @ledger.accounts)
+  if swept.old_views > 0 { @tally_old(already_queued, swept.died[..swept.old_views]) }
+  for kind, account in @ledger.accounts {
+    edit tally = @tallies[kind]
+    tally.freed.young = account.pending() - tally.was_pending - tally.freed.old
+    tally.left = load_of(account)
+  }
+
   @ledger.age()
+  @spare_ids = take swept.died
 
   for kind in 0..@pacers.size {
-    freed = @loads_freed[kind]
-    before = @loads_left[kind].plus(freed)
+    Tally { freed, left, .. } = @tallies[kind]
+    before = left.plus(freed)
     outcome = Outcome { scope, replaced_young, before, freed, after: @load(kind) }
     reason = if cause is :resources(asker, why) and asker == kind { some(why) } else { none }
     @pacers[kind].learn(outcome, reason)
   }
 }
 
-// Adds up what a collection has queued. A resource counts as old only if it lost an old view, since
-// otherwise its age didn't hide it from a young collection.
-fn Collector.weigh_freed(edit self, already_queued: Size, old_views: [u32]) {
-  @loads_freed.clear()
-  @loads_freed.grow_to(@ledger.accounts.size, graph.no_load)
+// Tallies the newly queued resources that lost one of these views. The others count as young, since
+// their age didn't hide them from a young collection.
+fn Collector.tally_old(edit self, already_queued: Size, old_views: [u32]) {
   @lost_old_view.grow_to(@ledger.entries.size, false)
   for id in old_views { @lost_old_view[id] = true }
   for at in already_queued..@ledger.queue.size {
     id = @ledger.queue[at]
+    if not @lost_old_view[id] { continue }
     Entry { kind, amount, .. } = @ledger.entries[id]
-    edit freed = @loads_freed[kind]
-    if @lost_old_view[id] {
-      freed.old += amount
-      freed.old_count += 1
-    } else {
-      freed.young += amount
-    }
+    @tallies[kind].freed.old += amount
+    @tallies[kind].freed.has_old = true
   }
 
   for id in old_views { @lost_old_view[id] = false }

@@ -36,17 +36,13 @@ Handle is Equal
 pub type Scope = young | full
 
 // An amount of memory or of a resource, by the age of the objects that own it. A resource may be
-// empty, so only the count says whether anything is old.
-pub data Load { young: Int, old: Int, old_count: Int }
+// empty, so the amount doesn't say whether anything is old.
+pub data Load { young: Int, old: Int, has_old: Bool }
 
-pub const no_load = Load { young: 0, old: 0, old_count: 0 }
+pub const no_load = Load { young: 0, old: 0, has_old: false }
 
 pub fn Load.plus(self, other: Load) -> Load {
-  Load {
-    young: @young + other.young,
-    old: @old + other.old,
-    old_count: @old_count + other.old_count,
-  }
+  Load { young: @young + other.young, old: @old + other.old, has_old: @has_old or other.has_old }
 }
 
 // It takes two collections to grow old. If it took one, the picture being worked on would grow old
@@ -115,7 +111,7 @@ pub fn Graph.load(self) -> Load {
   Load {
     young: (@order.size - @old_count) * object_bytes + (@links.size - @old_link_count) * link_bytes,
     old: @old_count * object_bytes + @old_link_count * link_bytes,
-    old_count: @old_count,
+    has_old: @old_count > 0,
   }
 }
 
@@ -273,8 +269,8 @@ fn Graph.remember(edit self, place: LinkSlot) {
 }
 
 // Frees every object in scope that no held object leads to. A young collection takes it that all
-// the old objects are alive.
-internal fn Graph.collect(edit self, scope: Scope) -> ignorable Swept {
+// the old objects are alive. The result reuses the spare list's memory.
+internal fn Graph.collect(edit self, scope: Scope, take spare: List<u32> = []) -> ignorable Swept {
   proved require @is_valid()
   claim @is_valid() and @keeps_reachable(old self) and @has_only_freed(old self)
   claim @is_settled == (scope is :full or old @is_settled)
@@ -293,20 +289,28 @@ internal fn Graph.collect(edit self, scope: Scope) -> ignorable Swept {
   // So the sweep of a full collection keeps no garbage.
   prove if scope is :full { @marks_only_reachable() }
   @prune_remembered()
+
+  // The views are counted here, and among the young, to keep that out of the sweep's loop.
+  var young_views = 0
   if scope is :full {
+    young_views = @order[@old_count..].count(index => is_dead_view(@objects[index]))
     @old_count = 0
     @old_link_count = 0
     @is_settled = true
   }
 
   proof same_view_counts(old self, self)
-  swept = @sweep()
+  var swept = @sweep(spare)
+  swept.freed.has_old = swept.freed.old > 0
+  if scope is :full { swept.old_views = swept.died.size - young_views }
 
   // A young collection adds no garbage to a heap that had none.
   prove @has_only_freed(old self) and if @is_settled { @has_no_garbage() }
   proof reachable_is_in_use(self)
   swept
 }
+
+fn is_dead_view(object: Object) -> Bool { not object.is_marked and object.resource != no_resource }
 
 fn Graph.mark_held(edit self, start: Size) {
   proved require @is_valid() and (start == 0 or start == @old_count)
@@ -434,13 +438,14 @@ fn Graph.prune_remembered(edit self) {
 }
 
 // Frees the unmarked objects from old_count on, and ages the others.
-fn Graph.sweep(edit self) -> Swept {
+fn Graph.sweep(edit self, take spare: List<u32>) -> Swept {
   proved require @is_ready_to_sweep()
   claim @is_well_formed() and @objects.size == old @objects.size
   claim every index, object in old @objects { is_swept(object, @objects[index]) }
   claim @has_lost_views(old self, result.died)
 
-  var swept = Swept { freed: no_load }
+  var swept = Swept { freed: no_load, died: spare }
+  swept.died.clear()
   var kept: Int = @old_count, links_end: Int = @old_link_count
   for at in kept..@order.size {
     // Sliding a run down harms no other, so the links are right after every step.
@@ -459,14 +464,7 @@ fn Graph.sweep(edit self) -> Swept {
     if not object.is_marked {
       if object.resource != no_resource { swept.died.push(object.resource) }
       bytes = object_bytes + Int(object.link_count) * link_bytes
-      if object.age is :old {
-        swept.freed.old += bytes
-        swept.freed.old_count += 1
-        swept.old_views = swept.died.size
-      } else {
-        swept.freed.young += bytes
-      }
-
+      if object.age is :old { swept.freed.old += bytes } else { swept.freed.young += bytes }
       object.is_in_use = false
       object.generation += 1
       if object.generation < last_generation { @vacant.push(index) }

@@ -128,7 +128,7 @@ fn plain_load(objects: [PlainObject], is_counted: fn(Int) -> Bool) -> Load {
     if object.is_freed or not is_counted(at) { continue }
     bytes = 32 + 4 * object.links.size
     if object.collections >= 2 { load.old += bytes } else { load.young += bytes }
-    load.old_count += Int(object.collections >= 2)
+    if object.collections >= 2 { load.has_old = true }
   }
 
   load

@@ -259,20 +259,20 @@ pub fn Ledger.change(edit self, id: u32, kind: Size, amount: Size) {
   claim others_kept(old @entries, @entries, id) and keeps_limits(old @accounts, @accounts)
 
   edit entry = @entries[id]
-  @accounts[entry.kind].add_open(entry.stage, -entry.amount, count: -1)
-  @accounts[kind].add_open(entry.stage, amount, count: 1)
+  @accounts[entry.kind].add_open(entry.stage, -entry.amount)
+  @accounts[kind].add_open(entry.stage, amount)
+  if entry.stage is :old and kind != entry.kind {
+    @accounts[entry.kind].old_count -= 1
+    @accounts[kind].old_count += 1
+  }
+
   entry.kind = kind
   entry.amount = amount
 }
 
-fn Account.add_open(edit self, stage: Stage, amount: Int, count: Int) {
+fn Account.add_open(edit self, stage: Stage, amount: Int) {
   @total += amount
-  if stage is :old {
-    @old += amount
-    @old_count += count
-  } else {
-    @young += amount
-  }
+  if stage is :old { @old += amount } else { @young += amount }
 }
 
 pub fn Ledger.add_view(edit self, id: u32) {

@@ -116,7 +116,7 @@ pub fn Pacer.young_trigger(self) -> Int { @floor.young + @young_allowance }
 pub fn Pacer.due(edit self, load: Load) -> Scope? {
   @lower_floor(load)
   @wants_to_replace_young = false
-  if load.old_count > 0 and @turnover >= @turnover_wait() {
+  if load.has_old and @turnover >= @turnover_wait() {
     if not @is_for_resources { return :full }
     @wants_to_replace_young = true
     if @missed_youngs >= max_missed_youngs { return :full }
@@ -139,10 +139,14 @@ fn Pacer.built_up_old(self, load: Load) -> i128 { load.old + @given_up - @floor.
 // it gives up doesn't lower the floor.
 pub fn Pacer.note_change(edit self, before: Load, after: Load) {
   @lower_floor(before)
-  balance = @given_up + before.old - after.old
-  @given_up = max(balance, 0)
-  if balance >= 0 { return }
-  taken_back = min(Int(-balance), @set_aside)
+  growth = after.old - before.old
+  if growth <= @given_up {
+    @given_up -= growth
+    return
+  }
+
+  taken_back = min(growth - Int(@given_up), @set_aside)
+  @given_up = 0
   @set_aside -= taken_back
   @floor.old += taken_back
 }
@@ -183,7 +187,7 @@ pub inline fn Pacer.learn(edit self, outcome: Outcome, reason: Reason?) {
 
   @floor.young = after.young
   if scope is :young {
-    @turnover = if before.old_count > 0 { @turnover + freed.young } else { 0 }
+    @turnover = if before.has_old { @turnover + freed.young } else { 0 }
     @missed_youngs = if @wants_to_replace_young { @missed_youngs + 1 } else { 0 }
     return
   }
@@ -193,7 +197,7 @@ pub inline fn Pacer.learn(edit self, outcome: Outcome, reason: Reason?) {
   // A new step or floor may have put the wait beyond what was really waited.
   waited = min(@turnover, @turnover_wait())
   @was_young_misled = false
-  if freed.old_count > 0 and is_enough(freed.old, @built_up_old(before)) {
+  if freed.has_old and is_enough(freed.old, @built_up_old(before)) {
     @full_factor = max(@full_factor / 2, 1)
     @quiet_spell = 0
 
@@ -201,7 +205,7 @@ pub inline fn Pacer.learn(edit self, outcome: Outcome, reason: Reason?) {
     if @is_for_resources {
       left = after.young + after.old
       @young_allowance = (left * max_allowance_factor).clamp(@step, @young_allowance)
-      @was_young_misled = has_young_improved and after.old_count > 0
+      @was_young_misled = has_young_improved and after.has_old
     }
   } else if asked_for_full or was_for_turnover {
     if was_for_turnover { @quiet_spell += waited }

@@ -1,4 +1,4 @@
-fn load(young: Int, old: Int) -> Load { Load { young, old, old_count: Int(old > 0) } }
+fn load(young: Int, old: Int) -> Load { Load { young, old, has_old: old > 0 } }
 
 // A young collection that frees this much of 100.
 fn young_outcome(freed: Int, old: Int = 0) -> Outcome {
