@@ -1,7 +1,7 @@
 # Notes
 
 ## Open questions
-- **What should setting a limit below what's still in use do?** You asked for any amount at any time, but a total is never over its limit (rule 5), and what you can reach stays open (rule 11). We keep both rules, so the call collects what it can, and then fails and leaves the limit as it was. To accept such a limit, and refuse requests until the total is under it, rule 5 would have to go.
+None.
 
 ## Rules that must always hold
 1. Nothing that my script can still reach is collected, and its buffer stays open unless I close it.
@@ -48,6 +48,7 @@
 - A full collection that replaces a young one counts as the third row's for every kind that was waiting for it. Whoever asked for the young one is judged only on what that would have found.
 - Any other full collection starts the third row's wait again, even if it was up. If no young collection comes, nor does the third row's.
 - Setting a limit that the kind's total fits under collects nothing, even if a collection is due. Setting the one that it has does nothing.
+- A limit below what's still in use fails and leaves the old one, since a total is never over its limit (rule 5).
 - A limit below the total collects as a request that's short by as much would, and waits for releases of every kind. But it isn't pressure, so a poor collection makes no kind back off. A limit that fails isn't remembered.
 - If the third row's wait is up, its full collection replaces the young one that a limit below the total needs. Otherwise a batch that lowers its limit often would never back off (rule 6).
 - A new limit moves the young allowance only as far as it must, to be at least the step and at most the larger of the step and the limit. All else that the kind has learned stays.

@@ -201,3 +201,17 @@ test "setting a limit that fits leaves a collection that's due for the next requ
   _ = load(edit heap, pixels, 0, "nothing")
   expect collections(heap) == (1, 0)
 }
+
+test "a limit that's too low names its own kind, and leaves every limit as it was" {
+  var heap = Studio.new()
+  files = heap.add_kind("files", 8)
+  pixels = heap.add_kind("pixels", 4000)
+  _ = load(edit heap, pixels, 1000, "scan")
+  expect heap.set_limit(pixels, 900) fails LimitTooLow {
+    kind_name: "pixels",
+    in_use: 1000,
+    limit: 900,
+  }
+
+  expect heap.limit(files) == 8 and heap.limit(pixels) == 4000
+}
