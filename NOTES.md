@@ -45,6 +45,7 @@ None.
 - A poor collection makes only the kind that asked for it back off. A good one counts for every kind that it helped.
 - A full collection is good for a kind if it releases something old, even if that's empty, and at least a quarter of what has grown old since the last one.
 - If the second and third rows of README.md's table call for a full collection together, it counts as the third row's too.
+- If the third row's wait is up at once, because a full collection found what a young one had missed, a poor one adds nothing to the next wait.
 - A full collection that replaces a young one counts as the third row's for every kind that was waiting for it. Whoever asked for the young one is judged only on what that would have found.
 - Any other full collection starts the third row's wait again, even if it was up. If no young collection comes, nor does the third row's.
 - Setting a limit that the kind's total fits under collects nothing, even if a collection is due. Setting the one that it has does nothing.

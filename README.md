@@ -104,18 +104,24 @@ An object or a resource is young until it has survived two collections. Each kin
 
 A collection that recovers less than a quarter of what had built up doubles the wait for the next one like it, and a better one halves it again. The young allowance can grow as far as the limit, and the wait for a full collection to four times its usual length. In judging a collection, **a released resource counts as young if its last views all were,** as when a scan is passed from crop to crop.
 
-The exception is the third row, for a kind of resource, whose wait is its own and has no ceiling. It's the usual one in the table, **plus all the waits that have ended in a poor full collection** since the last that was good for the kind. So it doubles each time while what's old stays as it is, and any good full collection takes it straight back. After a long quiet spell, a dead old resource of any size may wait about as long again on top of its usual wait, unless a request needs its room. Close it by hand, or call `collect(:full)`, if it has to go sooner.
+For a kind of resource, the third row's wait is its own and has no ceiling. It's the usual one in the table, **plus all the waits that have ended in a poor full collection** since the last that was good for the kind. So it doubles each time while what's old stays as it is, and any good full collection takes it straight back. After a long quiet spell, a dead old resource of any size may wait about as long again on top of its usual wait, unless a request needs its room. Close it by hand, or call `collect(:full)`, if it has to go sooner.
 
 Once that wait is up, **the full collection takes the place of the next young one,** whether that's for this kind, another kind or the objects, and even at the limit. So it adds no collection, and makes no scan old that would have died young. Only your own `collect(:young)` is never replaced, and after two of those, the full one comes at the kind's next request.
 
 A young collection takes old objects for alive, so in an undo history, one dead old scan can keep all the later ones open. So **a good full collection brings the kind's young allowance down to twice what's left of the kind,** if it was higher, though never below the step. If it also recovers a quarter of the young amount, when the kind's last young collection was poor, the third row's wait is up at once. That lets the latest scans die young again.
 
-A steady batch beside an old scan takes one more full collection each time that the run doubles in length. Three sorts still don't back off:
+A steady batch beside an old scan takes one more full collection each time that the run doubles in length. Four sorts still don't back off:
 - **One whose scans live through two collections.** They die old, so its full collections are needed, and are good. Keeping the last four scans of 100 with a step of 250 does that, and takes a full collection about every 15 scans. If each scan links to the next, it's about every 11, and the total peaks at 2,900. Give it a step, and room under the limit, well above what it keeps.
+- **One that passes very large scans from crop to crop, through two collections.** Young collections would recover them, but a buffer of four steps or more, and twice what else is old, brings on the second row by itself. Give it a step above a quarter of a scan.
 - **One that calls `collect(:young)` so often that the collector runs none of its own in between.** The full collection is then an extra one, which makes the scan on show old, so the next is good. Leave the young collections to the collector.
 - **One that goes through enough objects to bring on their own third row,** which has a ceiling and doesn't wait for a young collection. By default that takes at least 16 MiB of them, or half a million scans. It can make the scan on show old too, and the kind's wait then starts again. With one scan on show in a small heap, 1 million scans take 14 full collections, and 16 million take 143.
 
 Growing a resource is paced as a request for the difference, and moving it as a request to the new kind for the whole amount. Shrinking collects nothing. A resource keeps its age, so an old one's growth counts in the second row. But **taking back what a kind's old resources gave up isn't growth,** however many full collections have run since. So buffers can swing between any sizes and kinds, and that row only collects when they take a kind to a new height.
+
+In three cases, dead resources still wait a long time, unless a request needs their room:
+- **In a linked history,** the total doesn't grow with the run or the limit, but it's often several times what you can reach. At worst it's about 20 times that, or 20 steps if that's more. So give a kind with a high limit a step of its own, or clear a scan's link as you drop it.
+- **An old buffer that takes back its room and then dies** isn't growth, so it waits for the third row.
+- **If a kind only goes through empty resources,** young collections recover no amount of it. A dropped old one then waits for some other full collection, which the objects bring on after about half a million requests.
 
 Pacing follows the limit. A default step is a sixteenth of the latest limit, and at least 1, and a step that you gave stays. The young allowance moves only as far as it must, to be at least the step and at most the larger of the step and the limit. All else that the kind has learned stays, so you can set the limit before every scan. Setting it isn't pressure, so a limit that the total fits under collects nothing, even if a collection is due. One below the total collects by the last two rows, and the kind doesn't back off if that finds little. Its young collection can still be replaced by a full one whose wait is up.
 
@@ -151,5 +157,8 @@ The proofs stop in five places.
 - That `request` calls `open`, and `change` its action, once and only if there's room, that a change passes on its action's failure, that a refused one names the room that it needed, that `close_queued` and `make_room` hand each queued item to your closer once in a call, stuck or not, and report its first failure, that `make_room` says `CloseFirst` only while you hold a release, that a request or a change which doesn't fit collects only if that could help, and which resources count as old, changed or not. Random scripts check these, with a slow closer, and opens, actions and closers that fail (tests/model.tests).
 - The order of the release queue, when to collect, which collection to choose, and backing off (ledger.tests, pacer.tests, ballast.tests), and, by random scripts, that sharing a buffer changes none of that, and that the third row's wait doubles, resets and ends as it should (tests/pacing.tests).
 - That a batch beside an old scan backs off, and that a dropped one comes back (tests/batch.tests, test/scale.stet). Random batches check that the old scan adds no collection, and raises the peak only by its own size.
+- That a linked history stays within a fixed multiple of what it can reach, by random chains and tangles of scans, crops, objects and files (tests/history.tests).
+- That old buffers which swing among many kinds bring on a full collection only at a new height, or less and less often (tests/swing.tests).
+- How soon a dropped old resource comes back. Random batches check that it's on time however the scans are shared, that a quiet spell adds no more than its own length, and that an empty one comes back when one of 1 would (tests/comeback.tests, test/scale.stet).
 - How changes are paced (tests/change.tests). Random scripts check that growing or moving collects as the request would, that a young resource's shrinking is like closing it, and that old ones which swing bring on nothing (tests/pacing.tests). test/scale.stet checks that a million views don't slow a change.
 - How pacing follows a limit, what `LimitTooLow` names, and which collections a limit below the total runs (tests/limit.tests, tests/batch.tests, tests/model.tests). Random scripts check that a limit which is put back before it's used changes no schedule (tests/pacing.tests).

@@ -21,8 +21,8 @@ const max_allowance_factor = 2
 // Why a pacer asked for a collection: it was due, or a request didn't fit.
 pub type Reason = due | shortfall
 
-// What one collection did to a pacer's load. A resource that it freed counts as young, both there
-// and before, if all the views that it lost were young.
+// What one collection did to a pacer's load. A freed resource counts as young, in freed and in
+// before, if all the views that it lost were young.
 pub data Outcome {
   scope: Scope,
   // It was a full collection for some pacer's turnover, in place of a young one.
