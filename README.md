@@ -119,7 +119,7 @@ A steady batch beside an old scan takes one more full collection each time that 
 Growing a resource is paced as a request for the difference, and moving it as a request to the new kind for the whole amount. Shrinking collects nothing. A resource keeps its age, so an old one's growth counts in the second row. But **taking back what a kind's old resources gave up isn't growth,** however many full collections have run since. So buffers can swing between any sizes and kinds, and that row only collects when they take a kind to a new height.
 
 In three cases, dead resources still wait a long time, unless a request needs their room:
-- **In a linked history,** the total doesn't grow with the run or the limit, but it's often several times what you can reach. At worst it's about 20 times that, or 20 steps if that's more. So give a kind with a high limit a step of its own, or clear a scan's link as you drop it.
+- **In a linked history,** the total doesn't grow with the run or the limit, but it's often several times what you can reach. At worst it's about 25 times that, or 25 steps if that's more. So give a kind with a high limit a step of its own, or clear a scan's link as you drop it.
 - **An old buffer that takes back its room and then dies** isn't growth, so it waits for the third row.
 - **If a kind only goes through empty resources,** young collections recover no amount of it. A dropped old one then waits for some other full collection, which the objects bring on after about half a million requests.
 
