@@ -1,14 +1,6 @@
-type Studio = Collector<Int, Text>
-
-fn load(edit heap: Studio, kind: Kind, amount: Size, name: Str) -> Handle {
-  heap.request(kind, amount, 0, () => Text(name))
-}
-
-// Completes every queued release, and returns their names.
-fn drain(edit heap: Studio) -> List<Text> {
-  var names = List<Text>()
-  while heap.next_release() is some(release) { names.push(heap.complete(release)) }
-  names
+// Tests the collector through its public calls.
+import ./tests/helpers {
+  DiskError, Studio, drain, fail_to_open, grow_old, load, make_room, preview, recrop,
 }
 
 test "a cropped scan is counted once, and released when its last view dies" {
@@ -105,10 +97,6 @@ test "a request that was refused is granted once a link lets go" {
   expect load(edit heap, pixels, 100, "next") succeeds
 }
 
-data DiskError {}
-
-fn fail_to_open() -> Text { fail DiskError {} }
-
 test "a resource that fails to open isn't counted" {
   var heap = Studio.new()
   files = heap.add_kind("scratch files", 1)
@@ -130,8 +118,7 @@ test "close_all queues old resources too, and those of every kind" {
   files = heap.add_kind("scratch files", 10)
   pixels = heap.add_kind("pixel bytes", 1000)
   _ = load(edit heap, files, 1, "old")
-  heap.collect(:young)
-  heap.collect(:young)
+  grow_old(edit heap, by: :young)
   heap.drop(load(edit heap, pixels, 10, "dead"))
   expect heap.usage(files).old == 1 and heap.usage(pixels).young == 10
 
@@ -252,7 +239,7 @@ test "a stuck file isn't counted on while it's tried again, or in choosing the c
   retry = heap.next_release() else panic("it was put back")
 
   // The young file alone couldn't cover this.
-  heap.make_room(files, 3, (edit _name) => {}) catch _ {}
+  make_room(edit heap, files, 3) catch _ {}
   expect heap.complete(retry) == "stuck"
   expect heap.stats() is Stats { young_collections: 0, full_collections: 1, .. }
 }
@@ -312,8 +299,7 @@ test "make_room goes on to a full collection if what a young one found is stuck"
   var heap = Studio.new(), remover = Remover { stuck: ["B"] }
   files = heap.add_kind("scratch files", 2, step: 2)
   a = load(edit heap, files, 1, "A")
-  heap.collect(:full)
-  heap.collect(:full)
+  grow_old(edit heap)
   heap.drop(load(edit heap, files, 1, "B"))
   heap.drop(a)
   expect remover.make_room(edit heap, files, 1) succeeds
@@ -325,8 +311,7 @@ test "files that fail in one make_room stay in order, and it runs only one young
   var heap = Studio.new(), remover = Remover { stuck: ["A", "B", "C"] }
   files = heap.add_kind("scratch files", 4, step: 4)
   c = load(edit heap, files, 1, "C")
-  heap.collect(:full)
-  heap.collect(:full)
+  grow_old(edit heap)
   heap.close(load(edit heap, files, 1, "A"))
   heap.drop(load(edit heap, files, 1, "B"))
   heap.drop(c)
@@ -379,7 +364,7 @@ fn churn(edit heap: Studio, kind: Kind, count: Int, lifetime: Int) -> Int {
   for _ in 0..count {
     held.push_back(load(edit heap, kind, 10, "scan"))
     peak = max(peak, heap.usage(kind).total)
-    _ = drain(edit heap)
+    drain(edit heap)
     if held.size > lifetime and held.pop_front() is some(oldest) { heap.drop(oldest) }
   }
 
@@ -399,11 +384,10 @@ test "scans that die old come back by full collections, far below the limit" {
   var peak = 0
   for _ in 0..100 {
     scan = load(edit heap, pixels, 10, "scan")
-    heap.collect(:young)
-    heap.collect(:young)
+    grow_old(edit heap, by: :young)
     heap.drop(scan)
     peak = max(peak, heap.usage(pixels).total)
-    _ = drain(edit heap)
+    drain(edit heap)
   }
 
   expect peak == 60 and heap.stats().full_collections == 19
@@ -431,9 +415,9 @@ test "a kind's allowance starts at a sixteenth of its limit, and backs off as fa
     allowance = heap.usage(pixels).allowance
     allowances.push(allowance)
     scan = load(edit heap, pixels, allowance, "scan")
-    heap.make_room(pixels, 0, (edit _name) => {})
+    make_room(edit heap, pixels, 0)
     heap.close(scan)
-    heap.make_room(pixels, 1600, (edit _name) => {})
+    make_room(edit heap, pixels, 1600)
   }
 
   expect allowances == [100, 200, 400, 800, 1600, 1600, 1600]
@@ -444,8 +428,7 @@ test "a dropped project comes back even if nothing else ever grows old" {
   var heap = Studio.new()
   pixels = heap.add_kind("pixel bytes", 10_000, step: 50)
   project = load(edit heap, pixels, 400, "project")
-  heap.collect(:full)
-  heap.collect(:full)
+  grow_old(edit heap)
   heap.drop(project)
   _ = churn(edit heap, pixels, 400, lifetime: 0)
   expect heap.usage(pixels).old == 0
@@ -456,8 +439,7 @@ test "a dropped project comes back even if nothing else ever grows old" {
 fn scratch(edit heap: Studio, files: Kind, count: Int) -> ignorable Bool {
   var has_released_journal = false
   for _ in 0..count {
-    heap.make_room(files, 1, (edit name) => if name == "journal" { has_released_journal = true })
-    heap.drop(load(edit heap, files, 1, "scratch"))
+    if preview(edit heap, files, 1, makes_room: true).has("journal") { has_released_journal = true }
   }
 
   has_released_journal
@@ -495,11 +477,7 @@ test "the wait goes on doubling with the largest amounts, from the smallest step
   var heap = Studio.new()
   kind = heap.add_kind("units", largest, step)
   _ = load(edit heap, kind, 1, "journal")
-  for _ in 0..1000 {
-    heap.make_room(kind, largest - 1, (edit _name) => {})
-    heap.drop(load(edit heap, kind, largest - 1, "scan"))
-  }
-
+  for _ in 0..1000 { preview(edit heap, kind, largest - 1, makes_room: true) }
   expect heap.stats().full_collections == fulls
 }
 
@@ -537,8 +515,7 @@ test "at the limit, young garbage takes a young collection and old garbage a ful
   expect load(edit heap, pixels, 60, "old") fails CloseFirst {}
   expect drain(edit heap) == ["young"]
   elder = load(edit heap, pixels, 60, "old")
-  heap.collect(:young)
-  heap.collect(:young)
+  grow_old(edit heap, by: :young)
   heap.drop(elder)
   expect load(edit heap, pixels, 60, "next") fails CloseFirst {}
   expect heap.stats() is Stats { young_collections: 3, full_collections: 1, .. }
@@ -561,17 +538,10 @@ test "at the limit, a young collection that found nothing isn't tried the next t
 
   heap.close(first)
   heap.drop(first)
-  _ = drain(edit heap)
+  drain(edit heap)
   _ = load(edit heap, pixels, 60, "second")
   expect load(edit heap, pixels, 60, "more") fails Refused { .. }
   expect heap.stats() is Stats { young_collections: 1, full_collections: 2, .. }
-}
-
-// Replaces a view with a crop of it.
-fn recrop(edit heap: Studio, view: Handle) -> Handle {
-  crop = heap.share(view, 0)
-  heap.drop(view)
-  crop
 }
 
 test "previews beside a panorama that's cropped again and again come back by young collections" {
@@ -580,8 +550,7 @@ test "previews beside a panorama that's cropped again and again come back by you
   var panorama = load(edit heap, pixels, 900, "panorama")
   for _ in 0..2000 {
     panorama = recrop(edit heap, panorama)
-    heap.make_room(pixels, 10, (edit _name) => {})
-    heap.drop(load(edit heap, pixels, 10, "preview"))
+    preview(edit heap, pixels, makes_room: true)
   }
 
   // It takes three if the panorama is only held: two at the limit, and one for the turnover.
@@ -594,9 +563,8 @@ test "at the limit, a full collection that found nothing doubles the wait for th
   expect load(edit heap, pixels, 1001, "too large") fails Refused { .. }
   for fulls in [1, 2] {
     _ = load(edit heap, pixels, 50, "kept")
-    heap.collect(:young)
-    heap.collect(:young)
-    heap.make_room(pixels, 0, (edit _name) => {})
+    grow_old(edit heap, by: :young)
+    make_room(edit heap, pixels, 0)
     expect heap.stats().full_collections == fulls
   }
 }
@@ -629,7 +597,7 @@ test "a script that closes its own scans causes no collections" {
   pixels = heap.add_kind("pixel bytes", 1000, step: 50)
   for _ in 0..100 {
     heap.close(load(edit heap, pixels, 40, "scan"))
-    _ = drain(edit heap)
+    drain(edit heap)
   }
 
   expect heap.stats() is Stats { young_collections: 0, full_collections: 0, .. }
@@ -687,8 +655,7 @@ test "the objects back off as usual when a kind's full collection replaces their
   var heap = Studio.new(heap_step: 320)
   files = heap.add_kind("files", 8)
   _ = load(edit heap, files, 1, "journal")
-  heap.collect(:full)
-  heap.collect(:full)
+  grow_old(edit heap)
   scratch(edit heap, files, 17)
   expect heap.stats().full_collections == 2
 
@@ -701,8 +668,7 @@ test "objects that own nothing and die old bring on a full collection" {
   var heap = Studio.new(heap_step: 3200)
   for _ in 0..2 {
     held = List.filled_by(50, n => heap.allocate(n))
-    heap.collect(:young)
-    heap.collect(:young)
+    grow_old(edit heap, by: :young)
     for object in held { heap.drop(object) }
   }
 

@@ -20,6 +20,12 @@ fn report(job: Str, heap: Studio, start: MonotonicTime, count: Int) {
   )
 }
 
+// Whatever survives two collections is old.
+fn grow_old(edit heap: Studio) {
+  heap.collect(:full)
+  heap.collect(:full)
+}
+
 fn short_lived_objects(count: Int) {
   var heap = Studio.new()
   start = Clock.monotonic()
@@ -63,8 +69,7 @@ fn scans_beside_old_heap(old_count: Int, count: Int) {
   pixels = heap.add_kind("pixel bytes", 40 * scan_bytes)
   _ = build_chain(edit heap, old_count)
   album = heap.allocate(0, links: u32(old_count))
-  heap.collect(:full)
-  heap.collect(:full)
+  grow_old(edit heap)
 
   start = Clock.monotonic()
   for n in 0..count {
@@ -106,8 +111,7 @@ fn batch_beside_reference(old_count: Int, count: Int) {
   pixels = heap.add_kind("pixel bytes", 40 * scan_bytes)
   _ = build_chain(edit heap, old_count)
   _ = heap.request(pixels, scan_bytes, 0, () => 0)
-  heap.collect(:full)
-  heap.collect(:full)
+  grow_old(edit heap)
   fulls = heap.stats().full_collections
 
   start = Clock.monotonic()
@@ -127,8 +131,7 @@ fn dropped_scans_among_objects(old_count: Int) {
   pixels = heap.add_kind("pixel bytes", 16_000)
   _ = build_chain(edit heap, old_count)
   scans = List.filled_by(80, _ => heap.request(pixels, 100, 0, () => 1))
-  heap.collect(:full)
-  heap.collect(:full)
+  grow_old(edit heap)
   for scan in scans { heap.drop(scan) }
 
   rounds = 13_000
@@ -151,8 +154,7 @@ fn dropped_reference_among_crops(old_count: Int) {
   files = heap.add_kind("files", 8)
   _ = build_chain(edit heap, old_count)
   reference = heap.request(pixels, 1000, 0, () => 1)
-  heap.collect(:full)
-  heap.collect(:full)
+  grow_old(edit heap)
   heap.drop(reference)
 
   rounds = 100
@@ -231,8 +233,7 @@ fn changes_with_views(views: Int, count: Int) -> Duration {
   disk = heap.add_kind("disk bytes", 40 * scan_bytes)
   var view = heap.request(pixels, scan_bytes, 0, () => 0)
   for n in 1..views { view = heap.share(view, n) }
-  heap.collect(:full)
-  heap.collect(:full)
+  grow_old(edit heap)
   before = heap.stats()
 
   start = Clock.monotonic()

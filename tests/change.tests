@@ -1,40 +1,7 @@
 // Grows, shrinks and moves open resources.
-import ballast { CloseFirst, Collector, Handle, Kind, NotOpen, Refused, Stats, Usage, Weight }
-
-type Studio = Collector<Int, Text>
-
-data DiskError {}
-
-fn load(edit heap: Studio, kind: Kind, amount: Size, name: Str) -> Handle {
-  heap.request(kind, amount, 0, () => Text(name))
-}
-
-// Each call of the action leaves a mark on the name.
-fn change(edit heap: Studio, view: Handle, amount: Size, kind: Kind? = none) {
-  heap.change(view, amount, (edit name) => name.add("+"), kind)
-}
-
-fn spoil(edit name: Text) {
-  name.add("!")
-  fail DiskError {}
-}
-
-// Completes every queued release, and returns their names.
-fn drain(edit heap: Studio) -> List<Text> {
-  var names = List<Text>()
-  heap.close_queued((edit name) => names.push(name))
-  names
-}
-
-// How many young collections have run, and how many full ones.
-fn collections(heap: Studio) -> (Int, Int) {
-  Stats { young_collections, full_collections, .. } = heap.stats()
-  (young_collections, full_collections)
-}
-
-fn grow_old(edit heap: Studio) {
-  heap.collect(:full)
-  heap.collect(:full)
+import ballast { CloseFirst, Collector, Handle, NotOpen, Refused, Usage, Weight }
+import ./helpers {
+  DiskError, Studio, change, collections, drain, grow_old, load, make_room, preview, spoil,
 }
 
 test "a scan changes for all its views, stays open at 0, and gives back what it last counted" {
@@ -229,12 +196,6 @@ test "shrinking or keeping the amount collects nothing, even when that's due" {
   expect collections(heap) == (0, 0) and heap.usage(pixels).total == amount
 }
 
-// Makes room for a preview, opens it and drops it.
-fn preview(edit heap: Studio, kind: Kind) {
-  heap.make_room(kind, 10, (edit _name) => {})
-  heap.drop(load(edit heap, kind, 10, "preview"))
-}
-
 test "a work buffer that swings between two sizes brings on no full collections" {
   var heap = Studio.new()
   pixels = heap.add_kind("pixels", 16_000, step: 1000)
@@ -244,9 +205,9 @@ test "a work buffer that swings between two sizes brings on no full collections"
   small_kind = each(pixels, disk)
   for _ in 0..1000 {
     change(edit heap, a, 100, small_kind)
-    preview(edit heap, pixels)
+    preview(edit heap, pixels, makes_room: true)
     change(edit heap, a, 5000, pixels)
-    preview(edit heap, pixels)
+    preview(edit heap, pixels, makes_room: true)
   }
 
   change(edit heap, a, 7500)
@@ -287,10 +248,9 @@ test "after a full collection, what was given up leaves no room for others to gr
   change(edit heap, a, 100)
   heap.collect(:full)
   b = load(edit heap, pixels, 1000, "B")
-  heap.collect(:young)
-  heap.collect(:young)
+  grow_old(edit heap, by: :young)
   heap.drop(b)
-  heap.make_room(pixels, 0, (edit _name) => {})
+  make_room(edit heap, pixels, 0)
   expect heap.usage(pixels).total == 100
 }
 
@@ -346,8 +306,7 @@ test "what was given up doesn't make a poor full collection good" {
   grow_old(edit heap)
   b = load(edit heap, pixels, 10, "B")
   c = load(edit heap, pixels, 500, "C")
-  heap.collect(:young)
-  heap.collect(:young)
+  grow_old(edit heap, by: :young)
   heap.drop(b)
   change(edit heap, c, 0, each(pixels, disk))
 
@@ -362,8 +321,7 @@ test "what's given up may add up to more than an Int can hold" {
   pixels = heap.add_kind("pixels", largest)
   for _ in 0..300 {
     a = load(edit heap, pixels, largest, "A")
-    heap.collect(:young)
-    heap.collect(:young)
+    grow_old(edit heap, by: :young)
     change(edit heap, a, 0)
   }
 

@@ -1,8 +1,7 @@
 // Keeps the end of an undo history, in which each scan links to the next.
-import ballast { Collector, Handle, Step }
+import ballast { Handle, Step }
 import random
-
-type Studio = Collector<Int, Int>
+import ./helpers { Studio, drain, grow_old, load, make_room }
 
 data Cost { peak: Int, fulls: Int }
 
@@ -16,17 +15,13 @@ fn run_history(
 ) -> Cost {
   var heap = Studio.new(), peak = 0
   pixels = heap.add_kind("pixels", limit, step)
-  var latest = List.filled(1, heap.request(pixels, 100, 0, () => 0, links: 1))
-  heap.collect(:full)
-  heap.collect(:full)
+  var latest = List.filled(1, load(edit heap, pixels, 100, "scan", links: 1))
+  grow_old(edit heap)
   for _ in 0..20_000 {
-    if makes_room {
-      heap.make_room(pixels, 100, (edit _item) => {})
-    }
-
-    scan = heap.request(pixels, 100, 0, () => 0, links: 1)
+    if makes_room { make_room(edit heap, pixels, 100) }
+    scan = load(edit heap, pixels, 100, "scan", links: 1)
     peak = max(peak, heap.usage(pixels).total)
-    heap.close_queued((edit _item) => {})
+    drain(edit heap)
     if is_linked { heap.set_link(latest[latest.size - 1], 0, scan) }
     latest.push(scan)
     if latest.size > kept { heap.drop(latest.remove(0)) }
@@ -66,19 +61,16 @@ test "the total stays in proportion to what can be reached, however scans are li
   is_tangled = rng.below(2) == 0
   pixels = heap.add_kind("pixels", 1 << 40, step)
   files = heap.add_kind("files", 1 << 40, step: 1 + rng.below(2000))
-  _ = heap.request(pixels, reference, 0, () => 0)
+  _ = load(edit heap, pixels, reference, "reference")
   for n in 0..1000 {
     amount: Size = 50 + rng.below(51)
-    if rng.below(room_odds) == 0 {
-      heap.make_room(pixels, amount, (edit _item) => {})
-    }
-
-    scan = heap.request(pixels, amount, 0, () => 0, links: 3)
+    if rng.below(room_odds) == 0 { make_room(edit heap, pixels, amount) }
+    scan = load(edit heap, pixels, amount, "scan", links: 3)
     next = match entry {
       :scan => scan
       :crop => heap.share(scan, 0, links: 3)
       :object => heap.allocate(0, links: 3)
-      :file => heap.request(files, 1, 0, () => 0, links: 3)
+      :file => load(edit heap, files, 1, "file", links: 3)
     }
 
     if entry is :object | :file { heap.set_link(next, 2, scan) }
@@ -93,7 +85,7 @@ test "the total stays in proportion to what can be reached, however scans are li
       heap.collect(if rng.below(2) == 0 { :young } else { :full })
     }
 
-    heap.close_queued((edit _item) => {})
+    drain(edit heap)
 
     // At worst, allowances of 1, 2, 4 and 8 parts build up before a full collection, where 3 parts
     // are just short of the second row's ceiling of 4 steps. The rest is for the scans' own sizes.

@@ -1,28 +1,6 @@
 // Sets a kind's limit while it's in use.
-import ballast { CloseFirst, Collector, Handle, Kind, LimitTooLow, Refused, Stats, Weight }
-
-type Studio = Collector<Int, Text>
-
-fn load(edit heap: Studio, kind: Kind, amount: Size, name: Str) -> Handle {
-  heap.request(kind, amount, 0, () => Text(name))
-}
-
-fn change(edit heap: Studio, view: Handle, amount: Size, kind: Kind? = none) {
-  heap.change(view, amount, (edit _name) => {}, kind)
-}
-
-// Completes every queued release, and returns their names.
-fn drain(edit heap: Studio) -> List<Text> {
-  var names = List<Text>()
-  heap.close_queued((edit name) => names.push(name))
-  names
-}
-
-// How many young collections have run, and how many full ones.
-fn collections(heap: Studio) -> (Int, Int) {
-  Stats { young_collections, full_collections, .. } = heap.stats()
-  (young_collections, full_collections)
-}
+import ballast { CloseFirst, LimitTooLow, Refused, Weight }
+import ./helpers { Studio, change, collections, drain, grow_old, load, make_room, preview }
 
 test "a higher limit grants what was refused, and a refusal names it" {
   var heap = Studio.new()
@@ -48,7 +26,7 @@ test "a lower limit holds for requests, making room and growing, and for no othe
 
   _ = load(edit heap, pixels, 700, "B")
   expect load(edit heap, pixels, 1, "C") fails Refused { limit: 1000, .. }
-  expect heap.make_room(pixels, 1, (edit _name) => {}) fails Refused { limit: 1000, .. }
+  expect make_room(edit heap, pixels, 1) fails Refused { limit: 1000, .. }
   expect change(edit heap, scan, 301) fails Refused { limit: 1000, .. }
   expect heap.limit(disk) == 4000
   expect load(edit heap, disk, 4000, "D") succeeds
@@ -87,8 +65,8 @@ test "dropped scans don't keep a limit up, and take a full collection only if th
   pixels = heap.add_kind("pixels", 1000, step: 1000)
   _ = load(edit heap, pixels, 300, "kept")
   scan = load(edit heap, pixels, 600, "dropped")
-  (aging, expected) = each((0, (1, 0)), (2, (0, 3)))
-  for _ in 0..aging { heap.collect(:full) }
+  (is_old, expected) = each((false, (1, 0)), (true, (0, 3)))
+  if is_old { grow_old(edit heap) }
   heap.drop(scan)
 
   // The second time, what's queued already covers it.
@@ -136,8 +114,7 @@ test "a lower limit's fruitless collections don't make the kind back off" {
 
   // One step of old growth still brings on a full collection.
   _ = load(edit heap, pixels, 100, "B")
-  heap.collect(:young)
-  heap.collect(:young)
+  grow_old(edit heap, by: :young)
   _ = load(edit heap, pixels, 0, "C")
   expect collections(heap) == (3, 2)
 }
@@ -162,11 +139,7 @@ test "a kind whose limit was raised is paced like one that was added with it" {
   var heap = Studio.new()
   pixels = heap.add_kind("pixels", each(1600, 16_000))
   heap.set_limit(pixels, 16_000)
-  for _ in 0..1000 {
-    heap.drop(load(edit heap, pixels, 100, "scan"))
-    _ = drain(edit heap)
-  }
-
+  for _ in 0..1000 { preview(edit heap, pixels, 100) }
   expect collections(heap) == (99, 0)
 }
 
@@ -180,15 +153,11 @@ test "the allowance backs off as far as the new limit, and comes back to the new
     scan = load(edit heap, pixels, 1600, "scan")
     _ = load(edit heap, pixels, 0, "nothing")
     heap.close(scan)
-    _ = drain(edit heap)
+    drain(edit heap)
   }
 
   expect heap.usage(pixels).allowance == 1600
-  for _ in 0..100 {
-    heap.make_room(pixels, 100, (edit _name) => {})
-    heap.drop(load(edit heap, pixels, 100, "scan"))
-  }
-
+  for _ in 0..100 { preview(edit heap, pixels, 100, makes_room: true) }
   expect heap.usage(pixels).allowance == 100
 }
 

@@ -4,6 +4,7 @@ import ballast {
   CloseFirst, Collector, Handle, Kind, LimitTooLow, NotOpen, Refused, Release, Step, Weight,
 }
 import random
+import ./helpers { DiskError, collections }
 
 // An object's value, and a resource's item, is its position in the record.
 type Studio = Collector<Int, Int>
@@ -25,8 +26,6 @@ data Resource {
   is_stuck: Bool = false,
   releases: Int = 0,
 }
-
-data DiskError {}
 
 data Locked { id: Int }
 
@@ -106,8 +105,9 @@ fn Record.add(edit self, handle: Handle, links: u32, resource: Int?) {
   @objects.push(Object { handle, links: List<Int?>.filled(links, none), resource })
 }
 
-fn collections(heap: Studio) -> Int {
-  heap.stats().young_collections + heap.stats().full_collections
+fn collection_count(heap: Studio) -> Int {
+  (youngs, fulls) = collections(heap)
+  youngs + fulls
 }
 
 fn Record.note_let_go(edit self, heap: Studio) { @fulls_at_let_go = heap.stats().full_collections }
@@ -154,8 +154,8 @@ fn expect_same_usage(heap: Studio, record: Record) {
     for id, resource in record.resources {
       if resource.kind != index or resource.is_closed or not has_view[id] { continue }
       open += resource.amount
-      if collections(heap) >= resource.birth.latest + 2 { old += resource.amount }
-      if collections(heap) >= resource.birth.earliest + 2 { may_be_old += resource.amount }
+      if collection_count(heap) >= resource.birth.latest + 2 { old += resource.amount }
+      if collection_count(heap) >= resource.birth.earliest + 2 { may_be_old += resource.amount }
     }
 
     usage = heap.usage(kind)
@@ -193,7 +193,7 @@ fn request(edit rng: random.Rng, edit heap: Studio, edit record: Record, links: 
   can_open = rng.below(8) > 0
   id = record.resources.size
   fits = record.total(kind) + amount <= record.limits[kind]
-  before = collections(heap)
+  before = collection_count(heap)
   needs_no_collection = record.needs_no_collection(heap, kind, amount)
   var opened = 0
   handle = heap.request(record.kinds[kind], amount, record.objects.size, () => {
@@ -209,7 +209,7 @@ fn request(edit rng: random.Rng, edit heap: Studio, edit record: Record, links: 
     has_garbage = record.has_garbage()
     expect not fits and opened == 0 and (e is Refused { .. }) == not has_garbage
     expect (e is CloseFirst {}) == has_garbage
-    expect (collections(heap) == before) == needs_no_collection
+    expect (collection_count(heap) == before) == needs_no_collection
 
     // If there's room to be had, the tool gets it by closing what it can.
     expect record.will_fit(heap, kind, amount) == record.could_fit(kind, amount)
@@ -217,7 +217,7 @@ fn request(edit rng: random.Rng, edit heap: Studio, edit record: Record, links: 
   }
 
   expect fits and can_open and opened == 1
-  latest = collections(heap)
+  latest = collection_count(heap)
   earliest = if record.paces_objects { max(before, latest - 1) } else { latest }
   record.resources.push(Resource { kind, amount, birth: Birth { earliest, latest } })
   record.add(handle, links, id)
@@ -229,7 +229,7 @@ fn change(edit rng: random.Rng, edit heap: Studio, edit record: Record) {
   amount: Size = rng.below(14)
   named = if rng.below(2) == 0 { some(rng.below(2)) } else { none }
   named_kind = named.map(at => record.kinds[at])
-  before = collections(heap)
+  before = collection_count(heap)
   if object.resource is not some(id) or record.resources[id].is_closed {
     expect heap.change(
       object.handle,
@@ -238,7 +238,7 @@ fn change(edit rng: random.Rng, edit heap: Studio, edit record: Record) {
       named_kind,
     ) fails NotOpen {}
 
-    expect collections(heap) == before
+    expect collection_count(heap) == before
     return
   }
 
@@ -265,9 +265,9 @@ fn change(edit rng: random.Rng, edit heap: Studio, edit record: Record) {
     }
   }
 
-  if kind == was.kind and amount <= was.amount { expect collections(heap) == before }
+  if kind == was.kind and amount <= was.amount { expect collection_count(heap) == before }
   if not fits {
-    expect (collections(heap) == before) == needs_no_collection
+    expect (collection_count(heap) == before) == needs_no_collection
     expect record.will_fit(heap, kind, needed) == record.could_fit(kind, needed)
   }
 
@@ -287,12 +287,12 @@ fn set_limit(edit rng: random.Rng, edit heap: Studio, edit record: Record) {
   kind = rng.below(2)
   target = record.kinds[kind]
   limit: Size = rng.below(first_limits[kind] * 3 / 2)
-  before = collections(heap)
+  before = collection_count(heap)
   given_up: Size = max(record.limits[kind] - limit, 0)
   needs_no_collection = record.needs_no_collection(heap, kind, given_up)
   heap.set_limit(target, limit) catch e {
     expect record.total(kind) > limit
-    expect (collections(heap) == before) == needs_no_collection
+    expect (collection_count(heap) == before) == needs_no_collection
     expect record.will_fit(heap, kind, given_up) == record.could_fit(kind, given_up)
     match e {
       CloseFirst(_) => expect record.has_garbage()
@@ -304,7 +304,7 @@ fn set_limit(edit rng: random.Rng, edit heap: Studio, edit record: Record) {
     return
   }
 
-  expect record.total(kind) <= limit and collections(heap) == before
+  expect record.total(kind) <= limit and collection_count(heap) == before
   record.limits[kind] = limit
 }
 

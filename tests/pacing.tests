@@ -1,12 +1,15 @@
 // Checks when random scripts are collected.
-import ballast { Collector, Handle, Kind, Stats }
+import ballast { Handle, Kind }
 import random
+import ./helpers {
+  Studio, change, collections, drain, fail_to_open, grow_old, load, make_room, recrop, spoil,
+}
 
 // A script that keeps some buffers open, by one view each, while others come and go.
-type Script { heap: Collector<Int, Int>, pixels: Kind, kept: List<Handle> = [] }
+type Script { heap: Studio, pixels: Kind, kept: List<Handle> = [] }
 
 fn Script.new(step: Int) -> Script {
-  var heap = Collector<Int, Int>.new()
+  var heap = Studio.new()
   pixels = heap.add_kind("pixel bytes", 1000, step)
   Script { heap, pixels }
 }
@@ -16,17 +19,12 @@ fn Script.load(edit self, amount: Size, is_kept: Bool) {
   // both ways let something go.
   @heap.drop(@heap.allocate(0))
 
-  @heap.make_room(@pixels, amount, (edit _item) => {}) catch _ { return }
-  scan = @heap.request(@pixels, amount, 0, () => 0)
+  make_room(edit @heap, @pixels, amount) catch _ { return }
+  scan = load(edit @heap, @pixels, amount, "scan")
   if is_kept { @kept.push(scan) } else { @heap.drop(scan) }
 }
 
 fn Script.close(edit self, at: Int) { @heap.close(@kept.remove(at)) }
-
-fn Script.recrop(edit self, at: Int) {
-  crop = @heap.share(@kept[at], 0)
-  @heap.drop(replace(edit @kept[at], crop))
-}
 
 // One script runs in two ways that need the same resources for the same time.
 test "which views keep a buffer open makes no difference to the schedule" (seed: u32) {
@@ -35,8 +33,8 @@ test "which views keep a buffer open makes no difference to the schedule" (seed:
   crop_odds = 1 + rng.below(4)
   var holding = Script.new(step), cropping = Script.new(step)
   for _ in 0..200 {
-    for at in 0..cropping.kept.size {
-      if rng.below(crop_odds) == 0 { cropping.recrop(at) }
+    for edit view in cropping.kept {
+      if rng.below(crop_odds) == 0 { view = recrop(edit cropping.heap, view) }
     }
 
     if rng.below(30) == 0 and not holding.kept.is_empty() {
@@ -81,25 +79,17 @@ test "a limit that's put back before it's used makes no difference to the schedu
 }
 
 // Opens a resource and ages it, by full collections that find nothing old to release.
-fn open_old(edit heap: Collector<Int, Int>, kind: Kind, amount: Size) -> Handle {
-  view = heap.request(kind, amount, 0, () => amount)
-  heap.collect(:full)
-  heap.collect(:full)
+fn open_old(edit heap: Studio, kind: Kind, amount: Size) -> Handle {
+  view = load(edit heap, kind, amount, "old")
+  grow_old(edit heap)
   view
-}
-
-// Completes the queued releases, whose items are their amounts, and returns the sum.
-fn recover(edit heap: Collector<Int, Int>) -> Int {
-  var amount = 0
-  heap.close_queued((edit item) => { amount += item })
-  amount
 }
 
 // The larger unit takes the wait beyond what an Int can hold.
 test "only its own fruitless full collections lengthen a kind's wait, and a good one ends that" (
   seed: u32,
 ) {
-  var rng = random.new(seed), heap = Collector<Int, Int>.new()
+  var rng = random.new(seed), heap = Studio.new()
   unit = each(1, 1 << 51)
   step = unit * (1 + rng.below(4))
   kept: Size = unit * (1 + rng.below(12))
@@ -112,15 +102,15 @@ test "only its own fruitless full collections lengthen a kind's wait, and a good
   usual: i128 = 16 * max(step, kept / 2)
   var wait = usual, recovered: i128 = 0, is_due = false, missed = 0
   for _ in 0..1000 {
-    Stats { young_collections: youngs, full_collections: fulls, .. } = heap.stats()
+    (youngs, fulls) = collections(heap)
     match rng.below(600) {
       0 => heap.collect(:full)
-      1 => expect heap.request(kind, limit, 0, () => 0) fails _
-      2 => expect heap.request(other, 1, 0, () => 0) fails _
+      1 => expect load(edit heap, kind, limit, "too large") fails _
+      2 => expect load(edit heap, other, 1, "too large") fails _
       3 => {
         heap.drop(journal)
         heap.collect(:full)
-        _ = recover(edit heap)
+        drain(edit heap)
         journal = open_old(edit heap, kind, kept)
         wait = usual
       }
@@ -140,14 +130,15 @@ test "only its own fruitless full collections lengthen a kind's wait, and a good
         if target == kind { is_due = recovered >= wait }
         usage = heap.usage(target)
         collects = usage.young >= usage.allowance or (target == kind and missed >= 2)
-        heap.drop(heap.request(target, amount, 0, () => if target == kind { amount } else { 0 }))
+        heap.drop(load(edit heap, target, amount, "scan"))
         expect heap.stats().full_collections == fulls + Int(collects and is_due)
         expect heap.stats().young_collections == youngs + Int(collects and not is_due)
         if collects and is_due { wait *= 2 }
       }
     }
 
-    recovered += recover(edit heap)
+    recovered += heap.usage(kind).releasing
+    drain(edit heap)
     if heap.stats().full_collections > fulls {
       recovered = 0
       is_due = false
@@ -156,21 +147,11 @@ test "only its own fruitless full collections lengthen a kind's wait, and a good
   }
 }
 
-data DiskError {}
-
-DiskError is Shown {
-  fn text(self) -> Text { "there was room" }
-}
-
 // Runs a call that fails even if there's room, and says how.
 fn failure_of<E: Shown>(call: fn() fails E) -> Text {
   call() catch e { return "{e}" }
   panic("it has to fail")
 }
-
-fn spoil(edit _item: Int) { fail DiskError {} }
-
-fn fail_to_open() -> Int { fail DiskError {} }
 
 // Neither call counts anything, since the action and the open fail, so the scripts stay in step.
 test "growing or moving in brings on the same collections and answer as the request" (seed: u32) {
@@ -180,8 +161,8 @@ test "growing or moving in brings on the same collections and answer as the requ
   disk = changing.heap.add_kind("disk bytes", 10)
   _ = requesting.heap.add_kind("disk bytes", 10)
   (kind, counted) = each((changing.pixels, 10), (disk, 0))
-  view = changing.heap.request(kind, 10, 0, () => 0)
-  _ = requesting.heap.request(kind, 10, 0, () => 0)
+  view = load(edit changing.heap, kind, 10, "kept")
+  _ = load(edit requesting.heap, kind, 10, "kept")
   for _ in 0..200 {
     is_kept = rng.below(10) == 0
     amount: Size = rng.below(200)
@@ -209,8 +190,8 @@ test "a young resource's shrinking or moving away is paced like closing it by ha
   target = each(changing.pixels, changing.heap.add_kind("disk bytes", 0))
 
   // What's shrunk to 0 stays open and grows old, so both ways have something old and empty.
-  _ = changing.heap.request(changing.pixels, 0, 0, () => 0)
-  _ = closing.heap.request(closing.pixels, 0, 0, () => 0)
+  _ = load(edit changing.heap, changing.pixels, 0, "kept")
+  _ = load(edit closing.heap, closing.pixels, 0, "kept")
   for _ in 0..200 {
     is_kept = rng.below(2) == 0
     amount: Size = rng.below(200)
@@ -218,9 +199,9 @@ test "a young resource's shrinking or moving away is paced like closing it by ha
     changing.load(amount, is_kept)
     closing.load(amount, is_kept)
     if changing.kept.size > kept_before and rng.below(10) > 0 {
-      changing.heap.change(changing.kept.remove(kept_before), 0, (edit _item) => {}, target)
+      change(edit changing.heap, changing.kept.remove(kept_before), 0, target)
       closing.close(kept_before)
-      closing.heap.close_queued((edit _item) => {})
+      drain(edit closing.heap)
     }
 
     expect changing.heap.stats() == closing.heap.stats()
@@ -229,7 +210,7 @@ test "a young resource's shrinking or moving away is paced like closing it by ha
 }
 
 test "old resources that never outgrow their first amounts bring on no collection" (seed: u32) {
-  var rng = random.new(seed), heap = Collector<Int, Int>.new()
+  var rng = random.new(seed), heap = Studio.new()
   pixels = heap.add_kind("pixel bytes", 10_000, step: 1)
   disk = heap.add_kind("disk bytes", 0)
   var buffers = List.filled_by(8, _ => {
@@ -243,11 +224,11 @@ test "old resources that never outgrow their first amounts bring on no collectio
     (view, first_amount) = buffers[at]
     match rng.below(30) {
       0 => heap.close(buffers.remove(at).0)
-      1..=5 => heap.change(view, 0, (edit _item) => {}, disk)
-      else => heap.change(view, rng.below(first_amount + 1), (edit _item) => {}, pixels)
+      1..=5 => change(edit heap, view, 0, disk)
+      else => change(edit heap, view, rng.below(first_amount + 1), pixels)
     }
 
-    heap.make_room(pixels, 0, (edit _item) => {})
+    make_room(edit heap, pixels, 0)
     expect heap.stats() == before
   }
 }

@@ -1,28 +1,13 @@
 // Swings old buffers between sizes and kinds, while nothing old dies.
-import ballast { Collector, Handle, Kind }
+import ballast { Handle, Kind }
 import random
-
-// A resource's item says whether it's one of the buffers.
-type Studio = Collector<Int, Bool>
-
-fn grow_old(edit heap: Studio) {
-  heap.collect(:full)
-  heap.collect(:full)
-}
+import ./helpers { Studio, change, grow_old, load, make_room, preview }
 
 // Leaves out the two that made the buffers old.
 fn fulls(heap: Studio) -> Int { heap.stats().full_collections - 2 }
 
-// Requests a little, drops it, and closes what's queued. Returns whether a buffer was released.
-fn preview(edit heap: Studio, kind: Kind) -> ignorable Bool {
-  var has_released = false
-  heap.drop(heap.request(kind, 10, 0, () => false))
-  heap.close_queued((edit is_buffer) => if is_buffer { has_released = true })
-  has_released
-}
-
 fn change_and_preview(edit heap: Studio, buffer: Handle, amount: Size, kind: Kind) {
-  heap.change(buffer, amount, (edit _item) => {}, kind)
+  change(edit heap, buffer, amount, kind)
   preview(edit heap, kind)
 }
 
@@ -31,7 +16,7 @@ fn after_round_trips(count: Int) -> (Studio, Kind, Handle) {
   var heap = Studio.new()
   pixels = heap.add_kind("pixels", 16_000)
   disk = heap.add_kind("disk", 16_000)
-  buffer = heap.request(pixels, 5000, 0, () => true)
+  buffer = load(edit heap, pixels, 5000, "buffer")
   grow_old(edit heap)
   for _ in 0..count {
     change_and_preview(edit heap, buffer, 5000, disk)
@@ -51,14 +36,18 @@ test "a buffer that's dropped after going to disk and back comes back" {
   var (heap, pixels, buffer) = after_round_trips(1000)
   heap.drop(buffer)
   var requests = 1
-  while requests <= 10_000 and not preview(edit heap, pixels) { requests += 1 }
+  while requests <= 10_000
+      and not preview(edit heap, pixels).any(name => name.starts_with("buffer")) {
+    requests += 1
+  }
+
   expect requests <= 10_000
 }
 
 test "buffers of two kinds that take turns to grow take few full collections" {
   var heap = Studio.new()
   kinds = [heap.add_kind("pixels", 16_000), heap.add_kind("disk", 16_000)]
-  buffers = kinds.map(kind => heap.request(kind, 100, 0, () => true))
+  buffers = kinds.map(kind => load(edit heap, kind, 100, "buffer"))
   grow_old(edit heap)
   for _ in 0..1000 {
     for at, kind in kinds {
@@ -76,7 +65,7 @@ test "old buffers bring on a full collection only by taking a kind to a new heig
   var rng = random.new(seed), heap = Studio.new()
   step = 1 + rng.below(500)
   kinds = List.filled_by(1 + rng.below(12), _ => heap.add_kind("units", 1 << 40, step))
-  buffers = List.filled_by(1 + rng.below(8), _ => heap.request(kinds[0], 0, 0, () => true))
+  buffers = List.filled_by(1 + rng.below(8), _ => load(edit heap, kinds[0], 0, "buffer"))
   grow_old(edit heap)
 
   // The most that a full collection has seen of each kind.
@@ -84,10 +73,10 @@ test "old buffers bring on a full collection only by taking a kind to a new heig
   for _ in 0..500 {
     at = rng.below(kinds.size)
     buffer = buffers[rng.below(buffers.size)]
-    heap.change(buffer, rng.below(2) * rng.below(5000), (edit _item) => {}, kinds[at])
+    change(edit heap, buffer, rng.below(2) * rng.below(5000), kinds[at])
 
     before = fulls(heap)
-    heap.make_room(kinds[at], 0, (edit _item) => {})
+    make_room(edit heap, kinds[at], 0)
     if fulls(heap) > before { expect heap.usage(kinds[at]).old >= heights[at] + step }
     if rng.below(20) == 0 { heap.collect(:full) }
     if fulls(heap) > before {
@@ -100,7 +89,7 @@ test "a round of swings that's repeated takes fewer and fewer full collections" 
   var rng = random.new(seed), heap = Studio.new()
   step = 20 + rng.below(100)
   kinds = List.filled_by(2 + rng.below(5), _ => heap.add_kind("units", 1 << 40, step))
-  buffers = List.filled_by(1 + rng.below(4), _ => heap.request(kinds[0], 0, 0, () => true))
+  buffers = List.filled_by(1 + rng.below(4), _ => load(edit heap, kinds[0], 0, "buffer"))
   grow_old(edit heap)
   round = List.filled_by(2 + rng.below(9), _ => {
     (buffers[rng.below(buffers.size)], rng.below(2) * rng.below(5000), kinds[rng.below(kinds.size)])
