@@ -1,13 +1,11 @@
 // Restores scans in a batch, beside an old reference scan.
-import ballast { CloseFirst, Collector, Handle, Kind, Step }
+import ballast { CloseFirst, Handle, Kind, Step }
 import random
+import ./helpers { Studio, change, drain, grow_old, load, make_room, preview, recrop }
 
-// A resource's item says whether it's a reference.
-type Studio = Collector<Int, Bool>
+pub const scan_size = 100
 
-const scan_size = 100
-
-data Habits {
+pub data Habits {
   makes_room: Bool = true,
   // How many of the latest scans stay on show.
   shown: Int = 1,
@@ -15,42 +13,46 @@ data Habits {
   pieces: Int = 1,
 }
 
-type Batch {
+pub data Batch {
   heap: Studio,
   pixels: Kind,
-  habits: Habits,
+  // Each file brings on a young collection, unless one has run since the file before.
+  files: Kind,
+  habits: Habits = Habits {},
   on_show: Deque<Handle> = Deque(),
   peak: Int = 0,
   released_references: Int = 0,
+  // The full collections that made the references old.
   uncounted_fulls: Int = 0,
 }
 
-fn Batch.new(
+pub fn Batch.new(
   limit: Size,
   step: Step? = none,
   habits: Habits = Habits {},
   heap_step: Step = 1 << 20,
 ) -> Batch {
   var heap = Studio.new(heap_step)
-  pixels = heap.add_kind("pixel bytes", limit, step)
-  Batch { heap, pixels, habits }
+  pixels = heap.add_kind("pixels", limit, step)
+  files = heap.add_kind("files", 8)
+  Batch { heap, pixels, files, habits }
 }
 
-fn Batch.open_reference(edit self) -> ignorable Handle {
-  reference = @heap.request(@pixels, scan_size, 0, () => true)
-  @heap.collect(:full)
-  @heap.collect(:full)
-  @uncounted_fulls = @heap.stats().full_collections
+// Opens a reference, and makes it old.
+pub fn Batch.open_reference(edit self, amount: Size = scan_size) -> ignorable Handle {
+  reference = load(edit @heap, @pixels, amount, "reference")
+  grow_old(edit @heap)
+  @uncounted_fulls += 2
   reference
 }
 
-fn Batch.fulls(self) -> Int { @heap.stats().full_collections - @uncounted_fulls }
+pub fn Batch.fulls(self) -> Int { @heap.stats().full_collections - @uncounted_fulls }
 
-fn Batch.close_queued(edit self) {
-  var count = 0
-  @heap.close_queued((edit is_reference) => { count += Int(is_reference) })
-  @released_references += count
+fn Batch.note_released(edit self, names: [Text]) {
+  @released_references += names.count(name => name.starts_with("reference"))
 }
+
+pub fn Batch.close_queued(edit self) { @note_released(drain(edit @heap)) }
 
 // Makes room if that's the habit, and then asks for it. If it's told to close first, it asks again.
 fn Batch.ask<T: Owned, E>(
@@ -58,12 +60,7 @@ fn Batch.ask<T: Owned, E>(
   amount: Size,
   call: fn(edit Studio) -> T fails CloseFirst | E,
 ) -> T {
-  if @habits.makes_room {
-    var count = 0
-    @heap.make_room(@pixels, amount, (edit is_reference) => { count += Int(is_reference) })
-    @released_references += count
-  }
-
+  if @habits.makes_room { @note_released(make_room(edit @heap, @pixels, amount)) }
   answer = call(edit @heap) catch CloseFirst {} {
     @close_queued()
     call(edit @heap)
@@ -73,19 +70,55 @@ fn Batch.ask<T: Owned, E>(
   answer
 }
 
-fn Batch.restore(edit self, count: Int) {
+// Restores this many scans, by the batch's habits.
+pub fn Batch.restore(edit self, count: Int) {
   pixels = @pixels
   piece: Size = scan_size / @habits.pieces
   for _ in 0..count {
-    scan = @ask(piece, (edit heap) => heap.request(pixels, piece, 0, () => false))
+    scan = @ask(piece, (edit heap) => load(edit heap, pixels, piece, "scan"))
     for pieces in 2..=@habits.pieces {
-      @ask(piece, (edit heap) => heap.change(scan, piece * pieces, (edit _item) => {}))
+      @ask(piece, (edit heap) => change(edit heap, scan, piece * pieces))
     }
 
     @close_queued()
     @on_show.push_back(scan)
     if @on_show.size > @habits.shown and @on_show.pop_front() is some(oldest) { @heap.drop(oldest) }
   }
+}
+
+// Sets the next of these limits before each scan. If it's told to close first, it sets it again.
+pub fn Batch.restore_under(edit self, limits: [Size], count: Int) {
+  for n in 0..count {
+    limit = limits[n % limits.size]
+    @heap.set_limit(@pixels, limit) catch CloseFirst {} {
+      @close_queued()
+      @heap.set_limit(@pixels, limit)
+    }
+
+    @restore(1)
+  }
+}
+
+pub fn Batch.use_file(edit self) { @heap.drop(load(edit @heap, @files, 1, "file")) }
+
+// Opens a scan, drops it at once, and closes what's queued.
+pub fn plain_scan(edit batch: Batch) {
+  batch.note_released(preview(edit batch.heap, batch.pixels, scan_size))
+}
+
+// Makes room for a scan, opens it and drops it at once.
+pub fn quiet_scan(edit batch: Batch) {
+  batch.note_released(preview(edit batch.heap, batch.pixels, scan_size, makes_room: true))
+}
+
+// The scan's buffer lives through two collections, but neither of its views does.
+pub fn crop_scan(edit batch: Batch) {
+  scan = load(edit batch.heap, batch.pixels, scan_size, "scan")
+  batch.use_file()
+  crop = recrop(edit batch.heap, scan)
+  batch.use_file()
+  batch.heap.drop(crop)
+  batch.close_queued()
 }
 
 // Returns a batch, and the peak that it mustn't pass beside an open reference and a dropped one.
@@ -149,24 +182,11 @@ test "a batch with no reference takes only young collections" {
   expect batch.heap.stats().young_collections == 6666 and batch.fulls() == 0 and batch.peak == 400
 }
 
-// Sets the next of these limits before each scan. If it's told to close first, it sets it again.
-fn Batch.restore_under(edit self, limits: [Size], count: Int) {
-  for n in 0..count {
-    limit = limits[n % limits.size]
-    @heap.set_limit(@pixels, limit) catch CloseFirst {} {
-      @close_queued()
-      @heap.set_limit(@pixels, limit)
-    }
-
-    @restore(1)
-  }
-}
-
 test "a batch that sets its limit before every scan is collected as if it never did" {
   var heap = Studio.new()
-  _ = heap.add_kind("files", 8)
+  files = heap.add_kind("files", 8)
   pixels = heap.add_kind("pixel bytes", 4000, step: 250)
-  var batch = Batch { heap, pixels, habits: Habits {} }
+  var batch = Batch { heap, pixels, files }
   batch.open_reference()
   if each(true, false) { batch.restore_under([5000, 4000], 20_000) } else { batch.restore(20_000) }
   expect batch.heap.stats().young_collections == 6658 and batch.fulls() == 8 and batch.peak <= 500
@@ -192,7 +212,7 @@ fn Batch.do_chore(edit self, chore: Chore, files: Kind) {
   match chore {
     :nothing => {}
     :objects => @heap.drop(@heap.allocate(0, links: 250))
-    :scratch_file => @heap.drop(@heap.request(files, 1, 0, () => false))
+    :scratch_file => @heap.drop(load(edit @heap, files, 1, "file"))
     :collect_by_hand => @heap.collect(:young)
   }
 }

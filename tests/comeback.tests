@@ -1,39 +1,8 @@
 // Drops an old reference, and checks how soon it comes back unasked.
-import ballast { Collector, Handle, Kind, Step }
+import ballast { Handle }
 import random
-
-// A resource's item says whether it's a reference.
-type Batch {
-  heap: Collector<Int, Bool>,
-  pixels: Kind,
-  // Each file brings on a young collection, unless one has run since the file before.
-  files: Kind,
-  released_references: Int = 0,
-  uncounted_fulls: Int = 0,
-}
-
-fn Batch.new(limit: Size, step: Step? = none) -> Batch {
-  var heap = Collector<Int, Bool>.new()
-  pixels = heap.add_kind("pixels", limit, step)
-  files = heap.add_kind("files", 8)
-  Batch { heap, pixels, files }
-}
-
-fn Batch.open_reference(edit self, amount: Size) -> ignorable Handle {
-  reference = @heap.request(@pixels, amount, 0, () => true)
-  @heap.collect(:full)
-  @heap.collect(:full)
-  @uncounted_fulls += 2
-  reference
-}
-
-fn Batch.fulls(self) -> Int { @heap.stats().full_collections - @uncounted_fulls }
-
-fn Batch.close_queued(edit self) {
-  var count = 0
-  @heap.close_queued((edit is_reference) => { count += Int(is_reference) })
-  @released_references += count
-}
+import ./batch { Batch, crop_scan, plain_scan, quiet_scan }
+import ./helpers { change, load, recrop }
 
 // Drops the reference, and says whether it's released within this many rounds.
 fn Batch.gets_back<E>(
@@ -52,19 +21,6 @@ fn Batch.gets_back<E>(
   false
 }
 
-fn Batch.use_file(edit self) { @heap.drop(@heap.request(@files, 1, 0, () => false)) }
-
-// The scan's buffer lives through two collections, but neither of its views does.
-fn crop_scan(edit batch: Batch) {
-  scan = batch.heap.request(batch.pixels, 100, 0, () => false)
-  batch.use_file()
-  crop = batch.heap.share(scan, 0)
-  batch.heap.drop(scan)
-  batch.use_file()
-  batch.heap.drop(crop)
-  batch.close_queued()
-}
-
 test "a dropped reference comes back while a batch crops its scans" {
   var batch = Batch.new(4000)
   expect batch.gets_back(batch.open_reference(1000), 100, crop_scan)
@@ -81,12 +37,11 @@ test "a batch that crops its scans beside an open reference takes few full colle
 // amount. So a young collection always recovers it, however old the buffer has grown.
 fn Batch.pass_scan(edit self, edit rng: random.Rng, most_crops: Int, is_by_hand: Bool) -> Int {
   amount: Size = 1 + rng.below(100)
-  var view = @heap.request(@pixels, amount, 0, () => false)
+  var view = load(edit @heap, @pixels, amount, "scan")
   for _ in 0..rng.below(most_crops + 1) {
     if is_by_hand { @heap.collect(:young) } else { @use_file() }
     @close_queued()
-    crop = @heap.share(view, 0)
-    @heap.drop(replace(edit view, crop))
+    view = recrop(edit @heap, view)
   }
 
   @heap.drop(view)
@@ -127,18 +82,10 @@ test "a full collection is good if it releases a reference, even one with a youn
   var batch = Batch.new(4000)
   first = batch.open_reference(1000)
   for _ in 0..1000 { crop_scan(edit batch) }
-  batch.heap.drop(batch.heap.share(first, 0))
-  batch.heap.drop(first)
+  batch.heap.drop(recrop(edit batch.heap, first))
   batch.heap.collect(:full)
   batch.close_queued()
   expect batch.gets_back(batch.open_reference(1000), 100, crop_scan)
-}
-
-fn quiet_scan(edit batch: Batch) {
-  var count = 0
-  batch.heap.make_room(batch.pixels, 100, (edit is_reference) => { count += Int(is_reference) })
-  batch.released_references += count
-  batch.heap.drop(batch.heap.request(batch.pixels, 100, 0, () => false))
 }
 
 test "a dropped scan of any size waits no longer than a quiet spell, and not long without one" {
@@ -186,11 +133,6 @@ test "a quiet spell adds no more than its own length to a wait, whatever the siz
     <= spell + wait_after(0, spell_limit, kept, dropped) + 5
 }
 
-fn plain_scan(edit batch: Batch) {
-  batch.heap.drop(batch.heap.request(batch.pixels, 100, 0, () => false))
-  batch.close_queued()
-}
-
 test "a dropped old resource comes back as soon if it's empty" {
   var batch = Batch.new(4000)
   expect batch.gets_back(batch.open_reference(each(1, 0)), 100, plain_scan)
@@ -209,11 +151,8 @@ type Origin = opened | shrunk | moved_in
 fn Batch.open_by(edit self, origin: Origin, amount: Size) -> Handle {
   if origin is :opened { return @open_reference(amount) }
   reference = @open_reference(1)
-  if origin is :moved_in {
-    @heap.change(reference, 0, (edit _item) => {}, @files)
-  }
-
-  @heap.change(reference, amount, (edit _item) => {}, @pixels)
+  if origin is :moved_in { change(edit @heap, reference, 0, @files) }
+  change(edit @heap, reference, amount, @pixels)
   reference
 }
 
