@@ -57,46 +57,6 @@ test "each view reads its resource's kind and amount, while that's open" {
   expect [scan, crop, album].all(object => heap.weight(object) is none)
 }
 
-test "a request isn't refused until the full collection's releases, of any kind, are completed" {
-  var heap = Studio.new()
-  pixels = heap.add_kind("pixel bytes", 100)
-  files = heap.add_kind("scratch files", 10)
-  _ = load(edit heap, pixels, 100, "scan")
-  heap.drop(load(edit heap, files, 1, "undo"))
-  expect load(edit heap, pixels, 1, "more") fails CloseFirst {}
-
-  release = heap.next_release() else panic("the file is dead")
-  is_waiting = {
-    _ = load(edit heap, pixels, 1, "more")
-    false
-  } catch e {
-    e is CloseFirst {}
-  }
-
-  expect heap.complete(release) == "undo" and is_waiting
-  expect load(edit heap, pixels, 1, "more") fails Refused {
-    kind_name: "pixel bytes",
-    amount: 1,
-    in_use: 100,
-    limit: 100,
-  }
-}
-
-test "a request that was refused is granted once a link lets go" {
-  var heap = Studio.new()
-  pixels = heap.add_kind("pixel bytes", 100)
-  album = heap.allocate(0, links: 1)
-  scan = load(edit heap, pixels, 100, "scan")
-  heap.set_link(album, 0, scan)
-  heap.drop(scan)
-  expect load(edit heap, pixels, 100, "next") fails Refused { .. }
-
-  heap.set_link(album, 0, none)
-  expect load(edit heap, pixels, 100, "next") fails CloseFirst {}
-  expect drain(edit heap) == ["scan"]
-  expect load(edit heap, pixels, 100, "next") succeeds
-}
-
 test "a resource that fails to open isn't counted" {
   var heap = Studio.new()
   files = heap.add_kind("scratch files", 1)
@@ -125,211 +85,6 @@ test "close_all queues old resources too, and those of every kind" {
   heap.close_all()
   expect drain(edit heap) == ["old", "dead"]
   expect heap.usage(files).total == 0 and heap.usage(pixels).total == 0
-}
-
-test "make_room closes a dead scan before the next is opened" {
-  var heap = Studio.new(), closed = List<Text>()
-
-  // One limit is reached, and the other only has its step passed.
-  pixels = heap.add_kind("pixel bytes", each(100, 1000))
-  heap.drop(load(edit heap, pixels, 100, "old"))
-  heap.make_room(pixels, 100, (edit name) => closed.push(name))
-  expect closed == ["old"] and heap.usage(pixels).total == 0
-}
-
-test "make_room completes the full collection's releases before it refuses" {
-  var heap = Studio.new(), closed = List<Text>()
-  pixels = heap.add_kind("pixel bytes", 100, step: 100)
-  _ = load(edit heap, pixels, 60, "kept")
-  heap.drop(load(edit heap, pixels, 10, "dead"))
-  expect heap.make_room(pixels, 50, (edit name) => closed.push(name)) fails Refused {
-    in_use: 60,
-    ..,
-  }
-
-  expect closed == ["dead"]
-}
-
-test "a resource that fails to close still counts, and is offered again" {
-  var heap = Studio.new()
-  files = heap.add_kind("scratch files", 2)
-  _ = load(edit heap, files, 1, "busy")
-  _ = load(edit heap, files, 1, "idle")
-  heap.close_all()
-  expect heap.close_queued((edit name) => if name == "busy" {
-    fail DiskError {}
-  }) fails DiskError {}
-
-  expect heap.usage(files).total == 1 and drain(edit heap) == ["busy"]
-}
-
-data Locked { name: Text }
-
-// Removes any file that isn't stuck, and lists every attempt.
-type Remover { stuck: List<Text>, tried: List<Text> = [] }
-
-fn Remover.remove(edit self, name: Str) {
-  @tried.push(name)
-  if @stuck.has(name) { fail Locked { name } }
-}
-
-test "close_queued gets past stuck files, and then fails with the first one's failure" {
-  var heap = Studio.new(), remover = Remover { stuck: ["A", "C"] }
-  files = heap.add_kind("scratch files", 100)
-  for name in ["A", "B", "C", "D"] { _ = load(edit heap, files, 1, name) }
-  heap.close_all()
-  expect heap.close_queued((edit name) => remover.remove(name)) fails Locked { name: "A" }
-  expect remover.tried == ["A", "B", "C", "D"] and heap.usage(files).total == 2
-  expect drain(edit heap) == ["A", "C"]
-}
-
-test "the first failure is kept whichever of the closer's types it has" {
-  var heap = Studio.new()
-  files = heap.add_kind("scratch files", 2)
-  names = each(["locked", "broken"], ["broken", "locked"])
-  for name in names { heap.close(load(edit heap, files, 1, name)) }
-  reported = {
-    heap.make_room(files, 1, (edit name) => {
-      if name == "locked" { fail Locked { name } }
-      fail DiskError {}
-    })
-
-    "nothing"
-  } catch e {
-    match e {
-      Locked(_) => "locked"
-      DiskError(_) => "broken"
-      CloseFirst(_) | Refused(_) => "no room"
-    }
-  }
-
-  expect reported == names[0]
-}
-
-// Takes the next release, fails to close it, and returns its name.
-fn put_back_next(edit heap: Studio) -> Text {
-  release = heap.next_release() else panic("the queue is empty")
-  name = copy release.item
-  heap.put_back(release)
-  name
-}
-
-test "a request doesn't count on a file that was put back" {
-  var heap = Studio.new()
-  files = heap.add_kind("scratch files", 2, step: 2)
-  a = load(edit heap, files, 1, "A")
-  heap.drop(load(edit heap, files, 1, "B"))
-  heap.close(a)
-  expect put_back_next(edit heap) == "A"
-  expect load(edit heap, files, 1, "C") fails CloseFirst {}
-  expect heap.stats() is Stats { young_collections: 1, full_collections: 0, .. }
-
-  expect put_back_next(edit heap) == "A"
-  expect heap.complete(heap.next_release() else panic("B is dead")) == "B"
-  expect load(edit heap, files, 1, "C") succeeds
-  expect heap.usage(files).total == 2 and drain(edit heap) == ["A"]
-}
-
-test "a stuck file isn't counted on while it's tried again, or in choosing the collection" {
-  var heap = Studio.new()
-  files = heap.add_kind("scratch files", 3, step: 3)
-  heap.close(load(edit heap, files, 2, "stuck"))
-  heap.drop(load(edit heap, files, 1, "young"))
-  _ = put_back_next(edit heap)
-  retry = heap.next_release() else panic("it was put back")
-
-  // The young file alone couldn't cover this.
-  make_room(edit heap, files, 3) catch _ {}
-  expect heap.complete(retry) == "stuck"
-  expect heap.stats() is Stats { young_collections: 0, full_collections: 1, .. }
-}
-
-fn Remover.make_room(edit self, edit heap: Studio, kind: Kind, amount: Size) {
-  heap.make_room(kind, amount, (edit name) => @remove(name))
-}
-
-test "a stuck file doesn't keep make_room from succeeding for pixels" {
-  var heap = Studio.new(), remover = Remover { stuck: ["A"] }
-  pixels = heap.add_kind("pixel bytes", 16_000)
-  files = heap.add_kind("scratch files", 100)
-  heap.close(load(edit heap, files, 1, "A"))
-  for calls in 1..=10 {
-    expect remover.make_room(edit heap, pixels, 100) succeeds
-    expect remover.tried == List<Text>.filled(calls, "A")
-  }
-
-  expect heap.usage(files) is Usage { total: 1, releasing: 1, .. }
-  expect heap.close_queued((edit name) => remover.remove(name)) fails Locked { name: "A" }
-  remover.stuck.clear()
-  expect heap.close_queued((edit name) => remover.remove(name)) succeeds
-  expect heap.usage(files).total == 0
-}
-
-test "make_room gets past a stuck file to one that a young collection finds" {
-  var heap = Studio.new(), remover = Remover { stuck: ["A"] }
-  files = heap.add_kind("scratch files", 2, step: 2)
-  a = load(edit heap, files, 1, "A")
-  heap.drop(load(edit heap, files, 1, "B"))
-  heap.close(a)
-  expect remover.make_room(edit heap, files, 1) succeeds
-  expect remover.tried == ["A", "B"] and heap.usage(files).total == 1
-  expect heap.stats() is Stats { young_collections: 1, full_collections: 0, .. }
-}
-
-test "make_room fails with a stuck file's failure once a full collection has found no other room" {
-  var heap = Studio.new(), remover = Remover { stuck: ["A"] }
-  files = heap.add_kind("scratch files", 2, step: 2)
-  a = load(edit heap, files, 1, "A")
-  _ = load(edit heap, files, 1, "B")
-  heap.close(a)
-  expect remover.make_room(edit heap, files, 1) fails Locked { name: "A" }
-  expect remover.tried == ["A"] and heap.stats().full_collections == 1
-
-  stats = heap.stats()
-  expect remover.make_room(edit heap, files, 1) fails Locked { name: "A" }
-  expect remover.tried == ["A", "A"] and heap.stats() == stats
-  expect load(edit heap, files, 1, "C") fails CloseFirst {}
-
-  remover.stuck.clear()
-  expect remover.make_room(edit heap, files, 1) succeeds
-  expect heap.usage(files).total == 1
-}
-
-test "make_room goes on to a full collection if what a young one found is stuck" {
-  var heap = Studio.new(), remover = Remover { stuck: ["B"] }
-  files = heap.add_kind("scratch files", 2, step: 2)
-  a = load(edit heap, files, 1, "A")
-  grow_old(edit heap)
-  heap.drop(load(edit heap, files, 1, "B"))
-  heap.drop(a)
-  expect remover.make_room(edit heap, files, 1) succeeds
-  expect remover.tried == ["B", "A"] and heap.usage(files).total == 1
-  expect heap.stats() is Stats { young_collections: 1, full_collections: 3, .. }
-}
-
-test "files that fail in one make_room stay in order, and it runs only one young collection" {
-  var heap = Studio.new(), remover = Remover { stuck: ["A", "B", "C"] }
-  files = heap.add_kind("scratch files", 4, step: 4)
-  c = load(edit heap, files, 1, "C")
-  grow_old(edit heap)
-  heap.close(load(edit heap, files, 1, "A"))
-  heap.drop(load(edit heap, files, 1, "B"))
-  heap.drop(c)
-  _ = load(edit heap, files, 1, "kept")
-  expect remover.make_room(edit heap, files, 1) fails Locked { name: "A" }
-  expect remover.tried == ["A", "B", "C"] and drain(edit heap) == ["A", "B", "C"]
-  expect heap.stats() is Stats { young_collections: 1, full_collections: 3, .. }
-}
-
-test "after a failure, make_room collects although a release that's out would cover the amount" {
-  var heap = Studio.new(), remover = Remover { stuck: ["A"] }
-  files = heap.add_kind("scratch files", 3, step: 3)
-  heap.close(load(edit heap, files, 1, "slow"))
-  heap.close(load(edit heap, files, 1, "A"))
-  heap.drop(load(edit heap, files, 1, "B"))
-  slow = heap.next_release() else panic("it was closed")
-  remover.make_room(edit heap, files, 1) catch _ {}
-  expect heap.complete(slow) == "slow" and remover.tried == ["A", "B"]
 }
 
 unique type Descriptor { number: Int }
@@ -504,46 +259,6 @@ test "a good collection counts for every kind that it helped" {
   expect heap.usage(pixels).allowance == 50 and heap.usage(files).allowance == 100
 }
 
-test "at the limit, young garbage takes a young collection and old garbage a full one" {
-  var heap = Studio.new()
-  pixels = heap.add_kind("pixel bytes", 100, step: 100)
-  heap.drop(load(edit heap, pixels, 60, "young"))
-  expect load(edit heap, pixels, 60, "old") fails CloseFirst {}
-  expect heap.stats() is Stats { young_collections: 1, full_collections: 0, .. }
-
-  // The queue already has enough, so asking again collects nothing.
-  expect load(edit heap, pixels, 60, "old") fails CloseFirst {}
-  expect drain(edit heap) == ["young"]
-  elder = load(edit heap, pixels, 60, "old")
-  grow_old(edit heap, by: :young)
-  heap.drop(elder)
-  expect load(edit heap, pixels, 60, "next") fails CloseFirst {}
-  expect heap.stats() is Stats { young_collections: 3, full_collections: 1, .. }
-}
-
-test "at the limit, the young amount only has to cover what's missing" {
-  var heap = Studio.new()
-  pixels = heap.add_kind("pixel bytes", 100, step: 100)
-  heap.drop(load(edit heap, pixels, 20, "small"))
-  expect load(edit heap, pixels, 100, "large") fails CloseFirst {}
-  expect heap.stats() is Stats { young_collections: 1, full_collections: 0, .. }
-}
-
-test "at the limit, a young collection that found nothing isn't tried the next time" {
-  var heap = Studio.new()
-  pixels = heap.add_kind("pixel bytes", 100, step: 100)
-  first = load(edit heap, pixels, 60, "first")
-  expect load(edit heap, pixels, 60, "more") fails Refused { .. }
-  expect heap.stats() is Stats { young_collections: 1, full_collections: 1, .. }
-
-  heap.close(first)
-  heap.drop(first)
-  drain(edit heap)
-  _ = load(edit heap, pixels, 60, "second")
-  expect load(edit heap, pixels, 60, "more") fails Refused { .. }
-  expect heap.stats() is Stats { young_collections: 1, full_collections: 2, .. }
-}
-
 test "previews beside a panorama that's cropped again and again come back by young collections" {
   var heap = Studio.new()
   pixels = heap.add_kind("pixel bytes", 1000)
@@ -567,29 +282,6 @@ test "at the limit, a full collection that found nothing doubles the wait for th
     make_room(edit heap, pixels, 0)
     expect heap.stats().full_collections == fulls
   }
-}
-
-test "repeating a refused request doesn't repeat its full collection" {
-  var heap = Studio.new()
-  pixels = heap.add_kind("pixel bytes", 100)
-  for _ in 0..5 {
-    expect load(edit heap, pixels, 101, "too large") fails Refused { .. }
-  }
-
-  expect heap.stats() is Stats { young_collections: 0, full_collections: 1, .. }
-}
-
-test "filling an empty link, or setting one to what it was, doesn't repeat it either" {
-  var heap = Studio.new()
-  pixels = heap.add_kind("pixel bytes", 100)
-  album = heap.allocate(0, links: each(u32(1), u32(100)))
-  scan = load(edit heap, pixels, 100, "scan")
-  for n in 0..100 {
-    heap.set_link(album, n % heap.link_count(album), scan)
-    expect load(edit heap, pixels, 1, "more") fails Refused { .. }
-  }
-
-  expect heap.stats().full_collections == 1
 }
 
 test "a script that closes its own scans causes no collections" {

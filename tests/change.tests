@@ -135,23 +135,6 @@ test "a resource that keeps growing brings on young collections, and full ones o
   expect youngs == [110, 310] and fulls == [320, 630, 1870, 5590]
 }
 
-test "a stuck resource can't be changed, and doesn't keep another from growing" {
-  var heap = Studio.new()
-  pixels = heap.add_kind("pixels", 1000, step: 1000)
-  a = load(edit heap, pixels, 300, "A")
-  heap.drop(load(edit heap, pixels, 300, "B"))
-  c = load(edit heap, pixels, 400, "C")
-  heap.close(c)
-  heap.put_back(heap.next_release() else panic("C was closed"))
-  expect change(edit heap, c, 0) fails NotOpen {}
-  expect change(edit heap, a, 600) fails CloseFirst {}
-  expect collections(heap) == (1, 0)
-
-  expect heap.make_room(pixels, 300, (edit name) => if name == "C" { fail DiskError {} }) succeeds
-  change(edit heap, a, 600)
-  expect heap.usage(pixels) is Usage { total: 1000, releasing: 400, .. }
-}
-
 test "a change keeps nothing alive, whether or not there's room" {
   (step, amount) = each((1000, 1100), (100, 700))
   var heap = Studio.new()

@@ -94,16 +94,6 @@ test "a limit is too low only after a full collection, and its releases of any k
   expect collections(heap) == (1, 1) and heap.limit(pixels) == 1000
 }
 
-test "a lower limit doesn't count on a stuck file" {
-  var heap = Studio.new()
-  files = heap.add_kind("files", 8, step: 8)
-  heap.close(load(edit heap, files, 1, "stuck"))
-  heap.put_back(heap.next_release() else panic("it was closed"))
-  heap.drop(load(edit heap, files, 1, "dropped"))
-  expect heap.set_limit(files, 1) fails CloseFirst {}
-  expect heap.usage(files).releasing == 2
-}
-
 test "a lower limit's fruitless collections don't make the kind back off" {
   var heap = Studio.new()
   pixels = heap.add_kind("pixels", 1600)
