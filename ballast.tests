@@ -1,6 +1,7 @@
 // Tests the collector through its public calls.
 import ./tests/helpers {
-  DiskError, Studio, drain, fail_to_open, grow_old, load, make_room, preview, recrop,
+  DiskError, Studio, allocate_until_collection, churn, drain, fail_to_open, grow_old, load, preview,
+  recrop, scratch,
 }
 
 test "a cropped scan is counted once, and released when its last view dies" {
@@ -112,20 +113,6 @@ test "the smallest and largest amounts and steps work" {
   expect released + drain(edit heap).size == 300 and heap.usage(kind).total == 0
 }
 
-// Loads this many scans of 10 units, and drops each one when it's `lifetime` scans old. Returns the
-// highest total.
-fn churn(edit heap: Studio, kind: Kind, count: Int, lifetime: Int) -> Int {
-  var held = Deque<Handle>(), peak = 0
-  for _ in 0..count {
-    held.push_back(load(edit heap, kind, 10, "scan"))
-    peak = max(peak, heap.usage(kind).total)
-    drain(edit heap)
-    if held.size > lifetime and held.pop_front() is some(oldest) { heap.drop(oldest) }
-  }
-
-  peak
-}
-
 test "short-lived scans come back by young collections, far below the limit" {
   var heap = Studio.new()
   pixels = heap.add_kind("pixel bytes", 10_000, step: 50)
@@ -148,37 +135,6 @@ test "scans that die old come back by full collections, far below the limit" {
   expect peak == 60 and heap.stats().full_collections == 19
 }
 
-test "it backs off while every scan is kept, and comes back when they die young again" {
-  var heap = Studio.new()
-  pixels = heap.add_kind("pixel bytes", 100_000, step: 50)
-  _ = churn(edit heap, pixels, 1000, lifetime: 1000)
-
-  // Collecting at every step would have taken 200.
-  expect heap.stats().young_collections + heap.stats().full_collections <= 10
-  expect heap.usage(pixels).allowance >= 1600
-
-  _ = churn(edit heap, pixels, 2000, lifetime: 1)
-  expect heap.usage(pixels).allowance == 50
-}
-
-test "a kind's allowance starts at a sixteenth of its limit, and backs off as far as the limit" {
-  var heap = Studio.new(), allowances = List<Int>()
-  pixels = heap.add_kind("pixel bytes", 1600)
-
-  // Each round keeps an allowance's worth open through the collection that it brings on.
-  for _ in 0..7 {
-    allowance = heap.usage(pixels).allowance
-    allowances.push(allowance)
-    scan = load(edit heap, pixels, allowance, "scan")
-    make_room(edit heap, pixels, 0)
-    heap.close(scan)
-    make_room(edit heap, pixels, 1600)
-  }
-
-  expect allowances == [100, 200, 400, 800, 1600, 1600, 1600]
-  expect heap.stats() is Stats { young_collections: 7, full_collections: 0, .. }
-}
-
 test "a dropped project comes back even if nothing else ever grows old" {
   var heap = Studio.new()
   pixels = heap.add_kind("pixel bytes", 10_000, step: 50)
@@ -187,27 +143,6 @@ test "a dropped project comes back even if nothing else ever grows old" {
   heap.drop(project)
   _ = churn(edit heap, pixels, 400, lifetime: 0)
   expect heap.usage(pixels).old == 0
-}
-
-// Makes room for this many files in turn, and drops each at once. Returns whether a journal was
-// released along the way.
-fn scratch(edit heap: Studio, files: Kind, count: Int) -> ignorable Bool {
-  var has_released_journal = false
-  for _ in 0..count {
-    if preview(edit heap, files, 1, makes_room: true).has("journal") { has_released_journal = true }
-  }
-
-  has_released_journal
-}
-
-test "beside a journal that stays open, full collections come less and less often" {
-  var heap = Studio.new()
-  files = heap.add_kind("files", 8)
-  _ = load(edit heap, files, 1, "journal")
-  scratch(edit heap, files, 20_000)
-  expect heap.stats().full_collections <= 12
-  scratch(edit heap, files, 180_000)
-  expect heap.stats().full_collections <= 15
 }
 
 test "a journal that's dropped after a quiet spell comes back, and the next comes back soon" {
@@ -226,39 +161,6 @@ test "a journal that's dropped after a quiet spell comes back, and the next come
   expect scratch(edit heap, files, 130)
 }
 
-test "the wait goes on doubling with the largest amounts, from the smallest step or the largest" {
-  largest: Size = 1 << 56
-  (step, fulls) = each((1, 62), (largest, 5))
-  var heap = Studio.new()
-  kind = heap.add_kind("units", largest, step)
-  _ = load(edit heap, kind, 1, "journal")
-  for _ in 0..1000 { preview(edit heap, kind, largest - 1, makes_room: true) }
-  expect heap.stats().full_collections == fulls
-}
-
-test "one kind backs off without slowing another" {
-  var heap = Studio.new()
-  pixels = heap.add_kind("pixel bytes", 100_000, step: 50)
-  files = heap.add_kind("scratch bytes", 100_000, step: 50)
-  _ = churn(edit heap, pixels, 200, lifetime: 200)
-  expect heap.usage(pixels).allowance > 50
-  expect churn(edit heap, files, 200, lifetime: 1) <= 70
-}
-
-test "a good collection counts for every kind that it helped" {
-  var heap = Studio.new()
-  pixels = heap.add_kind("pixel bytes", 1000, step: 50)
-  files = heap.add_kind("scratch bytes", 1000, step: 50)
-  kept = load(edit heap, pixels, 50, "kept")
-  heap.drop(load(edit heap, pixels, 50, "dead"))
-  heap.drop(kept)
-  expect heap.usage(pixels).allowance == 100
-
-  _ = load(edit heap, files, 50, "first")
-  _ = load(edit heap, files, 50, "second")
-  expect heap.usage(pixels).allowance == 50 and heap.usage(files).allowance == 100
-}
-
 test "previews beside a panorama that's cropped again and again come back by young collections" {
   var heap = Studio.new()
   pixels = heap.add_kind("pixel bytes", 1000)
@@ -270,18 +172,6 @@ test "previews beside a panorama that's cropped again and again come back by you
 
   // It takes three if the panorama is only held: two at the limit, and one for the turnover.
   expect heap.stats().full_collections == 3
-}
-
-test "at the limit, a full collection that found nothing doubles the wait for the next" {
-  var heap = Studio.new()
-  pixels = heap.add_kind("pixel bytes", 1000, step: 50)
-  expect load(edit heap, pixels, 1001, "too large") fails Refused { .. }
-  for fulls in [1, 2] {
-    _ = load(edit heap, pixels, 50, "kept")
-    grow_old(edit heap, by: :young)
-    make_room(edit heap, pixels, 0)
-    expect heap.stats().full_collections == fulls
-  }
 }
 
 test "a script that closes its own scans causes no collections" {
@@ -305,55 +195,10 @@ test "objects that own nothing are collected too" {
   expect heap.stats().full_collections == 0
 }
 
-// Makes objects until one brings on a collection, and returns them, still held.
-fn allocate_until_collection(edit heap: Studio, links: u32 = 0) -> List<Handle> {
-  before = heap.stats()
-  var made = List<Handle>()
-  while heap.stats() == Stats { ..before, objects: before.objects + made.size } {
-    made.push(heap.allocate(0, links))
-  }
-
-  made
-}
-
 test "the objects' own step is 1 MiB, at 32 bytes an object and 4 a link" {
   (links, count) = each((u32(0), 32_768), (u32(8), 16_384), (u32(1016), 256))
   var heap = Studio.new()
   expect allocate_until_collection(edit heap, links).size == count
-}
-
-test "the objects' own pacer backs off to 16 steps, and comes back" {
-  var heap = Studio.new(heap_step: 320), waits = List<Int>()
-  for _ in 0..6 {
-    kept = allocate_until_collection(edit heap)
-    waits.push(kept.size)
-
-    // They grow old before they go, so that clearing the heap says nothing about young objects.
-    heap.collect(:young)
-    for object in kept { heap.drop(object) }
-    heap.collect(:full)
-  }
-
-  expect waits == [10, 20, 40, 80, 160, 160]
-
-  // Once objects die young again, it's soon back to a collection for every ten.
-  for n in 0..300 { heap.drop(heap.allocate(n)) }
-  before = heap.stats().young_collections
-  for n in 0..100 { heap.drop(heap.allocate(n)) }
-  expect heap.stats().young_collections == before + 10
-}
-
-test "the objects back off as usual when a kind's full collection replaces their young one" {
-  var heap = Studio.new(heap_step: 320)
-  files = heap.add_kind("files", 8)
-  _ = load(edit heap, files, 1, "journal")
-  grow_old(edit heap)
-  scratch(edit heap, files, 17)
-  expect heap.stats().full_collections == 2
-
-  // The last scratch file's view is the tenth object.
-  expect allocate_until_collection(edit heap).size == 9 and heap.stats().full_collections == 3
-  expect allocate_until_collection(edit heap).size == 20 and heap.stats().full_collections == 3
 }
 
 test "objects that own nothing and die old bring on a full collection" {

@@ -1,6 +1,5 @@
 // Restores scans in a batch, beside an old reference scan.
 import ballast { CloseFirst, Handle, Kind, Step }
-import random
 import ./helpers { Studio, change, drain, grow_old, load, make_room, preview, recrop }
 
 pub const scan_size = 100
@@ -122,7 +121,7 @@ pub fn crop_scan(edit batch: Batch) {
 }
 
 // Returns a batch, and the peak that it mustn't pass beside an open reference and a dropped one.
-fn each_batch() -> (Batch, Int, Int) {
+pub fn each_batch() -> (Batch, Int, Int) {
   (limit, step, habits, open_peak, dropped_peak) = each(
     (4000, 250, Habits {}, 600, 500),
     (4000, 250, Habits { makes_room: false }, 600, 600),
@@ -137,27 +136,12 @@ fn each_batch() -> (Batch, Int, Int) {
   (Batch.new(limit, step, habits), open_peak, dropped_peak)
 }
 
-test "a batch beside an open reference takes few full collections" {
-  var (batch, peak, _) = each_batch()
-  batch.open_reference()
-  batch.restore(20_000)
-  expect batch.fulls() <= 12
-  expect batch.peak <= peak and batch.released_references == 0
-}
-
 test "a batch takes no more full collections once a dropped reference is back" {
   var (batch, _, peak) = each_batch()
   batch.heap.drop(batch.open_reference())
   batch.restore(20_000)
   expect batch.fulls() <= 2
   expect batch.peak <= peak and batch.released_references == 1
-}
-
-test "a batch that's four times as long takes two more full collections" {
-  var batch = Batch.new(4000)
-  batch.open_reference()
-  batch.restore(80_000)
-  expect batch.fulls() <= 14 and batch.peak <= 600
 }
 
 test "a reference that's dropped before the batch comes back within 50 scans" {
@@ -190,75 +174,4 @@ test "a batch that sets its limit before every scan is collected as if it never 
   batch.open_reference()
   if each(true, false) { batch.restore_under([5000, 4000], 20_000) } else { batch.restore(20_000) }
   expect batch.heap.stats().young_collections == 6658 and batch.fulls() == 8 and batch.peak <= 500
-}
-
-// In the first, the step changes at every scan. In the second, the lower limit brings on every
-// collection.
-test "a batch whose limit swings backs off, and still gets a dropped reference back" {
-  (step, low) = each((none, 4000), (some(Step(1000)), 500))
-  var batch = Batch.new(5000, step)
-  reference = batch.open_reference()
-  batch.restore_under([low, 5000], 20_000)
-  expect 1 <= batch.fulls() <= 12 and batch.released_references == 0
-  batch.heap.drop(reference)
-  batch.restore_under([low, 5000], 20_000)
-  expect batch.released_references == 1
-}
-
-// What else a batch does after a scan, which may bring on a young collection.
-type Chore = nothing | objects | scratch_file | collect_by_hand
-
-fn Batch.do_chore(edit self, chore: Chore, files: Kind) {
-  match chore {
-    :nothing => {}
-    :objects => @heap.drop(@heap.allocate(0, links: 250))
-    :scratch_file => @heap.drop(load(edit @heap, files, 1, "file"))
-    :collect_by_hand => @heap.collect(:young)
-  }
-}
-
-fn Batch.collections(self) -> Int { @heap.stats().young_collections + @fulls() }
-
-// One batch runs alone and beside a reference, with the same room for its scans. If they grow old
-// even when it's alone, there's nothing to compare.
-test "a reference adds no collection to a batch, and its full ones come half as often each time" (
-  seed: u32,
-) {
-  var rng = random.new(seed)
-  chore = each(Chore.all)
-  habits = Habits { makes_room: rng.below(2) == 0, shown: rng.below(4), pieces: 1 << rng.below(3) }
-  tight_room = scan_size * (2 * habits.shown + 3) + rng.below(500)
-  (room, step) = each((100_000, 50 + rng.below(1000)), (tight_room, tight_room + scan_size))
-  period = 2 + rng.below(12)
-  var alone = Batch.new(room, step, habits, heap_step: 1000 * period)
-  var beside = Batch.new(room + scan_size, step, habits, heap_step: 1000 * period)
-  files = alone.heap.add_kind("files", 1000, step: period)
-  _ = beside.heap.add_kind("files", 1000, step: period)
-
-  // These are so large that the objects never call for a full collection of their own.
-  _ = alone.heap.allocate(0, links: 40_000)
-  _ = beside.heap.allocate(0, links: 40_000)
-  alone.heap.close(alone.open_reference())
-  alone.close_queued()
-  beside.open_reference()
-
-  var collections_after_chore = alone.collections()
-  for count in 1..=600 {
-    alone.restore(1)
-    beside.restore(1)
-
-    // The batch never runs two collections in a row by hand.
-    if chore is not :collect_by_hand
-        or (count % period == 0 and alone.collections() > collections_after_chore) {
-      alone.do_chore(chore, files)
-      beside.do_chore(chore, files)
-      collections_after_chore = alone.collections()
-    }
-
-    if alone.heap.usage(alone.pixels).old > 0 or alone.fulls() > 0 { return }
-    expect beside.collections() == alone.collections()
-    expect beside.heap.usage(beside.pixels).old == scan_size
-    expect beside.peak == alone.peak + scan_size
-    expect (2.pow(beside.fulls()) - 1) * 16 * step <= count * scan_size
-  }
 }

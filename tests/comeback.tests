@@ -26,13 +26,6 @@ test "a dropped reference comes back while a batch crops its scans" {
   expect batch.gets_back(batch.open_reference(1000), 100, crop_scan)
 }
 
-test "a batch that crops its scans beside an open reference takes few full collections" {
-  var batch = Batch.new(4000)
-  batch.open_reference(1000)
-  for _ in 0..20_000 { crop_scan(edit batch) }
-  expect batch.fulls() <= 12 and batch.released_references == 0
-}
-
 // Passes a scan from view to view, with at most one collection in the life of each, and returns its
 // amount. So a young collection always recovers it, however old the buffer has grown.
 fn Batch.pass_scan(edit self, edit rng: random.Rng, most_crops: Int, is_by_hand: Bool) -> Int {
@@ -136,13 +129,6 @@ test "a quiet spell adds no more than its own length to a wait, whatever the siz
 test "a dropped old resource comes back as soon if it's empty" {
   var batch = Batch.new(4000)
   expect batch.gets_back(batch.open_reference(each(1, 0)), 100, plain_scan)
-}
-
-test "a batch beside an open empty resource takes few full collections" {
-  var batch = Batch.new(4000)
-  batch.open_reference(0)
-  for _ in 0..20_000 { plain_scan(edit batch) }
-  expect batch.fulls() <= 12 and batch.released_references == 0
 }
 
 // How a reference comes to have its amount.

@@ -72,3 +72,46 @@ pub fn collections<Item: Owned>(heap: Collector<Int, Item>) -> (Int, Int) {
   Stats { young_collections, full_collections, .. } = heap.stats()
   (young_collections, full_collections)
 }
+
+// Loads this many scans of 10 units, and drops each one when it's `lifetime` scans old. Returns the
+// highest total.
+pub fn churn(edit heap: Studio, kind: Kind, count: Int, lifetime: Int) -> Int {
+  var held = Deque<Handle>(), peak = 0
+  for _ in 0..count {
+    held.push_back(load(edit heap, kind, 10, "scan"))
+    peak = max(peak, heap.usage(kind).total)
+    drain(edit heap)
+    if held.size > lifetime and held.pop_front() is some(oldest) { heap.drop(oldest) }
+  }
+
+  peak
+}
+
+// Makes room for this many files in turn, and drops each at once. Returns whether a journal was
+// released along the way.
+pub fn scratch(edit heap: Studio, files: Kind, count: Int) -> ignorable Bool {
+  var has_released_journal = false
+  for _ in 0..count {
+    if preview(edit heap, files, 1, makes_room: true).has("journal") { has_released_journal = true }
+  }
+
+  has_released_journal
+}
+
+// Makes objects until one brings on a collection, and returns them, still held.
+pub fn allocate_until_collection(edit heap: Studio, links: u32 = 0) -> List<Handle> {
+  before = heap.stats()
+  var made = List<Handle>()
+  while heap.stats() == Stats { ..before, objects: before.objects + made.size } {
+    made.push(heap.allocate(0, links))
+  }
+
+  made
+}
+
+// Opens a resource and ages it, by full collections that find nothing old to release.
+pub fn open_old(edit heap: Studio, kind: Kind, amount: Size) -> Handle {
+  view = load(edit heap, kind, amount, "old")
+  grow_old(edit heap)
+  view
+}

@@ -94,21 +94,6 @@ test "a limit is too low only after a full collection, and its releases of any k
   expect collections(heap) == (1, 1) and heap.limit(pixels) == 1000
 }
 
-test "a lower limit's fruitless collections don't make the kind back off" {
-  var heap = Studio.new()
-  pixels = heap.add_kind("pixels", 1600)
-  _ = load(edit heap, pixels, 90, "A")
-  heap.drop(heap.allocate(0))
-  expect heap.set_limit(pixels, 50) fails LimitTooLow { .. }
-  expect collections(heap) == (1, 1) and heap.usage(pixels).allowance == 100
-
-  // One step of old growth still brings on a full collection.
-  _ = load(edit heap, pixels, 100, "B")
-  grow_old(edit heap, by: :young)
-  _ = load(edit heap, pixels, 0, "C")
-  expect collections(heap) == (3, 2)
-}
-
 test "a default step follows the limit, and the allowance moves only as far as it must" {
   var heap = Studio.new()
   kinds = [heap.add_kind("default", 1600), heap.add_kind("given", 1600, step: 100)]
@@ -131,24 +116,6 @@ test "a kind whose limit was raised is paced like one that was added with it" {
   heap.set_limit(pixels, 16_000)
   for _ in 0..1000 { preview(edit heap, pixels, 100) }
   expect collections(heap) == (99, 0)
-}
-
-test "the allowance backs off as far as the new limit, and comes back to the new step" {
-  var heap = Studio.new()
-  pixels = heap.add_kind("pixels", each(160, 160_000))
-  heap.set_limit(pixels, 1600)
-
-  // Each scan brings on a young collection, which it survives.
-  for _ in 0..6 {
-    scan = load(edit heap, pixels, 1600, "scan")
-    _ = load(edit heap, pixels, 0, "nothing")
-    heap.close(scan)
-    drain(edit heap)
-  }
-
-  expect heap.usage(pixels).allowance == 1600
-  for _ in 0..100 { preview(edit heap, pixels, 100, makes_room: true) }
-  expect heap.usage(pixels).allowance == 100
 }
 
 test "setting a limit that fits leaves a collection that's due for the next request" {

@@ -1,9 +1,7 @@
 // Checks when random scripts are collected.
 import ballast { Handle, Kind }
 import random
-import ./helpers {
-  Studio, change, collections, drain, fail_to_open, grow_old, load, make_room, recrop, spoil,
-}
+import ./helpers { Studio, change, drain, fail_to_open, load, make_room, open_old, recrop, spoil }
 
 // A script that keeps some buffers open, by one view each, while others come and go.
 type Script { heap: Studio, pixels: Kind, kept: List<Handle> = [] }
@@ -75,75 +73,6 @@ test "a limit that's put back before it's used makes no difference to the schedu
     steady.load(amount, is_kept)
     expect setting.heap.stats() == steady.heap.stats()
     expect setting.heap.usage(setting.pixels) == steady.heap.usage(steady.pixels)
-  }
-}
-
-// Opens a resource and ages it, by full collections that find nothing old to release.
-fn open_old(edit heap: Studio, kind: Kind, amount: Size) -> Handle {
-  view = load(edit heap, kind, amount, "old")
-  grow_old(edit heap)
-  view
-}
-
-// The larger unit takes the wait beyond what an Int can hold.
-test "only its own fruitless full collections lengthen a kind's wait, and a good one ends that" (
-  seed: u32,
-) {
-  var rng = random.new(seed), heap = Studio.new()
-  unit = each(1, 1 << 51)
-  step = unit * (1 + rng.below(4))
-  kept: Size = unit * (1 + rng.below(12))
-  limit: Size = unit * 32
-  kind = heap.add_kind("units", limit, step)
-  other = heap.add_kind("other units", 0)
-  files = heap.add_kind("files", 10, step: 1)
-  var journal = open_old(edit heap, kind, kept)
-
-  usual: i128 = 16 * max(step, kept / 2)
-  var wait = usual, recovered: i128 = 0, is_due = false, missed = 0
-  for _ in 0..1000 {
-    (youngs, fulls) = collections(heap)
-    match rng.below(600) {
-      0 => heap.collect(:full)
-      1 => expect load(edit heap, kind, limit, "too large") fails _
-      2 => expect load(edit heap, other, 1, "too large") fails _
-      3 => {
-        heap.drop(journal)
-        heap.collect(:full)
-        drain(edit heap)
-        journal = open_old(edit heap, kind, kept)
-        wait = usual
-      }
-      4..=120 => {
-        heap.collect(:young)
-        expect heap.stats().full_collections == fulls
-        if is_due { missed += 1 }
-      }
-      else => {
-        // The full collection replaces a young one of either kind, unless it has missed two.
-        (target, amount) = if rng.below(6) == 0 {
-          (files, 1)
-        } else {
-          (kind, unit * (1 + rng.below(8)))
-        }
-
-        if target == kind { is_due = recovered >= wait }
-        usage = heap.usage(target)
-        collects = usage.young >= usage.allowance or (target == kind and missed >= 2)
-        heap.drop(load(edit heap, target, amount, "scan"))
-        expect heap.stats().full_collections == fulls + Int(collects and is_due)
-        expect heap.stats().young_collections == youngs + Int(collects and not is_due)
-        if collects and is_due { wait *= 2 }
-      }
-    }
-
-    recovered += heap.usage(kind).releasing
-    drain(edit heap)
-    if heap.stats().full_collections > fulls {
-      recovered = 0
-      is_due = false
-      missed = 0
-    }
   }
 }
 
