@@ -1,8 +1,6 @@
 // Grows, shrinks and moves open resources.
-import ballast { CloseFirst, Collector, Handle, NotOpen, Refused, Usage, Weight }
-import ./helpers {
-  DiskError, Studio, change, collections, drain, grow_old, load, make_room, preview, spoil,
-}
+import ballast { CloseFirst, Collector, NotOpen, Refused, Usage, Weight }
+import ./helpers { DiskError, Studio, change, collections, drain, grow_old, load, spoil }
 
 test "a scan changes for all its views, stays open at 0, and gives back what it last counted" {
   var heap = Studio.new()
@@ -177,139 +175,6 @@ test "shrinking or keeping the amount collects nothing, even when that's due" {
   amount: Size = each(1000, 999, 0)
   change(edit heap, a, amount)
   expect collections(heap) == (0, 0) and heap.usage(pixels).total == amount
-}
-
-test "a work buffer that swings between two sizes brings on no full collections" {
-  var heap = Studio.new()
-  pixels = heap.add_kind("pixels", 16_000, step: 1000)
-  disk = heap.add_kind("disk", 16_000, step: 1000)
-  a = load(edit heap, pixels, 5000, "A")
-  grow_old(edit heap)
-  small_kind = each(pixels, disk)
-  for _ in 0..1000 {
-    change(edit heap, a, 100, small_kind)
-    preview(edit heap, pixels, makes_room: true)
-    change(edit heap, a, 5000, pixels)
-    preview(edit heap, pixels, makes_room: true)
-  }
-
-  change(edit heap, a, 7500)
-  expect heap.stats().full_collections == 2
-  change(edit heap, a, 7501)
-  expect heap.stats().full_collections == 3
-}
-
-// Grows an old resource until that brings on a full collection, and returns the kind's old amount
-// at that point.
-fn grow_until_full(edit heap: Studio, view: Handle) -> Int {
-  fulls = heap.stats().full_collections
-  loop {
-    Weight { kind, amount } = heap.weight(view) else panic("it's held")
-    before = heap.usage(kind).old
-    change(edit heap, view, amount + 10)
-    if heap.stats().full_collections > fulls { return before }
-  }
-}
-
-test "what an old resource gave up may be taken back after any number of full collections" {
-  var heap = Studio.new()
-  pixels = heap.add_kind("pixels", 16_000, step: 1000)
-  a = load(edit heap, pixels, 5000, "A")
-  b = load(edit heap, pixels, 2000, "B")
-  grow_old(edit heap)
-  change(edit heap, a, 100)
-  for _ in 0..each(1, 5) { heap.collect(:full) }
-  heap.close(b)
-  expect grow_until_full(edit heap, a) == 5000 + 2500
-}
-
-test "after a full collection, what was given up leaves no room for others to grow old in" {
-  var heap = Studio.new()
-  pixels = heap.add_kind("pixels", 16_000, step: 1000)
-  a = load(edit heap, pixels, 5000, "A")
-  grow_old(edit heap)
-  change(edit heap, a, 100)
-  heap.collect(:full)
-  b = load(edit heap, pixels, 1000, "B")
-  grow_old(edit heap, by: :young)
-  heap.drop(b)
-  make_room(edit heap, pixels, 0)
-  expect heap.usage(pixels).total == 100
-}
-
-test "resources that give up the same room in turn can take it back only once" {
-  var heap = Studio.new()
-  pixels = heap.add_kind("pixels", 16_000, step: 1000)
-  a = load(edit heap, pixels, 0, "A")
-  for _ in 0..3 {
-    b = load(edit heap, pixels, 4000, "B")
-    grow_old(edit heap)
-    change(edit heap, b, 0)
-    heap.collect(:full)
-  }
-
-  expect grow_until_full(edit heap, a) == 4000 + 2000
-}
-
-test "closing by hand still lowers the level, but not by what was given up" {
-  (amount, due_at) = each((100, 5000 + 2500), (5000, 5000 + 2500), (6000, 6000 + 3000))
-  var heap = Studio.new()
-  pixels = heap.add_kind("pixels", 16_000, step: 1000)
-  a = load(edit heap, pixels, 5000, "A")
-  b = load(edit heap, pixels, 3000, "B")
-  grow_old(edit heap)
-  change(edit heap, a, 100)
-  change(edit heap, a, amount)
-  heap.close(b)
-  expect grow_until_full(edit heap, a) == due_at
-}
-
-test "growth is measured from below an old resource that the change's own collection released" {
-  var heap = Studio.new()
-  pixels = heap.add_kind("pixels", 16_000, step: 1000)
-  a = load(edit heap, pixels, 100, "A")
-  b = load(edit heap, pixels, 5000, "B")
-
-  // A young view is the last that B has, so a young collection releases it.
-  heap.collect(:full)
-  crop = heap.share(b, 0)
-  heap.drop(b)
-  heap.collect(:full)
-  heap.drop(crop)
-  heap.drop(load(edit heap, pixels, 1000, "preview"))
-  change(edit heap, a, 1100)
-  expect heap.usage(pixels).old == 1100 and grow_until_full(edit heap, a) == 1100
-}
-
-test "what was given up doesn't make a poor full collection good" {
-  var heap = Studio.new()
-  pixels = heap.add_kind("pixels", 16_000, step: 1000)
-  disk = heap.add_kind("disk", 16_000, step: 16_000)
-  a = load(edit heap, pixels, 1000, "A")
-  grow_old(edit heap)
-  b = load(edit heap, pixels, 10, "B")
-  c = load(edit heap, pixels, 500, "C")
-  grow_old(edit heap, by: :young)
-  heap.drop(b)
-  change(edit heap, c, 0, each(pixels, disk))
-
-  // This finds B, which is far less than a quarter of what grew old, so the wait doubles.
-  expect load(edit heap, pixels, 16_000, "too large") fails CloseFirst {}
-  expect grow_until_full(edit heap, a) == 1000 + 2 * 1000
-}
-
-test "what's given up may add up to more than an Int can hold" {
-  largest: Size = 1 << 56
-  var heap = Studio.new()
-  pixels = heap.add_kind("pixels", largest)
-  for _ in 0..300 {
-    a = load(edit heap, pixels, largest, "A")
-    grow_old(edit heap, by: :young)
-    change(edit heap, a, 0)
-  }
-
-  heap.collect(:full)
-  expect collections(heap) == (600, 1) and heap.usage(pixels).total == 0
 }
 
 unique type Descriptor { number: Int }

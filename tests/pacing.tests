@@ -1,7 +1,7 @@
 // Checks when random scripts are collected.
 import ballast { Handle, Kind }
 import random
-import ./helpers { Studio, change, drain, fail_to_open, load, make_room, open_old, recrop, spoil }
+import ./helpers { Studio, change, drain, fail_to_open, load, make_room, recrop, spoil }
 
 // A script that keeps some buffers open, by one view each, while others come and go.
 type Script { heap: Studio, pixels: Kind, kept: List<Handle> = [] }
@@ -135,29 +135,5 @@ test "a young resource's shrinking or moving away is paced like closing it by ha
 
     expect changing.heap.stats() == closing.heap.stats()
     expect changing.heap.usage(changing.pixels) == closing.heap.usage(closing.pixels)
-  }
-}
-
-test "old resources that never outgrow their first amounts bring on no collection" (seed: u32) {
-  var rng = random.new(seed), heap = Studio.new()
-  pixels = heap.add_kind("pixel bytes", 10_000, step: 1)
-  disk = heap.add_kind("disk bytes", 0)
-  var buffers = List.filled_by(8, _ => {
-    amount = rng.below(1000)
-    (open_old(edit heap, pixels, amount), amount)
-  })
-
-  before = heap.stats()
-  while not buffers.is_empty() {
-    at = rng.below(buffers.size)
-    (view, first_amount) = buffers[at]
-    match rng.below(30) {
-      0 => heap.close(buffers.remove(at).0)
-      1..=5 => change(edit heap, view, 0, disk)
-      else => change(edit heap, view, rng.below(first_amount + 1), pixels)
-    }
-
-    make_room(edit heap, pixels, 0)
-    expect heap.stats() == before
   }
 }

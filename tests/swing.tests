@@ -1,7 +1,7 @@
-// Swings old buffers between sizes and kinds, while nothing old dies.
-import ballast { Handle, Kind }
+// Old buffers that swing between sizes and kinds, and take back the room that they gave up.
+import ballast { CloseFirst, Handle, Kind, Weight }
 import random
-import ./helpers { Studio, change, grow_old, load, make_room, preview }
+import ./helpers { Studio, change, collections, grow_old, load, make_room, open_old, preview }
 
 // Leaves out the two that made the buffers old.
 fn fulls(heap: Studio) -> Int { heap.stats().full_collections - 2 }
@@ -103,4 +103,161 @@ test "a round of swings that's repeated takes fewer and fewer full collections" 
   }
 
   expect fulls(heap) - at_halfway <= 2 * kinds.size
+}
+
+test "a work buffer that swings between two sizes brings on no full collections" {
+  var heap = Studio.new()
+  pixels = heap.add_kind("pixels", 16_000, step: 1000)
+  disk = heap.add_kind("disk", 16_000, step: 1000)
+  a = load(edit heap, pixels, 5000, "A")
+  grow_old(edit heap)
+  small_kind = each(pixels, disk)
+  for _ in 0..1000 {
+    change(edit heap, a, 100, small_kind)
+    preview(edit heap, pixels, makes_room: true)
+    change(edit heap, a, 5000, pixels)
+    preview(edit heap, pixels, makes_room: true)
+  }
+
+  change(edit heap, a, 7500)
+  expect heap.stats().full_collections == 2
+  change(edit heap, a, 7501)
+  expect heap.stats().full_collections == 3
+}
+
+// Grows an old resource until that brings on a full collection, and returns the kind's old amount
+// at that point.
+fn grow_until_full(edit heap: Studio, view: Handle) -> Int {
+  fulls = heap.stats().full_collections
+  loop {
+    Weight { kind, amount } = heap.weight(view) else panic("it's held")
+    before = heap.usage(kind).old
+    change(edit heap, view, amount + 10)
+    if heap.stats().full_collections > fulls { return before }
+  }
+}
+
+test "what an old resource gave up may be taken back after any number of full collections" {
+  var heap = Studio.new()
+  pixels = heap.add_kind("pixels", 16_000, step: 1000)
+  a = load(edit heap, pixels, 5000, "A")
+  b = load(edit heap, pixels, 2000, "B")
+  grow_old(edit heap)
+  change(edit heap, a, 100)
+  for _ in 0..each(1, 5) { heap.collect(:full) }
+  heap.close(b)
+  expect grow_until_full(edit heap, a) == 5000 + 2500
+}
+
+test "after a full collection, what was given up leaves no room for others to grow old in" {
+  var heap = Studio.new()
+  pixels = heap.add_kind("pixels", 16_000, step: 1000)
+  a = load(edit heap, pixels, 5000, "A")
+  grow_old(edit heap)
+  change(edit heap, a, 100)
+  heap.collect(:full)
+  b = load(edit heap, pixels, 1000, "B")
+  grow_old(edit heap, by: :young)
+  heap.drop(b)
+  make_room(edit heap, pixels, 0)
+  expect heap.usage(pixels).total == 100
+}
+
+test "resources that give up the same room in turn can take it back only once" {
+  var heap = Studio.new()
+  pixels = heap.add_kind("pixels", 16_000, step: 1000)
+  a = load(edit heap, pixels, 0, "A")
+  for _ in 0..3 {
+    b = load(edit heap, pixels, 4000, "B")
+    grow_old(edit heap)
+    change(edit heap, b, 0)
+    heap.collect(:full)
+  }
+
+  expect grow_until_full(edit heap, a) == 4000 + 2000
+}
+
+test "closing by hand still lowers the level, but not by what was given up" {
+  (amount, due_at) = each((100, 5000 + 2500), (5000, 5000 + 2500), (6000, 6000 + 3000))
+  var heap = Studio.new()
+  pixels = heap.add_kind("pixels", 16_000, step: 1000)
+  a = load(edit heap, pixels, 5000, "A")
+  b = load(edit heap, pixels, 3000, "B")
+  grow_old(edit heap)
+  change(edit heap, a, 100)
+  change(edit heap, a, amount)
+  heap.close(b)
+  expect grow_until_full(edit heap, a) == due_at
+}
+
+test "growth is measured from below an old resource that the change's own collection released" {
+  var heap = Studio.new()
+  pixels = heap.add_kind("pixels", 16_000, step: 1000)
+  a = load(edit heap, pixels, 100, "A")
+  b = load(edit heap, pixels, 5000, "B")
+
+  // A young view is the last that B has, so a young collection releases it.
+  heap.collect(:full)
+  crop = heap.share(b, 0)
+  heap.drop(b)
+  heap.collect(:full)
+  heap.drop(crop)
+  heap.drop(load(edit heap, pixels, 1000, "preview"))
+  change(edit heap, a, 1100)
+  expect heap.usage(pixels).old == 1100 and grow_until_full(edit heap, a) == 1100
+}
+
+test "what was given up doesn't make a poor full collection good" {
+  var heap = Studio.new()
+  pixels = heap.add_kind("pixels", 16_000, step: 1000)
+  disk = heap.add_kind("disk", 16_000, step: 16_000)
+  a = load(edit heap, pixels, 1000, "A")
+  grow_old(edit heap)
+  b = load(edit heap, pixels, 10, "B")
+  c = load(edit heap, pixels, 500, "C")
+  grow_old(edit heap, by: :young)
+  heap.drop(b)
+  change(edit heap, c, 0, each(pixels, disk))
+
+  // This finds B, which is far less than a quarter of what grew old, so the wait doubles.
+  expect load(edit heap, pixels, 16_000, "too large") fails CloseFirst {}
+  expect grow_until_full(edit heap, a) == 1000 + 2 * 1000
+}
+
+test "what's given up may add up to more than an Int can hold" {
+  largest: Size = 1 << 56
+  var heap = Studio.new()
+  pixels = heap.add_kind("pixels", largest)
+  for _ in 0..300 {
+    a = load(edit heap, pixels, largest, "A")
+    grow_old(edit heap, by: :young)
+    change(edit heap, a, 0)
+  }
+
+  heap.collect(:full)
+  expect collections(heap) == (600, 1) and heap.usage(pixels).total == 0
+}
+
+test "old resources that never outgrow their first amounts bring on no collection" (seed: u32) {
+  var rng = random.new(seed), heap = Studio.new()
+  pixels = heap.add_kind("pixel bytes", 10_000, step: 1)
+  disk = heap.add_kind("disk bytes", 0)
+  var buffers = List.filled_by(8, _ => {
+    amount = rng.below(1000)
+    (open_old(edit heap, pixels, amount), amount)
+  })
+
+  before = heap.stats()
+  while not buffers.is_empty() {
+    at = rng.below(buffers.size)
+    (view, first_amount) = buffers[at]
+    match rng.below(30) {
+      0 => heap.close(buffers.remove(at).0)
+      1..=5 => change(edit heap, view, 0, disk)
+      else => change(edit heap, view, rng.below(first_amount + 1), pixels)
+    }
+
+    make_room(edit heap, pixels, 0)
+    expect heap.stats() == before
+  }
 }
