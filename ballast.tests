@@ -1,8 +1,5 @@
-// Tests the collector through its public calls.
-import ./tests/helpers {
-  DiskError, Studio, allocate_until_collection, churn, drain, fail_to_open, grow_old, load, preview,
-  recrop, scratch,
-}
+// Opening, sharing and closing resources. README.md says which file in tests/ has each other rule.
+import ./tests/helpers { DiskError, Studio, drain, fail_to_open, grow_old, load }
 
 test "a cropped scan is counted once, and released when its last view dies" {
   var heap = Studio.new()
@@ -111,107 +108,6 @@ test "the smallest and largest amounts and steps work" {
 
   heap.collect(:full)
   expect released + drain(edit heap).size == 300 and heap.usage(kind).total == 0
-}
-
-test "short-lived scans come back by young collections, far below the limit" {
-  var heap = Studio.new()
-  pixels = heap.add_kind("pixel bytes", 10_000, step: 50)
-  expect churn(edit heap, pixels, 500, lifetime: 1) <= 70
-  expect heap.stats() is Stats { young_collections: 99, full_collections: 0, .. }
-}
-
-test "scans that die old come back by full collections, far below the limit" {
-  var heap = Studio.new()
-  pixels = heap.add_kind("pixel bytes", 10_000, step: 50)
-  var peak = 0
-  for _ in 0..100 {
-    scan = load(edit heap, pixels, 10, "scan")
-    grow_old(edit heap, by: :young)
-    heap.drop(scan)
-    peak = max(peak, heap.usage(pixels).total)
-    drain(edit heap)
-  }
-
-  expect peak == 60 and heap.stats().full_collections == 19
-}
-
-test "a dropped project comes back even if nothing else ever grows old" {
-  var heap = Studio.new()
-  pixels = heap.add_kind("pixel bytes", 10_000, step: 50)
-  project = load(edit heap, pixels, 400, "project")
-  grow_old(edit heap)
-  heap.drop(project)
-  _ = churn(edit heap, pixels, 400, lifetime: 0)
-  expect heap.usage(pixels).old == 0
-}
-
-test "a journal that's dropped after a quiet spell comes back, and the next comes back soon" {
-  var heap = Studio.new()
-  files = heap.add_kind("files", 8)
-  first = load(edit heap, files, 1, "journal")
-  expect not scratch(edit heap, files, 20_000)
-  heap.drop(first)
-  var waited = 1
-  while waited <= 20_000 and not scratch(edit heap, files, 1) { waited += 1 }
-  expect waited <= 20_000
-
-  second = load(edit heap, files, 1, "journal")
-  expect not scratch(edit heap, files, 100)
-  heap.drop(second)
-  expect scratch(edit heap, files, 130)
-}
-
-test "previews beside a panorama that's cropped again and again come back by young collections" {
-  var heap = Studio.new()
-  pixels = heap.add_kind("pixel bytes", 1000)
-  var panorama = load(edit heap, pixels, 900, "panorama")
-  for _ in 0..2000 {
-    panorama = recrop(edit heap, panorama)
-    preview(edit heap, pixels, makes_room: true)
-  }
-
-  // It takes three if the panorama is only held: two at the limit, and one for the turnover.
-  expect heap.stats().full_collections == 3
-}
-
-test "a script that closes its own scans causes no collections" {
-  var heap = Studio.new()
-  pixels = heap.add_kind("pixel bytes", 1000, step: 50)
-  for _ in 0..100 {
-    heap.close(load(edit heap, pixels, 40, "scan"))
-    drain(edit heap)
-  }
-
-  expect heap.stats() is Stats { young_collections: 0, full_collections: 0, .. }
-}
-
-test "objects that own nothing are collected too" {
-  var heap = Studio.new(heap_step: 3200)
-  for n in 0..5000 {
-    heap.drop(heap.allocate(n))
-    expect heap.stats().objects <= 101
-  }
-
-  expect heap.stats().full_collections == 0
-}
-
-test "the objects' own step is 1 MiB, at 32 bytes an object and 4 a link" {
-  (links, count) = each((u32(0), 32_768), (u32(8), 16_384), (u32(1016), 256))
-  var heap = Studio.new()
-  expect allocate_until_collection(edit heap, links).size == count
-}
-
-test "objects that own nothing and die old bring on a full collection" {
-  var heap = Studio.new(heap_step: 3200)
-  for _ in 0..2 {
-    held = List.filled_by(50, n => heap.allocate(n))
-    grow_old(edit heap, by: :young)
-    for object in held { heap.drop(object) }
-  }
-
-  expect heap.stats() is Stats { objects: 100, full_collections: 0, .. }
-  _ = heap.allocate(0)
-  expect heap.stats() is Stats { objects: 1, full_collections: 1, .. }
 }
 
 test "sharing from a view that nothing holds doesn't lose the buffer" {

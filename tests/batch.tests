@@ -1,4 +1,4 @@
-// Restores scans in a batch, beside an old reference scan.
+// Restores scans in a batch, beside an old reference scan. This is a helper, and has no tests.
 import ballast { CloseFirst, Handle, Kind, Step }
 import ./helpers { Studio, change, drain, grow_old, load, make_room, preview, recrop }
 
@@ -134,44 +134,4 @@ pub fn each_batch() -> (Batch, Int, Int) {
   )
 
   (Batch.new(limit, step, habits), open_peak, dropped_peak)
-}
-
-test "a batch takes no more full collections once a dropped reference is back" {
-  var (batch, _, peak) = each_batch()
-  batch.heap.drop(batch.open_reference())
-  batch.restore(20_000)
-  expect batch.fulls() <= 2
-  expect batch.peak <= peak and batch.released_references == 1
-}
-
-test "a reference that's dropped before the batch comes back within 50 scans" {
-  var batch = Batch.new(4000)
-  batch.heap.drop(batch.open_reference())
-  batch.restore(50)
-  expect batch.released_references == 1
-}
-
-test "a reference that's dropped after a long batch comes back within another" {
-  var batch = Batch.new(4000)
-  reference = batch.open_reference()
-  batch.restore(20_000)
-  batch.heap.drop(reference)
-  batch.restore(20_000)
-  expect batch.released_references == 1
-}
-
-test "a batch with no reference takes only young collections" {
-  var batch = Batch.new(4000)
-  batch.restore(20_000)
-  expect batch.heap.stats().young_collections == 6666 and batch.fulls() == 0 and batch.peak == 400
-}
-
-test "a batch that sets its limit before every scan is collected as if it never did" {
-  var heap = Studio.new()
-  files = heap.add_kind("files", 8)
-  pixels = heap.add_kind("pixel bytes", 4000, step: 250)
-  var batch = Batch { heap, pixels, files }
-  batch.open_reference()
-  if each(true, false) { batch.restore_under([5000, 4000], 20_000) } else { batch.restore(20_000) }
-  expect batch.heap.stats().young_collections == 6658 and batch.fulls() == 8 and batch.peak <= 500
 }

@@ -1,6 +1,9 @@
 // Grows, shrinks and moves open resources.
 import ballast { CloseFirst, Collector, NotOpen, Refused, Usage, Weight }
-import ./helpers { DiskError, Studio, change, collections, drain, grow_old, load, spoil }
+import random
+import ./helpers {
+  DiskError, Script, Studio, change, collections, drain, fail_to_open, grow_old, load, spoil,
+}
 
 test "a scan changes for all its views, stays open at 0, and gives back what it last counted" {
   var heap = Studio.new()
@@ -185,4 +188,66 @@ test "an action may replace an item that can't be copied" {
   file = heap.request(files, 1, 0, () => Descriptor { number: 3 })
   heap.change(file, 2, (edit item) => { item = Descriptor { number: 4 } })
   expect heap.item(file)?.number == 4
+}
+
+// Runs a call that fails even if there's room, and says how.
+fn failure_of<E: Shown>(call: fn() fails E) -> Text {
+  call() catch e { return "{e}" }
+  panic("it has to fail")
+}
+
+// Neither call counts anything, since the action and the open fail, so the scripts stay in step.
+test "growing or moving in brings on the same collections and answer as the request" (seed: u32) {
+  var rng = random.new(seed)
+  step = 1 + rng.below(200)
+  var changing = Script.new(step), requesting = Script.new(step)
+  disk = changing.heap.add_kind("disk bytes", 10)
+  _ = requesting.heap.add_kind("disk bytes", 10)
+  (kind, counted) = each((changing.pixels, 10), (disk, 0))
+  view = load(edit changing.heap, kind, 10, "kept")
+  _ = load(edit requesting.heap, kind, 10, "kept")
+  for _ in 0..200 {
+    is_kept = rng.below(10) == 0
+    amount: Size = rng.below(200)
+    changing.load(amount, is_kept)
+    requesting.load(amount, is_kept)
+    if rng.below(15) == 0 and not changing.kept.is_empty() {
+      changing.heap.drop(changing.kept.remove(0))
+      requesting.heap.drop(requesting.kept.remove(0))
+    }
+
+    pixels = changing.pixels
+    needed: Size = min(counted, 1) + rng.below(2) * rng.below(600)
+    expect failure_of(() => changing.heap.change(view, counted + needed, spoil, pixels))
+      == failure_of(() => { _ = requesting.heap.request(pixels, needed, 0, fail_to_open) })
+
+    expect changing.heap.stats() == requesting.heap.stats()
+    expect changing.heap.usage(pixels) == requesting.heap.usage(pixels)
+  }
+}
+
+test "a young resource's shrinking or moving away is paced like closing it by hand" (seed: u32) {
+  var rng = random.new(seed)
+  step = 1 + rng.below(200)
+  var changing = Script.new(step), closing = Script.new(step)
+  target = each(changing.pixels, changing.heap.add_kind("disk bytes", 0))
+
+  // What's shrunk to 0 stays open and grows old, so both ways have something old and empty.
+  _ = load(edit changing.heap, changing.pixels, 0, "kept")
+  _ = load(edit closing.heap, closing.pixels, 0, "kept")
+  for _ in 0..200 {
+    is_kept = rng.below(2) == 0
+    amount: Size = rng.below(200)
+    kept_before = changing.kept.size
+    changing.load(amount, is_kept)
+    closing.load(amount, is_kept)
+    if changing.kept.size > kept_before and rng.below(10) > 0 {
+      change(edit changing.heap, changing.kept.remove(kept_before), 0, target)
+      closing.close(kept_before)
+      drain(edit closing.heap)
+    }
+
+    expect changing.heap.stats() == closing.heap.stats()
+    expect changing.heap.usage(changing.pixels) == closing.heap.usage(closing.pixels)
+  }
 }

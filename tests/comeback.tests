@@ -1,8 +1,8 @@
-// Drops an old reference, and checks how soon it comes back unasked.
+// How soon an old resource that's been dropped comes back unasked.
 import ballast { Handle }
 import random
-import ./batch { Batch, crop_scan, plain_scan, quiet_scan }
-import ./helpers { change, load, recrop }
+import ./batch { Batch, crop_scan, each_batch, plain_scan, quiet_scan }
+import ./helpers { Studio, change, churn, grow_old, load, recrop, scratch }
 
 // Drops the reference, and says whether it's released within this many rounds.
 fn Batch.gets_back<E>(
@@ -170,4 +170,54 @@ test "old resources that are empty are collected just when ones of 1 would be" (
     expect empty.heap.stats() == small.heap.stats()
     expect empty.released_references == small.released_references
   }
+}
+
+test "a dropped project comes back even if nothing else ever grows old" {
+  var heap = Studio.new()
+  pixels = heap.add_kind("pixel bytes", 10_000, step: 50)
+  project = load(edit heap, pixels, 400, "project")
+  grow_old(edit heap)
+  heap.drop(project)
+  _ = churn(edit heap, pixels, 400, lifetime: 0)
+  expect heap.usage(pixels).old == 0
+}
+
+test "a journal that's dropped after a quiet spell comes back, and the next comes back soon" {
+  var heap = Studio.new()
+  files = heap.add_kind("files", 8)
+  first = load(edit heap, files, 1, "journal")
+  expect not scratch(edit heap, files, 20_000)
+  heap.drop(first)
+  var waited = 1
+  while waited <= 20_000 and not scratch(edit heap, files, 1) { waited += 1 }
+  expect waited <= 20_000
+
+  second = load(edit heap, files, 1, "journal")
+  expect not scratch(edit heap, files, 100)
+  heap.drop(second)
+  expect scratch(edit heap, files, 130)
+}
+
+test "a batch takes no more full collections once a dropped reference is back" {
+  var (batch, _, peak) = each_batch()
+  batch.heap.drop(batch.open_reference())
+  batch.restore(20_000)
+  expect batch.fulls() <= 2
+  expect batch.peak <= peak and batch.released_references == 1
+}
+
+test "a reference that's dropped before the batch comes back within 50 scans" {
+  var batch = Batch.new(4000)
+  batch.heap.drop(batch.open_reference())
+  batch.restore(50)
+  expect batch.released_references == 1
+}
+
+test "a reference that's dropped after a long batch comes back within another" {
+  var batch = Batch.new(4000)
+  reference = batch.open_reference()
+  batch.restore(20_000)
+  batch.heap.drop(reference)
+  batch.restore(20_000)
+  expect batch.released_references == 1
 }

@@ -115,3 +115,24 @@ pub fn open_old(edit heap: Studio, kind: Kind, amount: Size) -> Handle {
   grow_old(edit heap)
   view
 }
+
+// A script that keeps some buffers open, by one view each, while others come and go.
+pub data Script { heap: Studio, pixels: Kind, kept: List<Handle> = [] }
+
+pub fn Script.new(step: Int) -> Script {
+  var heap = Studio.new()
+  pixels = heap.add_kind("pixel bytes", 1000, step)
+  Script { heap, pixels }
+}
+
+pub fn Script.load(edit self, amount: Size, is_kept: Bool) {
+  // A refusal takes a new full collection only if something has been let go, as it is by a crop. So
+  // both ways let something go.
+  @heap.drop(@heap.allocate(0))
+
+  make_room(edit @heap, @pixels, amount) catch _ { return }
+  scan = load(edit @heap, @pixels, amount, "scan")
+  if is_kept { @kept.push(scan) } else { @heap.drop(scan) }
+}
+
+pub fn Script.close(edit self, at: Int) { @heap.close(@kept.remove(at)) }

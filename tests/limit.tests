@@ -1,6 +1,8 @@
 // Sets a kind's limit while it's in use.
 import ballast { CloseFirst, LimitTooLow, Refused, Weight }
-import ./helpers { Studio, change, collections, drain, grow_old, load, make_room, preview }
+import random
+import ./batch { Batch }
+import ./helpers { Script, Studio, change, collections, drain, grow_old, load, make_room, preview }
 
 test "a higher limit grants what was refused, and a refusal names it" {
   var heap = Studio.new()
@@ -140,4 +142,38 @@ test "a limit that's too low names its own kind, and leaves every limit as it wa
   }
 
   expect heap.limit(files) == 8 and heap.limit(pixels) == 4000
+}
+
+test "a limit that's put back before it's used makes no difference to the schedule" (seed: u32) {
+  var rng = random.new(seed)
+  step = 1 + rng.below(200)
+  var setting = Script.new(step), steady = Script.new(step)
+  for _ in 0..200 {
+    // A limit below the total would collect, and one below the allowance would move that.
+    usage = setting.heap.usage(setting.pixels)
+    setting.heap.set_limit(setting.pixels, max(usage.total, usage.allowance) + rng.below(2000))
+    setting.heap.set_limit(setting.pixels, 1000)
+
+    if rng.below(15) == 0 and not steady.kept.is_empty() {
+      setting.heap.drop(setting.kept.remove(0))
+      steady.heap.drop(steady.kept.remove(0))
+    }
+
+    is_kept = rng.below(10) == 0
+    amount: Size = rng.below(200)
+    setting.load(amount, is_kept)
+    steady.load(amount, is_kept)
+    expect setting.heap.stats() == steady.heap.stats()
+    expect setting.heap.usage(setting.pixels) == steady.heap.usage(steady.pixels)
+  }
+}
+
+test "a batch that sets its limit before every scan is collected as if it never did" {
+  var heap = Studio.new()
+  files = heap.add_kind("files", 8)
+  pixels = heap.add_kind("pixel bytes", 4000, step: 250)
+  var batch = Batch { heap, pixels, files }
+  batch.open_reference()
+  if each(true, false) { batch.restore_under([5000, 4000], 20_000) } else { batch.restore(20_000) }
+  expect batch.heap.stats().young_collections == 6658 and batch.fulls() == 8 and batch.peak <= 500
 }

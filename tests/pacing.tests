@@ -1,31 +1,66 @@
-// Checks when random scripts are collected.
-import ballast { Handle, Kind }
+// What brings on a collection while there's room, and what counts as young or old in judging it.
+import ballast { Stats }
 import random
-import ./helpers { Studio, change, drain, fail_to_open, load, make_room, recrop, spoil }
+import ./batch { Batch }
+import ./helpers {
+  Script, Studio, allocate_until_collection, churn, drain, grow_old, load, preview, recrop,
+}
 
-// A script that keeps some buffers open, by one view each, while others come and go.
-type Script { heap: Studio, pixels: Kind, kept: List<Handle> = [] }
-
-fn Script.new(step: Int) -> Script {
+test "short-lived scans come back by young collections, far below the limit" {
   var heap = Studio.new()
-  pixels = heap.add_kind("pixel bytes", 1000, step)
-  Script { heap, pixels }
+  pixels = heap.add_kind("pixel bytes", 10_000, step: 50)
+  expect churn(edit heap, pixels, 500, lifetime: 1) <= 70
+  expect heap.stats() is Stats { young_collections: 99, full_collections: 0, .. }
 }
 
-fn Script.load(edit self, amount: Size, is_kept: Bool) {
-  // A refusal takes a new full collection only if something has been let go, as it is by a crop. So
-  // both ways let something go.
-  @heap.drop(@heap.allocate(0))
-
-  make_room(edit @heap, @pixels, amount) catch _ { return }
-  scan = load(edit @heap, @pixels, amount, "scan")
-  if is_kept { @kept.push(scan) } else { @heap.drop(scan) }
+test "a batch with no reference takes only young collections" {
+  var batch = Batch.new(4000)
+  batch.restore(20_000)
+  expect batch.heap.stats().young_collections == 6666 and batch.fulls() == 0 and batch.peak == 400
 }
 
-fn Script.close(edit self, at: Int) { @heap.close(@kept.remove(at)) }
+test "scans that die old come back by full collections, far below the limit" {
+  var heap = Studio.new()
+  pixels = heap.add_kind("pixel bytes", 10_000, step: 50)
+  var peak = 0
+  for _ in 0..100 {
+    scan = load(edit heap, pixels, 10, "scan")
+    grow_old(edit heap, by: :young)
+    heap.drop(scan)
+    peak = max(peak, heap.usage(pixels).total)
+    drain(edit heap)
+  }
 
-// One script runs in two ways that need the same resources for the same time.
-test "which views keep a buffer open makes no difference to the schedule" (seed: u32) {
+  expect peak == 60 and heap.stats().full_collections == 19
+}
+
+test "a script that closes its own scans causes no collections" {
+  var heap = Studio.new()
+  pixels = heap.add_kind("pixel bytes", 1000, step: 50)
+  for _ in 0..100 {
+    heap.close(load(edit heap, pixels, 40, "scan"))
+    drain(edit heap)
+  }
+
+  expect heap.stats() is Stats { young_collections: 0, full_collections: 0, .. }
+}
+
+test "previews beside a panorama that's cropped again and again come back by young collections" {
+  var heap = Studio.new()
+  pixels = heap.add_kind("pixel bytes", 1000)
+  var panorama = load(edit heap, pixels, 900, "panorama")
+  for _ in 0..2000 {
+    panorama = recrop(edit heap, panorama)
+    preview(edit heap, pixels, makes_room: true)
+  }
+
+  // It takes three if the panorama is only held: two at the limit, and one for the turnover.
+  expect heap.stats().full_collections == 3
+}
+
+// One script runs in two ways that need the same resources for the same time. No kept buffer is
+// collected, since one that is would be judged by the age of its last views.
+test "cropping buffers that are then closed by hand doesn't change a kind's schedule" (seed: u32) {
   var rng = random.new(seed)
   step = 1 + rng.below(200)
   crop_odds = 1 + rng.below(4)
@@ -52,88 +87,31 @@ test "which views keep a buffer open makes no difference to the schedule" (seed:
   }
 }
 
-test "a limit that's put back before it's used makes no difference to the schedule" (seed: u32) {
-  var rng = random.new(seed)
-  step = 1 + rng.below(200)
-  var setting = Script.new(step), steady = Script.new(step)
-  for _ in 0..200 {
-    // A limit below the total would collect, and one below the allowance would move that.
-    usage = setting.heap.usage(setting.pixels)
-    setting.heap.set_limit(setting.pixels, max(usage.total, usage.allowance) + rng.below(2000))
-    setting.heap.set_limit(setting.pixels, 1000)
-
-    if rng.below(15) == 0 and not steady.kept.is_empty() {
-      setting.heap.drop(setting.kept.remove(0))
-      steady.heap.drop(steady.kept.remove(0))
-    }
-
-    is_kept = rng.below(10) == 0
-    amount: Size = rng.below(200)
-    setting.load(amount, is_kept)
-    steady.load(amount, is_kept)
-    expect setting.heap.stats() == steady.heap.stats()
-    expect setting.heap.usage(setting.pixels) == steady.heap.usage(steady.pixels)
+test "objects that own nothing are collected too" {
+  var heap = Studio.new(heap_step: 3200)
+  for n in 0..5000 {
+    heap.drop(heap.allocate(n))
+    expect heap.stats().objects <= 101
   }
+
+  expect heap.stats().full_collections == 0
 }
 
-// Runs a call that fails even if there's room, and says how.
-fn failure_of<E: Shown>(call: fn() fails E) -> Text {
-  call() catch e { return "{e}" }
-  panic("it has to fail")
+test "the objects' own step is 1 MiB, at 32 bytes an object and 4 a link" {
+  (links, count) = each((u32(0), 32_768), (u32(8), 16_384), (u32(1016), 256))
+  var heap = Studio.new()
+  expect allocate_until_collection(edit heap, links).size == count
 }
 
-// Neither call counts anything, since the action and the open fail, so the scripts stay in step.
-test "growing or moving in brings on the same collections and answer as the request" (seed: u32) {
-  var rng = random.new(seed)
-  step = 1 + rng.below(200)
-  var changing = Script.new(step), requesting = Script.new(step)
-  disk = changing.heap.add_kind("disk bytes", 10)
-  _ = requesting.heap.add_kind("disk bytes", 10)
-  (kind, counted) = each((changing.pixels, 10), (disk, 0))
-  view = load(edit changing.heap, kind, 10, "kept")
-  _ = load(edit requesting.heap, kind, 10, "kept")
-  for _ in 0..200 {
-    is_kept = rng.below(10) == 0
-    amount: Size = rng.below(200)
-    changing.load(amount, is_kept)
-    requesting.load(amount, is_kept)
-    if rng.below(15) == 0 and not changing.kept.is_empty() {
-      changing.heap.drop(changing.kept.remove(0))
-      requesting.heap.drop(requesting.kept.remove(0))
-    }
-
-    pixels = changing.pixels
-    needed: Size = min(counted, 1) + rng.below(2) * rng.below(600)
-    expect failure_of(() => changing.heap.change(view, counted + needed, spoil, pixels))
-      == failure_of(() => { _ = requesting.heap.request(pixels, needed, 0, fail_to_open) })
-
-    expect changing.heap.stats() == requesting.heap.stats()
-    expect changing.heap.usage(pixels) == requesting.heap.usage(pixels)
+test "objects that own nothing and die old bring on a full collection" {
+  var heap = Studio.new(heap_step: 3200)
+  for _ in 0..2 {
+    held = List.filled_by(50, n => heap.allocate(n))
+    grow_old(edit heap, by: :young)
+    for object in held { heap.drop(object) }
   }
-}
 
-test "a young resource's shrinking or moving away is paced like closing it by hand" (seed: u32) {
-  var rng = random.new(seed)
-  step = 1 + rng.below(200)
-  var changing = Script.new(step), closing = Script.new(step)
-  target = each(changing.pixels, changing.heap.add_kind("disk bytes", 0))
-
-  // What's shrunk to 0 stays open and grows old, so both ways have something old and empty.
-  _ = load(edit changing.heap, changing.pixels, 0, "kept")
-  _ = load(edit closing.heap, closing.pixels, 0, "kept")
-  for _ in 0..200 {
-    is_kept = rng.below(2) == 0
-    amount: Size = rng.below(200)
-    kept_before = changing.kept.size
-    changing.load(amount, is_kept)
-    closing.load(amount, is_kept)
-    if changing.kept.size > kept_before and rng.below(10) > 0 {
-      change(edit changing.heap, changing.kept.remove(kept_before), 0, target)
-      closing.close(kept_before)
-      drain(edit closing.heap)
-    }
-
-    expect changing.heap.stats() == closing.heap.stats()
-    expect changing.heap.usage(changing.pixels) == closing.heap.usage(closing.pixels)
-  }
+  expect heap.stats() is Stats { objects: 100, full_collections: 0, .. }
+  _ = heap.allocate(0)
+  expect heap.stats() is Stats { objects: 1, full_collections: 1, .. }
 }
