@@ -1,10 +1,10 @@
 // Collections that release little come less and less often.
-import ballast { Kind, LimitTooLow, Refused, Stats, Step }
+import ballast { CloseFirst, Kind, LimitTooLow, Refused, Stats, Step }
 import random
 import ./batch { Batch, Habits, crop_scan, each_batch, plain_scan, scan_size }
 import ./helpers {
-  Studio, allocate_until_collection, churn, collections, drain, grow_old, load, make_room, open_old,
-  preview, scratch,
+  Studio, allocate_until_collection, change, churn, collections, drain, grow_old, load, make_room,
+  open_old, preview, scratch,
 }
 
 // The young allowance
@@ -290,6 +290,46 @@ test "a reference adds no collection to a batch, and its full ones come half as 
     expect beside.peak == alone.peak + scan_size
     expect (2.pow(beside.fulls()) - 1) * 16 * step <= count * scan_size
   }
+}
+
+// Batches that README.md lists as served badly
+
+test "cropped scans of four steps keep bringing on full collections, and smaller ones don't" {
+  (step, expected) = each((250, (1500, 499)), (251, (1997, 2)))
+  var batch = Batch.new(100_000, step)
+  for _ in 0..1000 { crop_scan(edit batch, 1000) }
+  expect collections(batch.heap) == expected
+}
+
+test "a tool that closes its own scans takes fruitless full collections only near its limit" {
+  (limit, expected) = each((400, (1500, 500)), (4000, (1999, 0)))
+  var heap = Studio.new()
+  pixels = heap.add_kind("pixels", limit)
+  files = heap.add_kind("files", 8)
+  for _ in 0..1000 {
+    make_room(edit heap, pixels, 100)
+    scan = load(edit heap, pixels, 100, "scan")
+    for _ in 0..2 { preview(edit heap, files, 1, makes_room: true) }
+    make_room(edit heap, pixels, 10)
+    change(edit heap, scan, 110)
+    heap.close(scan)
+    heap.drop(scan)
+  }
+
+  expect collections(heap) == expected
+}
+
+test "one limit that fails can leave a batch's scans dying old from then on" {
+  tries_too_low = each(false, true)
+  var batch = Batch.new(4000, habits: Habits { shown: 2 })
+  batch.restore_under([550, 4000], 100)
+  if tries_too_low {
+    expect batch.heap.set_limit(batch.pixels, 100) fails CloseFirst {}
+    batch.close_queued()
+  }
+
+  batch.restore_under([550, 4000], 19_900)
+  expect batch.fulls() == if tries_too_low { 4975 } else { 0 }
 }
 
 // The objects' own memory

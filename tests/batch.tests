@@ -111,8 +111,8 @@ pub fn quiet_scan(edit batch: Batch) {
 }
 
 // The scan's buffer lives through two collections, but neither of its views does.
-pub fn crop_scan(edit batch: Batch) {
-  scan = load(edit batch.heap, batch.pixels, scan_size, "scan")
+pub fn crop_scan(edit batch: Batch, amount: Size = scan_size) {
+  scan = load(edit batch.heap, batch.pixels, amount, "scan")
   batch.use_file()
   crop = recrop(edit batch.heap, scan)
   batch.use_file()

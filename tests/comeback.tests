@@ -2,7 +2,7 @@
 import ballast { Handle }
 import random
 import ./batch { Batch, crop_scan, each_batch, plain_scan, quiet_scan }
-import ./helpers { Studio, change, churn, grow_old, load, recrop, scratch }
+import ./helpers { Studio, change, churn, grow_old, load, open_old, preview, recrop, scratch }
 
 // Drops the reference, and says whether it's released within this many rounds.
 fn Batch.gets_back<E>(
@@ -220,4 +220,27 @@ test "a reference that's dropped after a long batch comes back within another" {
   batch.heap.drop(reference)
   batch.restore(20_000)
   expect batch.released_references == 1
+}
+
+test "a buffer that takes back its room and then dies waits for turnover" {
+  var heap = Studio.new()
+  pixels = heap.add_kind("pixels", 16_000)
+  buffer = open_old(edit heap, pixels, 5000)
+  change(edit heap, buffer, 100)
+  heap.collect(:full)
+  change(edit heap, buffer, 5000)
+  heap.drop(buffer)
+
+  fulls = heap.stats().full_collections
+  for _ in 1..411 { expect not preview(edit heap, pixels, 100).has("old++") }
+  expect heap.stats().full_collections == fulls
+  expect preview(edit heap, pixels, 100).has("old++") and heap.stats().full_collections == fulls + 1
+}
+
+test "among only empty resources, a dropped old one waits for the objects' full collection" {
+  var heap = Studio.new(), round = 1
+  pixels = heap.add_kind("pixels", 4000)
+  heap.drop(open_old(edit heap, pixels, 100))
+  while round < 600_000 and not preview(edit heap, pixels, 0).has("old") { round += 1 }
+  expect round == 557_057
 }

@@ -1,5 +1,5 @@
 // What brings on a collection while there's room, and what counts as young or old in judging it.
-import ballast { Stats }
+import ballast { Handle, Kind, Stats }
 import random
 import ./batch { Batch }
 import ./helpers {
@@ -85,6 +85,42 @@ test "cropping buffers that are then closed by hand doesn't change a kind's sche
     expect cropping.heap.stats().young_collections == holding.heap.stats().young_collections
     expect cropping.heap.usage(cropping.pixels).total == holding.heap.usage(holding.pixels).total
   }
+}
+
+// Requests A and then B, whose young collection finds nothing and doubles the allowance. Returns A.
+fn load_two_scans(edit heap: Studio, pixels: Kind) -> Handle {
+  a = load(edit heap, pixels, 1000, "A")
+  _ = load(edit heap, pixels, 1000, "B")
+  expect heap.usage(pixels).allowance == 200
+  a
+}
+
+test "a young scan is judged young, though it took an old one's place and dies with an old file" {
+  var heap = Studio.new()
+  pixels = heap.add_kind("pixels", 100_000, step: 100)
+  files = heap.add_kind("files", 100, step: 100)
+  scan = load(edit heap, pixels, 10, "scan")
+  file = load(edit heap, files, 1, "file")
+  grow_old(edit heap)
+  heap.drop(scan)
+  heap.collect(:full)
+  drain(edit heap)
+
+  heap.drop(load_two_scans(edit heap, pixels))
+  heap.drop(file)
+  heap.collect(:full)
+  expect heap.usage(pixels).allowance == 100
+}
+
+test "an old scan is judged old, in its own kind" {
+  var heap = Studio.new()
+  _ = heap.add_kind("files", 100, step: 100)
+  pixels = heap.add_kind("pixels", 100_000, step: 100)
+  a = load_two_scans(edit heap, pixels)
+  heap.collect(:young)  // This is A's second collection.
+  heap.drop(a)
+  heap.collect(:full)
+  expect heap.usage(pixels).allowance == 200 and drain(edit heap) == ["A"]
 }
 
 test "objects that own nothing are collected too" {

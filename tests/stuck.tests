@@ -210,3 +210,37 @@ test "a lower limit doesn't count on a stuck file" {
   expect heap.set_limit(files, 1) fails CloseFirst {}
   expect heap.usage(files).releasing == 2
 }
+
+// Returns a heap, its pixels and its files, and a remover that has failed once on the only file.
+fn with_stuck_file() -> (Studio, Kind, Kind, Remover) {
+  var heap = Studio.new(), remover = Remover { stuck: ["A"] }
+  pixels = heap.add_kind("pixels", 4000)
+  files = heap.add_kind("files", 8)
+  heap.close(load(edit heap, files, 1, "A"))
+  expect heap.close_queued((edit name) => remover.remove(name)) fails Locked { name: "A" }
+  (heap, pixels, files, remover)
+}
+
+test "a lower limit can be set again after close_queued has failed on another kind's file" {
+  var (heap, pixels, files, remover) = with_stuck_file()
+  heap.drop(load(edit heap, pixels, 1000, "scan"))
+  expect heap.set_limit(pixels, 500) fails CloseFirst {}
+  expect heap.close_queued((edit name) => remover.remove(name)) fails Locked { name: "A" }
+  expect heap.usage(pixels).total == 0 and heap.limit(pixels) == 4000
+
+  heap.set_limit(pixels, 500)
+  expect heap.limit(pixels) == 500 and heap.usage(files).total == 1
+}
+
+test "beside a stuck file, a request gets CloseFirst every time, and collects only the first" {
+  var (heap, pixels, _, remover) = with_stuck_file()
+  _ = load(edit heap, pixels, 4000, "scan")
+  for _ in 0..1000 {
+    expect load(edit heap, pixels, 100, "more") fails CloseFirst {}
+    expect heap.close_queued((edit name) => remover.remove(name)) fails Locked { name: "A" }
+  }
+
+  expect collections(heap) == (1, 1) and drain(edit heap) == ["A"]
+  expect load(edit heap, pixels, 100, "more") fails Refused { .. }
+  expect collections(heap) == (1, 1)
+}
