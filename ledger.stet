@@ -30,6 +30,26 @@ pub fn Account.pending(self) -> Int { @total - @young - @old }
 // The room that's expected back. A stuck resource may never give its own.
 pub fn Account.coming(self) -> Int { @pending() - @stuck }
 
+// These two are the only ways that the young and old figures change. A resource is removed as it
+// was, and added as it is now. The total is separate, since it goes on counting a closed one.
+inline fn Account.add_open(edit self, entry: Entry) {
+  if entry.stage is :old {
+    @old += entry.amount
+    @old_count += 1
+  } else {
+    @young += entry.amount
+  }
+}
+
+inline fn Account.remove_open(edit self, entry: Entry) {
+  if entry.stage is :old {
+    @old -= entry.amount
+    @old_count -= 1
+  } else {
+    @young -= entry.amount
+  }
+}
+
 // A resource's id is its index in entries. An id is reused once the resource has been released and
 // has no views left.
 pub type Ledger {
@@ -235,9 +255,9 @@ pub fn Ledger.open(edit self, kind: Size, amount: Size) -> u32 {
   claim @entries[result] == Entry { kind, amount, views: 1, stage: :young }
   claim others_kept(old @entries, @entries, result)
 
-  @accounts[kind].total += amount
-  @accounts[kind].young += amount
   entry = Entry { kind, amount, views: 1, stage: :young }
+  @accounts[kind].total += amount
+  @accounts[kind].add_open(entry)
   if @vacant.pop() is some(id) {
     @entries[id] = entry
     @newcomers.push(id)
@@ -259,20 +279,12 @@ pub fn Ledger.change(edit self, id: u32, kind: Size, amount: Size) {
   claim others_kept(old @entries, @entries, id) and keeps_limits(old @accounts, @accounts)
 
   edit entry = @entries[id]
-  @accounts[entry.kind].add_open(entry.stage, -entry.amount)
-  @accounts[kind].add_open(entry.stage, amount)
-  if entry.stage is :old and kind != entry.kind {
-    @accounts[entry.kind].old_count -= 1
-    @accounts[kind].old_count += 1
-  }
-
+  @accounts[entry.kind].remove_open(entry)
+  @accounts[entry.kind].total -= entry.amount
   entry.kind = kind
   entry.amount = amount
-}
-
-fn Account.add_open(edit self, stage: Stage, amount: Int) {
-  @total += amount
-  if stage is :old { @old += amount } else { @young += amount }
+  @accounts[kind].total += amount
+  @accounts[kind].add_open(entry)
 }
 
 pub fn Ledger.add_view(edit self, id: u32) {
@@ -325,10 +337,9 @@ fn Ledger.promote(edit self, id: u32) {
 
   edit entry = @entries[id]
   if entry.stage is not :young { return }
+  @accounts[entry.kind].remove_open(entry)
   entry.stage = :old
-  @accounts[entry.kind].young -= entry.amount
-  @accounts[entry.kind].old += entry.amount
-  @accounts[entry.kind].old_count += 1
+  @accounts[entry.kind].add_open(entry)
 }
 
 // Queues the resource, or returns false if it's no longer open.
@@ -337,15 +348,8 @@ pub fn Ledger.close(edit self, id: u32) -> Bool {
   claim if result { moved(old @entries, @entries, id, :queued) } else { identical(self, old self) }
 
   edit entry = @entries[id]
-  match entry.stage {
-    :young => @accounts[entry.kind].young -= entry.amount
-    :old => {
-      @accounts[entry.kind].old -= entry.amount
-      @accounts[entry.kind].old_count -= 1
-    }
-    :queued | :closing | :released => return false
-  }
-
+  if not entry.stage.is_open { return false }
+  @accounts[entry.kind].remove_open(entry)
   entry.stage = :queued
   @queue.push_back(id)
   @pending_count += 1
