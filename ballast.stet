@@ -569,12 +569,10 @@ pub fn Collector.change<Value: Plain, Item: Owned, E>(
   edit item = @items[id] else panic("an open resource has its item")
   action(edit item)
 
-  source_before = @load(was.kind)
-  target_before = @load(target)
   @ledger.change(id, target, amount)
-  @pacers[target].note_change(target_before, @load(target))
-  if target != was.kind {
-    @pacers[was.kind].note_change(source_before, @load(was.kind))
+  if @ledger.entries[id].stage is :old {
+    @pacers[was.kind].give_up(was.amount)
+    @pacers[target].take_back(amount)
   }
 }
 

@@ -135,17 +135,19 @@ fn Pacer.lower_floor(edit self, load: Load) {
 // What has grown old since the last full collection, even if it's since been given up.
 fn Pacer.built_up_old(self, load: Load) -> i128 { load.old + @given_up - @floor.old }
 
-// Notes that a resource has grown, shrunk or moved. An old one may well take its room back, so what
-// it gives up doesn't lower the floor.
-pub fn Pacer.note_change(edit self, before: Load, after: Load) {
-  @lower_floor(before)
-  growth = after.old - before.old
-  if growth <= @given_up {
-    @given_up -= growth
+// Notes that an old resource no longer counts at this amount. It may well take the room back, so
+// that doesn't lower the floor.
+pub fn Pacer.give_up(edit self, amount: Size) { @given_up += amount }
+
+// Notes that an old resource now counts at this amount, which isn't growth as far as it was given
+// up. If it's more than before, then due has just been called, so the floor is up to date.
+pub fn Pacer.take_back(edit self, amount: Size) {
+  if amount <= @given_up {
+    @given_up -= amount
     return
   }
 
-  taken_back = min(growth - Int(@given_up), @set_aside)
+  taken_back = min(amount - Int(@given_up), @set_aside)
   @given_up = 0
   @set_aside -= taken_back
   @floor.old += taken_back

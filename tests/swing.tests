@@ -190,6 +190,19 @@ test "closing by hand still lowers the level, but not by what was given up" {
   expect grow_until_full(edit heap, a) == due_at
 }
 
+// Shrinking doesn't look at the level, so it's still as it was before B was closed.
+test "a buffer that shrinks just after another was closed can take back only its own room" {
+  var heap = Studio.new()
+  pixels = heap.add_kind("pixels", 16_000, step: 1000)
+  a = load(edit heap, pixels, 5000, "A")
+  b = load(edit heap, pixels, 3000, "B")
+  grow_old(edit heap)
+  heap.close(b)
+  change(edit heap, a, 100)
+  change(edit heap, a, each(100, 5000, 6000))
+  expect grow_until_full(edit heap, a) == 5000 + 2500
+}
+
 test "growth is measured from below an old resource that the change's own collection released" {
   var heap = Studio.new()
   pixels = heap.add_kind("pixels", 16_000, step: 1000)
