@@ -9,7 +9,7 @@ pub module
 
 import ./graph { Graph, Load }
 import ./ledger { Account, Entry, Ledger }
-import ./pacer { Outcome, Pacer, Reason }
+import ./pacer { KindPacer, ObjectPacer, Outcome, Reason }
 
 pub type Handle = graph.Handle
 pub type Scope = graph.Scope
@@ -103,8 +103,8 @@ pub unique type Collector<Value: Plain, Item: Owned> {
   // By a kind's index.
   kind_names: List<Text>,
   given_steps: List<Step?>,
-  pacers: List<Pacer>,
-  heap_pacer: Pacer,
+  pacers: List<KindPacer>,
+  heap_pacer: ObjectPacer,
   // Until the young objects take this many bytes, heap_pacer has nothing to say.
   heap_quiet_until: Int = 0,
   young_collections: Int = 0,
@@ -168,7 +168,7 @@ pub fn Collector.new(heap_step: Step = 1 << 20) -> Collector<Value, Item> {
     kind_names: [],
     given_steps: [],
     pacers: [],
-    heap_pacer: Pacer.new(heap_step, heap_step * max_heap_steps),
+    heap_pacer: ObjectPacer.new(heap_step, heap_step * max_heap_steps),
   }
 }
 
@@ -178,7 +178,7 @@ pub fn Collector.new(heap_step: Step = 1 << 20) -> Collector<Value, Item> {
 pub fn Collector.add_kind(edit self, take name: Text, limit: Size, step: Step? = none) -> Kind {
   claim @limit(result) == limit and result.index == old @ledger.accounts.size
 
-  @pacers.push(Pacer.new(step else default_step(limit), limit, is_for_resources: true))
+  @pacers.push(KindPacer.new(step else default_step(limit), limit))
   @kind_names.push(name)
   @given_steps.push(step)
   @tallies.push(Tally { was_pending: 0 })
@@ -237,7 +237,7 @@ pub fn Collector.usage(self, kind: Kind) -> Usage {
     young: account.young,
     old: account.old,
     releasing: account.pending(),
-    allowance: @pacers[kind.index].young_allowance,
+    allowance: @pacers[kind.index].young_allowance(),
   }
 }
 
@@ -626,7 +626,7 @@ fn Collector.run_collection(edit self, asked: Scope, cause: Cause) {
   claim @graph.is_settled == (@has_run_full(old self) or old @graph.is_settled)
 
   replaced_young =
-    asked is :young and cause is not :caller and @pacers.any(each => each.wants_to_replace_young)
+    asked is :young and cause is not :caller and @pacers.any(each => each.wants_to_replace_young())
   scope: Scope = if replaced_young { :full } else { asked }
   if scope is :young { @young_collections += 1 } else { @full_collections += 1 }
 
