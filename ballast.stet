@@ -86,6 +86,26 @@ type Cause = caller | heap | resources(Size, Reason) | lower_limit
 // What a collection's deaths free of one kind, and what they leave.
 type Tally { was_pending: Int, freed: Load = graph.no_load, left: Load = graph.no_load }
 
+// All that a collector keeps about one kind, apart from its account in the ledger.
+type KindState {
+  name: Text,
+  given_step: Step?,
+  pacer: KindPacer,
+  // This only matters during a collection.
+  tally: Tally = Tally { was_pending: 0 },
+}
+
+fn KindState.new(take name: Text, limit: Size, given_step: Step?) -> KindState {
+  // Following the limit raises the allowance from this least one to the step.
+  var kind = KindState { name, given_step, pacer: KindPacer.new(step: 1, ceiling: 1) }
+  kind.follow_limit(limit)
+  kind
+}
+
+fn KindState.follow_limit(edit self, limit: Size) {
+  @pacer.rescale(@given_step else max(limit / steps_per_limit, 1), ceiling: limit)
+}
+
 // Each object has a Value, such as a crop's rectangle. It's plain so that it can't own a buffer,
 // and it isn't weighed, so keep it small. A handle in a Value or an Item keeps nothing alive, so
 // use a link for that. Each resource has an Item, which is the buffer or the file, or whatever you
@@ -101,17 +121,14 @@ pub unique type Collector<Value: Plain, Item: Owned> {
   // By a resource's id. An item is here while it's open or queued.
   items: List<Item?>,
   // By a kind's index.
-  kind_names: List<Text>,
-  given_steps: List<Step?>,
-  pacers: List<KindPacer>,
+  kinds: List<KindState> = [],
   heap_pacer: ObjectPacer,
   // Until the young objects take this many bytes, heap_pacer has nothing to say.
   heap_quiet_until: Int = 0,
   young_collections: Int = 0,
   full_collections: Int = 0,
-  // These only matter during a collection, and are kept to reuse their memory. The tallies are by a
-  // kind's index. The marks are by a resource's id, and are all false in between.
-  tallies: List<Tally> = [],
+  // These only matter during a collection, and are kept to reuse their memory. The marks are by a
+  // resource's id, and are all false in between.
   lost_old_view: List<Bool> = [],
   spare_ids: List<u32> = [],
 }
@@ -165,9 +182,6 @@ pub fn Collector.new(heap_step: Step = 1 << 20) -> Collector<Value, Item> {
     ledger: Ledger.new(),
     values: [],
     items: [],
-    kind_names: [],
-    given_steps: [],
-    pacers: [],
     heap_pacer: ObjectPacer.new(heap_step, heap_step * max_heap_steps),
   }
 }
@@ -178,14 +192,9 @@ pub fn Collector.new(heap_step: Step = 1 << 20) -> Collector<Value, Item> {
 pub fn Collector.add_kind(edit self, take name: Text, limit: Size, step: Step? = none) -> Kind {
   claim @limit(result) == limit and result.index == old @ledger.accounts.size
 
-  @pacers.push(KindPacer.new(step else default_step(limit), limit))
-  @kind_names.push(name)
-  @given_steps.push(step)
-  @tallies.push(Tally { was_pending: 0 })
+  @kinds.push(KindState.new(name, limit, step))
   Kind { index: @ledger.add_kind(limit) }
 }
-
-fn default_step(limit: Size) -> Step { max(limit / steps_per_limit, 1) }
 
 pub fn Collector.limit(self, kind: Kind) -> Size { @ledger.accounts[kind.index].limit }
 
@@ -218,11 +227,11 @@ pub fn Collector.set_limit(edit self, kind: Kind, limit: Size) fails CloseFirst 
   if in_use > limit {
     // It's short by as much as a request for the room that's being given up.
     @collect_for_shortfall(kind.index, @limit(kind) - limit, :lower_limit)
-    fail LimitTooLow { kind_name: @kind_names[kind.index], in_use, limit }
+    fail LimitTooLow { kind_name: @kinds[kind.index].name, in_use, limit }
   }
 
   @ledger.set_limit(kind.index, limit)
-  @pacers[kind.index].rescale(@given_steps[kind.index] else default_step(limit), limit)
+  @kinds[kind.index].follow_limit(limit)
 }
 
 pub fn Collector.usage(self, kind: Kind) -> Usage {
@@ -237,7 +246,7 @@ pub fn Collector.usage(self, kind: Kind) -> Usage {
     young: account.young,
     old: account.old,
     releasing: account.pending(),
-    allowance: @pacers[kind.index].young_allowance(),
+    allowance: @kinds[kind.index].pacer.young_allowance(),
   }
 }
 
@@ -408,7 +417,8 @@ fn Collector.collect_further(edit self, kind: Size, amount: Size, has_tried_youn
   claim @has_only_collected(old self) and @keeps_buffers(old self)
 
   shortfall = @ledger.shortfall(kind, amount)
-  is_young = not has_tried_young and @pacers[kind].expects_young_to_free(@load(kind), shortfall)
+  is_young =
+    not has_tried_young and @kinds[kind].pacer.expects_young_to_free(@load(kind), shortfall)
   @run_collection(if is_young { :young } else { :full }, :resources(kind, :shortfall))
 }
 
@@ -425,7 +435,7 @@ fn Collector.collect_for(edit self, kind: Size, amount: Size) fails CloseFirst |
   claim if fails CloseFirst { @graph.is_settled or @has_room_coming(kind, amount) }
 
   if @ledger.shortfall(kind, amount) <= 0 {
-    if @pacers[kind].due(@load(kind)) is some(scope) {
+    if @kinds[kind].pacer.due(@load(kind)) is some(scope) {
       @run_collection(scope, :resources(kind, :due))
     }
 
@@ -434,7 +444,7 @@ fn Collector.collect_for(edit self, kind: Size, amount: Size) fails CloseFirst |
 
   @collect_for_shortfall(kind, amount, :resources(kind, :shortfall))
   account = @ledger.accounts[kind]
-  fail Refused { kind_name: @kind_names[kind], amount, in_use: account.total, limit: account.limit }
+  fail Refused { kind_name: @kinds[kind].name, amount, in_use: account.total, limit: account.limit }
 }
 
 // Collects for an amount that doesn't fit. It returns only if there's no more room to be had.
@@ -447,7 +457,7 @@ fn Collector.collect_for_shortfall(edit self, kind: Size, amount: Size, cause: C
   claim if fails { @graph.is_settled or @has_room_coming(kind, amount) }
 
   if @needed_from_collection(kind, amount) is some(needed)
-      and @pacers[kind].expects_young_to_free(@load(kind), needed) {
+      and @kinds[kind].pacer.expects_young_to_free(@load(kind), needed) {
     @run_collection(:young, cause)
   }
 
@@ -571,8 +581,8 @@ pub fn Collector.change<Value: Plain, Item: Owned, E>(
 
   @ledger.change(id, target, amount)
   if @ledger.entries[id].stage is :old {
-    @pacers[was.kind].give_up(was.amount)
-    @pacers[target].take_back(amount)
+    @kinds[was.kind].pacer.give_up(was.amount)
+    @kinds[target].pacer.take_back(amount)
   }
 }
 
@@ -625,8 +635,9 @@ fn Collector.run_collection(edit self, asked: Scope, cause: Cause) {
   claim if asked is :full or cause is :caller { @has_run_full(old self) == (asked is :full) }
   claim @graph.is_settled == (@has_run_full(old self) or old @graph.is_settled)
 
-  replaced_young =
-    asked is :young and cause is not :caller and @pacers.any(each => each.wants_to_replace_young())
+  replaced_young = asked is :young
+    and cause is not :caller
+    and @kinds.any(kind => kind.pacer.wants_to_replace_young())
   scope: Scope = if replaced_young { :full } else { asked }
   if scope is :young { @young_collections += 1 } else { @full_collections += 1 }
 
@@ -646,7 +657,7 @@ fn Collector.run_collection(edit self, asked: Scope, cause: Cause) {
   // Deaths go in before promotions, so that what was freed can be told from what only grew old.
   already_queued = @ledger.queue.size
   for kind, account in @ledger.accounts {
-    @tallies[kind] = Tally { was_pending: account.pending() }
+    @kinds[kind].tally = Tally { was_pending: account.pending() }
   }
 
   for at, id in swept.died {
@@ -662,7 +673,7 @@ fn Collector.run_collection(edit self, asked: Scope, cause: Cause) {
 
   if swept.old_views > 0 { @tally_old(already_queued, swept.died[..swept.old_views]) }
   for kind, account in @ledger.accounts {
-    edit tally = @tallies[kind]
+    edit tally = @kinds[kind].tally
     tally.freed.young = account.pending() - tally.was_pending - tally.freed.old
     tally.left = load_of(account)
   }
@@ -670,12 +681,12 @@ fn Collector.run_collection(edit self, asked: Scope, cause: Cause) {
   @ledger.age()
   @spare_ids = take swept.died
 
-  for kind in 0..@pacers.size {
-    Tally { freed, left, .. } = @tallies[kind]
+  for kind in 0..@kinds.size {
+    Tally { freed, left, .. } = @kinds[kind].tally
     before = left.plus(freed)
     outcome = Outcome { scope, replaced_young, before, freed, after: @load(kind) }
     reason = if cause is :resources(asker, why) and asker == kind { some(why) } else { none }
-    @pacers[kind].learn(outcome, reason)
+    @kinds[kind].pacer.learn(outcome, reason)
   }
 }
 
@@ -688,8 +699,8 @@ fn Collector.tally_old(edit self, already_queued: Size, old_views: [u32]) {
     id = @ledger.queue[at]
     if not @lost_old_view[id] { continue }
     Entry { kind, amount, .. } = @ledger.entries[id]
-    @tallies[kind].freed.old += amount
-    @tallies[kind].freed.has_old = true
+    @kinds[kind].tally.freed.old += amount
+    @kinds[kind].tally.freed.has_old = true
   }
 
   for id in old_views { @lost_old_view[id] = false }
