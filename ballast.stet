@@ -7,9 +7,10 @@
 
 pub module
 
+import hint
 import ./graph { Graph, Load }
-import ./ledger { Account, Entry, Ledger }
-import ./pacer { KindPacer, ObjectPacer, Outcome, Reason }
+import ./ledger { Entry, Ledger }
+import ./pacer { KindPacer, ObjectPacer, Outcome, Reason, Tally }
 
 pub type Handle = graph.Handle
 pub type Scope = graph.Scope
@@ -83,16 +84,13 @@ NotOpen is Shown {
 // What brought on a collection. A lower limit isn't pressure, so no pacer answers for that one.
 type Cause = caller | heap | resources(Size, Reason) | lower_limit
 
-// What a collection's deaths free of one kind, and what they leave.
-type Tally { was_pending: Int, freed: Load = graph.no_load, left: Load = graph.no_load }
-
 // All that a collector keeps about one kind, apart from its account in the ledger.
 type KindState {
   name: Text,
   given_step: Step?,
   pacer: KindPacer,
   // This only matters during a collection.
-  tally: Tally = Tally { was_pending: 0 },
+  tally: Tally = Tally {},
 }
 
 fn KindState.new(take name: Text, limit: Size, given_step: Step?) -> KindState {
@@ -127,9 +125,8 @@ pub unique type Collector<Value: Plain, Item: Owned> {
   heap_quiet_until: Int = 0,
   young_collections: Int = 0,
   full_collections: Int = 0,
-  // These only matter during a collection, and are kept to reuse their memory. The marks are by a
-  // resource's id, and are all false in between.
-  lost_old_view: List<Bool> = [],
+  // These only matter during a collection, and are kept to reuse their memory.
+  lost_old_view: Marks = Marks {},
   spare_ids: List<u32> = [],
 }
   claim @graph.is_valid()
@@ -280,6 +277,7 @@ inline fn Collector.finish_object(edit self, handle: Handle, take value: Value) 
 fn Collector.pace_heap(edit self) {
   claim @has_only_collected(old self)
 
+  hint.no_inline()  // It's rare, and would slow every call that makes an object.
   match @heap_pacer.due(@graph.load()) {
     some(scope) => @run_collection(scope, :heap)
     none => @heap_quiet_until = @heap_pacer.young_trigger()
@@ -477,9 +475,8 @@ fn Collector.needed_from_collection(self, kind: Size, amount: Size) -> Int? {
   if needed > 0 and not @graph.is_settled { needed } else { none }
 }
 
-fn Collector.load(self, kind: Size) -> Load { load_of(@ledger.accounts[kind]) }
-
-fn load_of(account: Account) -> Load {
+fn Collector.load(self, kind: Size) -> Load {
+  account = @ledger.accounts[kind]
   Load { young: account.young, old: account.old, has_old: account.old_count > 0 }
 }
 
@@ -629,37 +626,36 @@ pub fn Collector.collect(edit self, scope: Scope) {
   proof settled_has_no_garbage(self)
 }
 
-// Only the caller is sure to get a young collection by asking for one.
+// Runs one collection, and has every pacer learn from it.
 fn Collector.run_collection(edit self, asked: Scope, cause: Cause) {
   claim @has_only_collected(old self)
   claim if asked is :full or cause is :caller { @has_run_full(old self) == (asked is :full) }
   claim @graph.is_settled == (@has_run_full(old self) or old @graph.is_settled)
 
-  replaced_young = asked is :young
-    and cause is not :caller
-    and @kinds.any(kind => kind.pacer.wants_to_replace_young())
+  replaced_young = asked is :young and @replaces_young(cause)
   scope: Scope = if replaced_young { :full } else { asked }
   if scope is :young { @young_collections += 1 } else { @full_collections += 1 }
 
-  heap_before = @graph.load()
+  objects = @free_garbage(scope)
+  @ledger.age()
+  @teach_pacers(Outcome { scope, replaced_young, tally: objects, after: @graph.load() }, cause)
+}
+
+// Whether a full collection for some kind's turnover should take the place of this young one. Only
+// the caller is sure to get a young collection by asking for one.
+fn Collector.replaces_young(self, cause: Cause) -> Bool {
+  cause is not :caller and @kinds.any(kind => kind.pacer.wants_to_replace_young())
+}
+
+// Frees the dead objects in scope, and queues each resource that loses its last view. It sets each
+// kind's tally, and returns the objects' own.
+inline fn Collector.free_garbage(edit self, scope: Scope) -> Tally {
+  claim @has_only_collected(old self)
+  claim @graph.is_settled == (scope is :full or old @graph.is_settled)
+
   swept = @graph.collect(scope, replace(edit @spare_ids, []))
-  heap_outcome = Outcome {
-    scope,
-    replaced_young,
-    before: heap_before,
-    freed: swept.freed,
-    after: @graph.load(),
-  }
-
-  @heap_pacer.learn(heap_outcome, if cause == :heap { :due } else { none })
-  @heap_quiet_until = 0
-
-  // Deaths go in before promotions, so that what was freed can be told from what only grew old.
-  already_queued = @ledger.queue.size
-  for kind, account in @ledger.accounts {
-    @kinds[kind].tally = Tally { was_pending: account.pending() }
-  }
-
+  for edit kind in @kinds { kind.tally.freed = graph.no_load }
+  @lost_old_view.mark(swept.died_old)
   for at, id in swept.died {
     // A resource that still has a view stays as it was.
     invariant @ledger.keeps_viewed_stages(old @ledger)
@@ -668,42 +664,41 @@ fn Collector.run_collection(edit self, asked: Scope, cause: Cause) {
         == (old @ledger).views(other)
     }
 
-    @ledger.remove_view(id)
+    if @ledger.remove_view(id) {
+      Entry { kind, amount, .. } = @ledger.entries[id]
+      @kinds[kind].tally.freed.add(amount, is_old: @lost_old_view.has(id))
+    }
   }
 
-  if swept.old_views > 0 { @tally_old(already_queued, swept.died[..swept.old_views]) }
-  for kind, account in @ledger.accounts {
-    edit tally = @kinds[kind].tally
-    tally.freed.young = account.pending() - tally.was_pending - tally.freed.old
-    tally.left = load_of(account)
-  }
-
-  @ledger.age()
+  @lost_old_view.unmark(swept.died_old)
   @spare_ids = take swept.died
+  for kind in 0..@kinds.size { @kinds[kind].tally.survived = @load(kind) }
+  Tally { freed: swept.freed, survived: swept.survived }
+}
 
+// Gives the objects' outcome to their pacer, and the like for each kind to its own.
+inline fn Collector.teach_pacers(edit self, objects: Outcome, cause: Cause) {
+  @heap_pacer.learn(objects, if cause == :heap { :due } else { none })
+  @heap_quiet_until = 0
   for kind in 0..@kinds.size {
-    Tally { freed, left, .. } = @kinds[kind].tally
-    before = left.plus(freed)
-    outcome = Outcome { scope, replaced_young, before, freed, after: @load(kind) }
+    outcome = Outcome { ..objects, tally: @kinds[kind].tally, after: @load(kind) }
     reason = if cause is :resources(asker, why) and asker == kind { some(why) } else { none }
     @kinds[kind].pacer.learn(outcome, reason)
   }
 }
 
-// Tallies the newly queued resources that lost one of these views. The others count as young, since
-// their age didn't hide them from a young collection.
-fn Collector.tally_old(edit self, already_queued: Size, old_views: [u32]) {
-  @lost_old_view.grow_to(@ledger.entries.size, false)
-  for id in old_views { @lost_old_view[id] = true }
-  for at in already_queued..@ledger.queue.size {
-    id = @ledger.queue[at]
-    if not @lost_old_view[id] { continue }
-    Entry { kind, amount, .. } = @ledger.entries[id]
-    @kinds[kind].tally.freed.old += amount
-    @kinds[kind].tally.freed.has_old = true
-  }
+// A set of resources' ids, which takes no longer to empty than it did to fill.
+type Marks { is_marked: List<Bool> = [] }
 
-  for id in old_views { @lost_old_view[id] = false }
+fn Marks.has(self, id: u32) -> Bool { id < @is_marked.size and @is_marked[id] }
+
+fn Marks.mark(edit self, ids: [u32]) {
+  @is_marked.grow_to(Int(ids.max() else return) + 1, false)
+  for id in ids { @is_marked[id] = true }
+}
+
+fn Marks.unmark(edit self, ids: [u32]) {
+  for id in ids { @is_marked[id] = false }
 }
 
 // Takes the resource that has been in the release queue longest.

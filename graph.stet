@@ -35,8 +35,8 @@ Handle is Equal
 // A young collection looks only at objects that have survived fewer than two collections.
 pub type Scope = young | full
 
-// An amount of memory or of a resource, by the age of the objects that own it. A resource may be
-// empty, so the amount doesn't say whether anything is old.
+// An amount of memory or of a resource, in its young and old parts. A resource may be empty, so the
+// amount doesn't say whether anything is old.
 pub data Load { young: Int, old: Int, has_old: Bool }
 
 pub const no_load = Load { young: 0, old: 0, has_old: false }
@@ -44,6 +44,18 @@ pub const no_load = Load { young: 0, old: 0, has_old: false }
 pub fn Load.plus(self, other: Load) -> Load {
   Load { young: @young + other.young, old: @old + other.old, has_old: @has_old or other.has_old }
 }
+
+pub fn Load.add(edit self, amount: Int, is_old: Bool) {
+  if is_old {
+    @old += amount
+    @has_old = true
+  } else {
+    @young += amount
+  }
+}
+
+// No object is empty, so their amount does say whether any is old.
+fn object_load(young: Int, old: Int) -> Load { Load { young, old, has_old: old > 0 } }
 
 // It takes two collections to grow old. If it took one, the picture being worked on would grow old
 // at every collection, and only a full one would get it back.
@@ -65,9 +77,15 @@ type Object {
 
 type LinkSlot { owner: u32, slot: u32 }
 
-// What a collection did. The list has a resource's id once for each view of it that died, and
-// starts with the views that were old.
-pub data Swept { freed: Load, died: List<u32> = [], old_views: Size = 0 }
+// What a collection did. The loads go by the ages that the objects had when it began.
+pub data Swept {
+  freed: Load = no_load,
+  survived: Load = no_load,
+  // A resource's id, once for each view of it that died.
+  died: List<u32> = [],
+  // The same, for just the views that were old.
+  died_old: List<u32> = [],
+}
 
 pub type Graph {
   objects: List<Object>,
@@ -277,6 +295,7 @@ internal fn Graph.collect(edit self, scope: Scope, take spare: List<u32> = []) -
   claim if scope is :full { @has_no_garbage() }
   claim @has_lost_views(old self, result.died)
 
+  before = @load()
   if scope is :full {
     @mark_held(0)
   } else {
@@ -289,11 +308,7 @@ internal fn Graph.collect(edit self, scope: Scope, take spare: List<u32> = []) -
   // So the sweep of a full collection keeps no garbage.
   prove if scope is :full { @marks_only_reachable() }
   @prune_remembered()
-
-  // The views are counted here, and among the young, to keep that out of the sweep's loop.
-  var young_views = 0
   if scope is :full {
-    young_views = @order[@old_count..].count(index => is_dead_view(@objects[index]))
     @old_count = 0
     @old_link_count = 0
     @is_settled = true
@@ -301,16 +316,14 @@ internal fn Graph.collect(edit self, scope: Scope, take spare: List<u32> = []) -
 
   proof same_view_counts(old self, self)
   var swept = @sweep(spare)
-  swept.freed.has_old = swept.freed.old > 0
-  if scope is :full { swept.old_views = swept.died.size - young_views }
+  swept.freed = object_load(swept.freed.young, swept.freed.old)
+  swept.survived = object_load(before.young - swept.freed.young, before.old - swept.freed.old)
 
   // A young collection adds no garbage to a heap that had none.
   prove @has_only_freed(old self) and if @is_settled { @has_no_garbage() }
   proof reachable_is_in_use(self)
   swept
 }
-
-fn is_dead_view(object: Object) -> Bool { not object.is_marked and object.resource != no_resource }
 
 fn Graph.mark_held(edit self, start: Size) {
   proved require @is_valid() and (start == 0 or start == @old_count)
@@ -444,7 +457,7 @@ fn Graph.sweep(edit self, take spare: List<u32>) -> Swept {
   claim every index, object in old @objects { is_swept(object, @objects[index]) }
   claim @has_lost_views(old self, result.died)
 
-  var swept = Swept { freed: no_load, died: spare }
+  var swept = Swept { died: spare }
   swept.died.clear()
   var kept: Int = @old_count, links_end: Int = @old_link_count
   for at in kept..@order.size {
@@ -462,7 +475,11 @@ fn Graph.sweep(edit self, take spare: List<u32>) -> Swept {
     index = @order[at]
     edit object = @objects[index]
     if not object.is_marked {
-      if object.resource != no_resource { swept.died.push(object.resource) }
+      if object.resource != no_resource {
+        swept.died.push(object.resource)
+        if object.age is :old { swept.died_old.push(object.resource) }
+      }
+
       bytes = object_bytes + Int(object.link_count) * link_bytes
       if object.age is :old { swept.freed.old += bytes } else { swept.freed.young += bytes }
       object.is_in_use = false

@@ -178,7 +178,9 @@ fn random_step(edit rng: random.Rng, edit graph: Graph, edit objects: List<Plain
       scope: Scope = if rng.below(4) == 0 { :full } else { :young }
       before = copy objects
       plain_collect(edit objects, scope)
-      expect graph.collect(scope).freed == plain_load(before, other => objects[other].is_freed)
+      swept = graph.collect(scope)
+      expect swept.freed == plain_load(before, other => objects[other].is_freed)
+      expect swept.survived == plain_load(before, other => not objects[other].is_freed)
     }
   }
 }

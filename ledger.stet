@@ -295,11 +295,12 @@ pub fn Ledger.add_view(edit self, id: u32) {
   @entries[id].views += 1
 }
 
-// Queues the resource if that was its last view and it's still open.
-pub fn Ledger.remove_view(edit self, id: u32) {
+// Queues the resource if that was its last view and it's still open, and returns whether it did.
+pub fn Ledger.remove_view(edit self, id: u32) -> ignorable Bool {
   require @entries[id].views > 0
   spec was = old @entries[id]
 
+  claim result == (was.views == 1 and was.stage.is_open)
   claim others_kept(old @entries, @entries, id)
   claim @entries[id] == Entry {
     ..was,
@@ -307,9 +308,10 @@ pub fn Ledger.remove_view(edit self, id: u32) {
     stage: if was.views == 1 and was.stage.is_open { :queued } else { was.stage },
   }
 
-  if @entries[id].views == 1 { _ = @close(id) }
+  is_queued = @entries[id].views == 1 and @close(id)
   @entries[id].views -= 1
   if is_vacant(@entries[id]) { @vacant.push(id) }
+  is_queued
 }
 
 // Notes that the open resources have survived a collection, once its dead views have been removed.

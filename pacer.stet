@@ -8,16 +8,23 @@ pub type Step = Size where it >= 1
 // Why a pacer asked for a collection: it was due, or a request didn't fit.
 pub type Reason = due | shortfall
 
-// What one collection did to a pacer's load. A freed resource counts as young, in freed and in
-// before, if all the views that it lost were young.
+// What a collection freed of one load, and what survived it, before the survivors grew older. A
+// surviving resource goes by its own age. A freed one counts as young if all the views that it lost
+// were, since its age then didn't hide it from a young collection.
+pub data Tally { freed: Load = graph.no_load, survived: Load = graph.no_load }
+
+// What a pacer learns from one collection.
 pub data Outcome {
   scope: Scope,
   // It was a full collection for some pacer's turnover, in place of a young one.
   replaced_young: Bool = false,
-  before: Load,
-  freed: Load,
+  tally: Tally,
+  // The load now that the survivors have grown older.
   after: Load,
 }
+
+// The load that the collection is judged against.
+inline fn Outcome.judged(self) -> Load { @tally.survived.plus(@tally.freed) }
 
 // The collection that a pacer asked for, if it had a reason to. It only backs off from that one,
 // since in another's collection there may have been next to nothing to find.
@@ -64,7 +71,8 @@ fn YoungGrowth.trigger(self) -> Int { @level + @allowance }
 // A good collection halves the allowance, and a poor one doubles it. A full collection is judged
 // too, since it shows what a young one would have found.
 inline fn YoungGrowth.learn(edit self, outcome: Outcome, asked: Scope?) {
-  if outcome.freed.young > 0 and is_enough(outcome.freed.young, outcome.before.young) {
+  freed = outcome.tally.freed.young
+  if freed > 0 and is_enough(freed, outcome.judged().young) {
     @allowance = max(@allowance / 2, @step)
     @was_poor = false
   } else if asked == :young {
@@ -145,7 +153,8 @@ fn OldGrowth.is_due(self, load: Load) -> Bool { load.old - @level.amount >= @all
 
 // A good full collection halves the factor, and a poor one doubles it. Returns whether it was good.
 inline fn OldGrowth.learn(edit self, full: Outcome, was_asked_for: Bool) -> ignorable Bool {
-  is_good = full.freed.has_old and is_enough(full.freed.old, @level.built_up(full.before))
+  freed = full.tally.freed
+  is_good = freed.has_old and is_enough(freed.old, @level.built_up(full.judged()))
   if is_good {
     @factor = max(@factor / 2, 1)
   } else if was_asked_for {
@@ -167,7 +176,7 @@ const turnover_factor = 16
 type Turnover { recovered: i128 = 0 }
 
 fn Turnover.count(edit self, young: Outcome) {
-  @recovered = if young.before.has_old { @recovered + young.freed.young } else { 0 }
+  @recovered = if young.judged().has_old { @recovered + young.tally.freed.young } else { 0 }
 }
 
 fn Turnover.has_reached(self, wait: i128, load: Load) -> Bool {
@@ -279,7 +288,7 @@ pub fn KindPacer.due(edit self, load: Load) -> Scope? {
 pub inline fn KindPacer.learn(edit self, outcome: Outcome, reason: Reason?) {
   was_young_poor = @young.was_poor
   @young.learn(outcome, outcome.asked(reason))
-  @growth.level.lower(outcome.before)
+  @growth.level.lower(outcome.judged())
   match outcome.scope {
     :young => @wait.count(outcome)
     :full => @learn_from_full(outcome, reason, was_young_poor and not @young.was_poor)

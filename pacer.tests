@@ -50,18 +50,18 @@ fn Pacer.as_kind(self) -> edit KindPacer {
 
 fn load(young: Int, old: Int) -> Load { Load { young, old, has_old: old > 0 } }
 
+// A collection in which nothing grows old.
+fn plain_outcome(scope: Scope, freed: Load, survived: Load) -> Outcome {
+  Outcome { scope, tally: Tally { freed, survived }, after: survived }
+}
+
 // A young collection that frees this much of 100.
 fn young_outcome(freed: Int, old: Int = 0) -> Outcome {
-  Outcome {
-    scope: :young,
-    before: load(100, old),
-    freed: load(freed, 0),
-    after: load(100 - freed, old),
-  }
+  plain_outcome(:young, freed: load(freed, 0), survived: load(100 - freed, old))
 }
 
 fn full_outcome(old: Int, freed: Int) -> Outcome {
-  Outcome { scope: :full, before: load(0, old), freed: load(0, freed), after: load(0, old - freed) }
+  plain_outcome(:full, freed: load(0, freed), survived: load(0, old - freed))
 }
 
 // Runs young collections until a full one is due, and returns how many it took.
@@ -250,8 +250,7 @@ test "a full collection that finds what a kind's young one missed has the next r
   var pacer = Pacer.new(100, 800, is_kind)
   pacer.learn(young_outcome(if missed { 0 } else { 100 }, 200), :due)
   freed = load(if found { 100 } else { 0 }, 200 - old_left)
-  after = load(100 - freed.young, old_left)
-  pacer.learn(Outcome { scope: :full, before: load(100, 200), freed, after }, :due)
+  pacer.learn(plain_outcome(:full, freed, survived: load(100 - freed.young, old_left)), :due)
 
   expect pacer.due(load(0, 50)) is none
   expect pacer.wants_to_replace_young() == (is_kind and missed and found and old_left > 0)
