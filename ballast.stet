@@ -223,7 +223,7 @@ pub fn Collector.set_limit(edit self, kind: Kind, limit: Size) fails CloseFirst 
   in_use = @ledger.accounts[kind.index].total
   if in_use > limit {
     // It's short by as much as a request for the room that's being given up.
-    @collect_for_shortfall(kind.index, @limit(kind) - limit, :lower_limit)
+    @prepare_refusal(kind.index, @limit(kind) - limit, :lower_limit)
     fail LimitTooLow { kind_name: @kinds[kind.index].name, in_use, limit }
   }
 
@@ -345,7 +345,7 @@ pub fn Collector.request<Value: Plain, Item: Owned, E>(
   claim @total(kind) == (old self).total(kind) + if succeeds { amount } else { 0 }
   claim if fails { ledger.same_totals(old @ledger.accounts, @ledger.accounts) }
 
-  @collect_for(kind.index, amount)
+  @admit(kind.index, amount)
   @add_resource(kind.index, amount, open(), value, links)
 }
 
@@ -386,42 +386,51 @@ pub fn Collector.make_room<Value: Plain, Item: Owned, E>(
   claim if fails CloseFirst(_) { @has_no_garbage() or @has_room_coming(kind.index, amount) }
 
   var failures = Failures<E> {}
-  young_before = @young_collections
-  @collect_for(kind.index, amount) catch CloseFirst {} {
-    // That either queued enough or ran a full collection, so only a failure calls for more.
-    @close_untried(edit failures, close)
-    while failures.first is not none
-        and @ledger.shortfall(kind.index, amount) > 0
-        and not @graph.is_settled {
-      invariant @graph.keeps_reachable(old @graph) and @keeps_buffers(old self)
-
-      @collect_further(kind.index, amount, has_tried_young: @young_collections > young_before)
-      @close_untried(edit failures, close)
-    }
-
-    if @ledger.shortfall(kind.index, amount) > 0 {
-      proof settled_has_no_garbage(self)
-      failures.pass_on_first()
-    }
-
-    @collect_for(kind.index, amount)
+  if @ledger.shortfall(kind.index, amount) > 0 {
+    @recover_room(kind.index, amount, edit failures, close)
   }
 
+  // The answer is now a request's. Even if that's granted, a collection may have been due.
+  @admit(kind.index, amount)
   @close_untried(edit failures, close)
 }
 
-// Runs one more collection for an amount that a closer's failure has left without room.
-fn Collector.collect_further(edit self, kind: Size, amount: Size, has_tried_young: Bool) {
-  claim @has_only_collected(old self) and @keeps_buffers(old self)
+// Collects and closes for an amount that doesn't fit. It fails with close's first failure if the
+// amount still doesn't fit once there's nothing left to find.
+fn Collector.recover_room<Value: Plain, Item: Owned, E>(
+  edit self,
+  kind: Size,
+  amount: Size,
+  edit failures: Failures<E>,
+  close: fn(edit Item) fails E,
+) fails E {
+  claim @graph.keeps_reachable(old @graph) and @keeps_buffers(old self)
+  claim if fails { @has_no_garbage() and @ledger.shortfall(kind, amount) > 0 }
 
-  shortfall = @ledger.shortfall(kind, amount)
-  is_young =
-    not has_tried_young and @kinds[kind].pacer.expects_young_to_free(@load(kind), shortfall)
-  @run_collection(if is_young { :young } else { :full }, :resources(kind, :shortfall))
+  cause: Cause = :resources(kind, :shortfall)
+  young_before = @young_collections
+  @collect_until_covered(kind, amount, cause)
+  loop {
+    invariant @graph.keeps_reachable(old @graph) and @keeps_buffers(old self)
+
+    // Enough has been queued, or a full collection has run, so only a failure calls for more.
+    @close_untried(edit failures, close)
+    shortfall = @ledger.shortfall(kind, amount)
+    if shortfall <= 0 or failures.first is none { return }
+    if @graph.is_settled { break }
+
+    // After a failure, a release that the caller has taken isn't counted on, so this looks for the
+    // whole shortfall. It runs one collection at a time, since what that finds may be stuck too.
+    has_tried_young = @young_collections > young_before
+    @run_collection(@scope_to_find(kind, shortfall, has_tried_young), cause)
+  }
+
+  proof settled_has_no_garbage(self)
+  failures.pass_on_first()
 }
 
 // Runs the collections that a request calls for, and then fails unless it fits.
-fn Collector.collect_for(edit self, kind: Size, amount: Size) fails CloseFirst | Refused {
+fn Collector.admit(edit self, kind: Size, amount: Size) fails CloseFirst | Refused {
   claim succeeds == (old @ledger.shortfall(kind, amount) <= 0)
   claim @has_only_collected(old self) and @keeps_buffers(old self)
   claim if fails Refused { @is_exhausted() }
@@ -440,32 +449,44 @@ fn Collector.collect_for(edit self, kind: Size, amount: Size) fails CloseFirst |
     return
   }
 
-  @collect_for_shortfall(kind, amount, :resources(kind, :shortfall))
+  @prepare_refusal(kind, amount, :resources(kind, :shortfall))
   account = @ledger.accounts[kind]
   fail Refused { kind_name: @kinds[kind].name, amount, in_use: account.total, limit: account.limit }
 }
 
-// Collects for an amount that doesn't fit. It returns only if there's no more room to be had.
-fn Collector.collect_for_shortfall(edit self, kind: Size, amount: Size, cause: Cause)
-    fails CloseFirst {
+// Does all that has to come before an amount is refused. It returns only if there's no more room
+// to be had, and fails while any release is unfinished.
+fn Collector.prepare_refusal(edit self, kind: Size, amount: Size, cause: Cause) fails CloseFirst {
   require @ledger.shortfall(kind, amount) > 0
   claim @has_only_collected(old self) and @keeps_buffers(old self)
   claim if succeeds { @is_exhausted() }
   claim if fails { @ledger.pending_count > 0 }
   claim if fails { @graph.is_settled or @has_room_coming(kind, amount) }
 
-  if @needed_from_collection(kind, amount) is some(needed)
-      and @kinds[kind].pacer.expects_young_to_free(@load(kind), needed) {
-    @run_collection(:young, cause)
-  }
-
-  if @needed_from_collection(kind, amount) is not none { @run_collection(:full, cause) }
+  @collect_until_covered(kind, amount, cause)
   if @ledger.pending_count > 0 { fail CloseFirst {} }
 
   // With nothing pending, a collection would still be needed unless there's nothing to find.
   prove every entry in @ledger.entries { not entry.stage.is_pending }
   prove @ledger.accounts[kind].pending() == 0
   proof settled_has_no_garbage(self)
+}
+
+// Collects until the releases that aren't stuck cover this amount's shortfall, or there's nothing
+// to find. That takes at most a young collection and then a full one.
+fn Collector.collect_until_covered(edit self, kind: Size, amount: Size, cause: Cause) {
+  claim @has_only_collected(old self) and @keeps_buffers(old self)
+  claim @graph.is_settled or @has_room_coming(kind, amount)
+
+  needed = @needed_from_collection(kind, amount) else return
+  @run_collection(@scope_to_find(kind, needed, has_tried_young: false), cause)
+  if @needed_from_collection(kind, amount) is not none { @run_collection(:full, cause) }
+}
+
+// Which collection to run next, when this much of a kind has to be found.
+fn Collector.scope_to_find(self, kind: Size, needed: Int, has_tried_young: Bool) -> Scope {
+  is_young = not has_tried_young and @kinds[kind].pacer.expects_young_to_free(@load(kind), needed)
+  if is_young { :young } else { :full }
 }
 
 // How much a collection would have to find for this amount to fit. It's none if the releases
@@ -566,7 +587,7 @@ pub fn Collector.change<Value: Plain, Item: Owned, E>(
   was = @ledger.entries[id]
   target = kind?.index else was.kind
   if room_needed(was, target, amount) is some(needed) {
-    @collect_for(target, needed) catch e {
+    @admit(target, needed) catch e {
       if @has(view) { fail e }
     }
 
