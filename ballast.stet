@@ -430,7 +430,7 @@ fn Collector.recover_room<Value: Plain, Item: Owned, E>(
 }
 
 // Runs the collections that a request calls for, and then fails unless it fits.
-fn Collector.admit(edit self, kind: Size, amount: Size) fails CloseFirst | Refused {
+inline fn Collector.admit(edit self, kind: Size, amount: Size) fails CloseFirst | Refused {
   claim succeeds == (old @ledger.shortfall(kind, amount) <= 0)
   claim @has_only_collected(old self) and @keeps_buffers(old self)
   claim if fails Refused { @is_exhausted() }
@@ -778,7 +778,7 @@ fn Failures.pass_on_first(edit self) fails E {
 }
 
 // Passes the rest of the queue to close, and adds those that it fails on to the failures.
-fn Collector.close_untried<Value: Plain, Item: Owned, E>(
+inline fn Collector.close_untried<Value: Plain, Item: Owned, E>(
   edit self,
   edit failures: Failures<E>,
   close: fn(edit Item) fails E,

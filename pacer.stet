@@ -26,10 +26,14 @@ pub data Outcome {
 // The load that the collection is judged against.
 inline fn Outcome.judged(self) -> Load { @tally.survived.plus(@tally.freed) }
 
-// The collection that a pacer asked for, if it had a reason to. It only backs off from that one,
-// since in another's collection there may have been next to nothing to find.
-fn Outcome.asked(self, reason: Reason?) -> Scope? {
-  if reason is none { none } else if @replaced_young { :young } else { @scope }
+// Whether a pacer with this reason asked for a young collection, or for a full one. It only backs
+// off from what it asked for, since otherwise there may have been next to nothing to find.
+fn Outcome.asked_for_young(self, reason: Reason?) -> Bool {
+  reason is not none and (@scope is :young or @replaced_young)
+}
+
+fn Outcome.asked_for_full(self, reason: Reason?) -> Bool {
+  reason is not none and not @asked_for_young(reason)
 }
 
 // A good collection recovers something, and at least a quarter of what had built up.
@@ -70,12 +74,12 @@ fn YoungGrowth.trigger(self) -> Int { @level + @allowance }
 
 // A good collection halves the allowance, and a poor one doubles it. A full collection is judged
 // too, since it shows what a young one would have found.
-inline fn YoungGrowth.learn(edit self, outcome: Outcome, asked: Scope?) {
+inline fn YoungGrowth.learn(edit self, outcome: Outcome, reason: Reason?) {
   freed = outcome.tally.freed.young
   if freed > 0 and is_enough(freed, outcome.judged().young) {
     @allowance = max(@allowance / 2, @step)
     @was_poor = false
-  } else if asked == :young {
+  } else if outcome.asked_for_young(reason) {
     @allowance = min(@allowance * 2, @ceiling)
     @was_poor = true
   }
@@ -179,10 +183,6 @@ fn Turnover.count(edit self, young: Outcome) {
   @recovered = if young.judged().has_old { @recovered + young.tally.freed.young } else { 0 }
 }
 
-fn Turnover.has_reached(self, wait: i128, load: Load) -> Bool {
-  load.has_old and @recovered >= wait
-}
-
 // A kind's full collection for turnover waits to replace a young one. The caller's can't be
 // replaced, and may be the only ones, so it stops waiting after this many. If it stopped after one,
 // a caller's occasional collection would keep it from backing off.
@@ -210,7 +210,7 @@ fn TurnoverWait.length(self, usual_growth: Int) -> i128 {
 
 // Notes whether the wait is up. Returns true if it is, and can't wait for a young collection.
 inline fn TurnoverWait.check(edit self, load: Load, usual_growth: Int) -> Bool {
-  @is_up = @turnover.has_reached(@length(usual_growth), load)
+  @is_up = load.has_old and @turnover.recovered >= @length(usual_growth)
   @is_up and @missed_youngs >= max_missed_youngs
 }
 
@@ -287,7 +287,7 @@ pub fn KindPacer.due(edit self, load: Load) -> Scope? {
 // Backs off after a poor collection, and comes back after a good one.
 pub inline fn KindPacer.learn(edit self, outcome: Outcome, reason: Reason?) {
   was_young_poor = @young.was_poor
-  @young.learn(outcome, outcome.asked(reason))
+  @young.learn(outcome, reason)
   @growth.level.lower(outcome.judged())
   match outcome.scope {
     :young => @wait.count(outcome)
@@ -308,7 +308,7 @@ inline fn KindPacer.learn_from_full(
     @wait.quiet_spell
   }
 
-  is_good = @growth.learn(full, was_asked_for: was_for_turnover or full.asked(reason) == :full)
+  is_good = @growth.learn(full, was_asked_for: was_for_turnover or full.asked_for_full(reason))
   if is_good {
     @young.shrink_to_suit(full.after)
 
@@ -333,18 +333,18 @@ pub fn ObjectPacer.young_trigger(self) -> Int { @young.trigger() }
 
 // Returns the collection that this load calls for now, if any.
 pub fn ObjectPacer.due(self, load: Load) -> Scope? {
-  wait = @growth.allowance() * turnover_factor
-  if @turnover.has_reached(wait, load) or @growth.is_due(load) { return :full }
+  if load.has_old and @turnover.recovered >= @growth.allowance() * turnover_factor { return :full }
+  if @growth.is_due(load) { return :full }
   if load.young >= @young.trigger() { :young } else { none }
 }
 
 // Backs off after a poor collection, and comes back after a good one.
 pub inline fn ObjectPacer.learn(edit self, outcome: Outcome, reason: Reason?) {
-  @young.learn(outcome, outcome.asked(reason))
+  @young.learn(outcome, reason)
   match outcome.scope {
     :young => @turnover.count(outcome)
     :full => {
-      @growth.learn(outcome, was_asked_for: outcome.asked(reason) == :full)
+      @growth.learn(outcome, was_asked_for: outcome.asked_for_full(reason))
       @turnover = Turnover {}
     }
   }
