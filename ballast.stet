@@ -383,7 +383,9 @@ pub fn Collector.make_room<Value: Plain, Item: Owned, E>(
 
   // A resource that won't close never denies room that a collection could find.
   claim if fails and not fails CloseFirst { @has_no_garbage() }
-  claim if fails CloseFirst(_) { @has_no_garbage() or @has_room_coming(kind.index, amount) }
+  claim if fails CloseFirst(_) { @has_no_garbage() or @has_room_coming(kind.index, amount) } by {
+    settled_has_no_garbage(self)
+  }
 
   var failures = Failures<E> {}
   if @ledger.shortfall(kind.index, amount) > 0 {
