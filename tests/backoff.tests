@@ -301,10 +301,12 @@ test "cropped scans of four steps keep bringing on full collections, and smaller
   expect collections(batch.heap) == expected
 }
 
-test "a tool that closes its own scans takes fruitless full collections only near its limit" {
-  (limit, expected) = each((400, (1500, 500)), (4000, (1999, 0)))
+test "a tool that closes its own scans takes fruitless full collections if its step is small" {
+  (limit, step, expected) =
+    each((400, none, (1500, 500)), (4000, none, (1999, 0)), (400, some(Step(26)), (1997, 2)))
+
   var heap = Studio.new()
-  pixels = heap.add_kind("pixels", limit)
+  pixels = heap.add_kind("pixels", limit, step)
   files = heap.add_kind("files", 8)
   for _ in 0..1000 {
     make_room(edit heap, pixels, 100)
@@ -319,17 +321,23 @@ test "a tool that closes its own scans takes fruitless full collections only nea
   expect collections(heap) == expected
 }
 
-test "one limit that fails can leave a batch's scans dying old from then on" {
-  tries_too_low = each(false, true)
-  var batch = Batch.new(4000, habits: Habits { shown: 2 })
-  batch.restore_under([550, 4000], 100)
+test "one limit that fails can leave a batch's scans dying old, unless it has room or a step" {
+  (tries_too_low, low, step, fulls) = each<(Bool, Size, Step?, Int)>(
+    (false, 550, none, 0),
+    (true, 550, none, 4975),
+    (true, 700, none, 2),
+    (true, 550, 1000, 2),
+  )
+
+  var batch = Batch.new(4000, step, Habits { shown: 2 })
+  batch.restore_under([low, 4000], 100)
   if tries_too_low {
     expect batch.heap.set_limit(batch.pixels, 100) fails CloseFirst {}
     batch.close_queued()
   }
 
-  batch.restore_under([550, 4000], 19_900)
-  expect batch.fulls() == if tries_too_low { 4975 } else { 0 }
+  batch.restore_under([low, 4000], 19_900)
+  expect batch.fulls() == fulls
 }
 
 // The objects' own memory
