@@ -1,6 +1,6 @@
-// Decides when pressure calls for a collection, and which one. Three of README.md's rules can: young
-// growth, old growth and turnover. Each has its own type here. A KindPacer combines them for one
-// kind of resource, and an ObjectPacer for the objects' own memory.
+// Decides when pressure calls for a collection, and which one. Three of README.md's rules can:
+// young growth, old growth and turnover. Each has its own type here. A KindPacer combines them for
+// one kind of resource, and an ObjectPacer for the objects' own memory.
 import ./graph { Load, Scope }
 
 pub type Step = Size where it >= 1

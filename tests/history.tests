@@ -88,7 +88,7 @@ test "the total stays in proportion to what can be reached, however scans are li
     drain(edit heap)
 
     // At worst, allowances of 1, 2, 4 and 8 parts build up before a full collection, where 3 parts
-    // are just short of the second row's ceiling of 4 steps. The rest is for the scans' own sizes.
+    // are just short of old growth's ceiling of 4 steps. The rest is for the scans' own sizes.
     expect heap.usage(pixels).total <= 25 * max(reference + (kept + 1) * 100, step)
   }
 }

@@ -59,7 +59,7 @@ test "buffers of two kinds that take turns to grow take few full collections" {
   expect fulls(heap) <= 12
 }
 
-// Nothing is requested, so only the second row can collect. The tool's own full collections come at
+// Nothing is requested, so only old growth can collect. The tool's own full collections come at
 // any point in a swing.
 test "old buffers bring on a full collection only by taking a kind to a new height" (seed: u32) {
   var rng = random.new(seed), heap = Studio.new()
