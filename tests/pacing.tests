@@ -3,7 +3,8 @@ import ballast { Handle, Kind, Stats }
 import random
 import ./batch { Batch }
 import ./helpers {
-  Script, Studio, allocate_until_collection, churn, drain, grow_old, load, preview, recrop,
+  Script, Studio, allocate_until_collection, churn, drain, grow_old, load, open_old, preview,
+  recrop,
 }
 
 test "short-lived scans come back by young collections, far below the limit" {
@@ -121,6 +122,18 @@ test "an old scan is judged old, in its own kind" {
   heap.drop(a)
   heap.collect(:full)
   expect heap.usage(pixels).allowance == 200 and drain(edit heap) == ["A"]
+}
+
+test "an old scan's release makes a full collection good for its own kind" {
+  var heap = Studio.new()
+  _ = heap.add_kind("files", 100, step: 100)
+  pixels = heap.add_kind("pixels", 100_000, step: 100)
+  _ = load_two_scans(edit heap, pixels)
+  heap.close_all()
+  heap.drop(open_old(edit heap, pixels, 10))
+  expect heap.usage(pixels).allowance == 200
+  heap.collect(:full)
+  expect heap.usage(pixels).allowance == 100
 }
 
 test "objects that own nothing are collected too" {

@@ -184,6 +184,20 @@ test "after a failure, make_room collects although a release that's out would co
   expect heap.complete(slow) == "slow" and remover.tried == ["A", "B"]
 }
 
+test "make_room counts on a release that's out until a failure, and then looks for all the room" {
+  (is_stuck, expected) = each((false, (0, 0)), (true, (0, 1)))
+  var heap = Studio.new(), remover = Remover { stuck: if is_stuck { ["A"] } else { [] } }
+  files = heap.add_kind("scratch files", 3, step: 3)
+  heap.close(load(edit heap, files, 1, "slow"))
+  heap.close(load(edit heap, files, 1, "A"))
+  heap.drop(load(edit heap, files, 1, "B"))
+  slow = heap.next_release() else panic("it was closed")
+
+  // B would be enough with the slow one, but not without it.
+  remover.make_room(edit heap, files, 2) catch _ {}
+  expect heap.complete(slow) == "slow" and collections(heap) == expected
+}
+
 test "a stuck resource can't be changed, and doesn't keep another from growing" {
   var heap = Studio.new()
   pixels = heap.add_kind("pixels", 1000, step: 1000)

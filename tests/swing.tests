@@ -203,6 +203,24 @@ test "a buffer that shrinks just after another was closed can take back only its
   expect grow_until_full(edit heap, a) == 5000 + 2500
 }
 
+test "what a resource gives up only holds the level up if it's old, even by its own move" {
+  (is_old, due_at) = each((false, 100 + 1000), (true, 3100 + 1550))
+  var heap = Studio.new()
+  pixels = heap.add_kind("pixels", 16_000, step: 1000)
+  disk = heap.add_kind("disk", 1000, step: 100)
+  a = load(edit heap, pixels, 100, "A")
+  b = load(edit heap, pixels, 3000, "B")
+  grow_old(edit heap)
+  c = load(edit heap, pixels, 4000, "C")
+  if is_old { heap.collect(:young) }
+
+  // This much of the disk has the move run a collection, which is C's first or its second.
+  _ = load(edit heap, disk, 100, "D")
+  change(edit heap, c, 60, disk)
+  heap.close(b)
+  expect grow_until_full(edit heap, a) == due_at
+}
+
 test "growth is measured from below an old resource that the change's own collection released" {
   var heap = Studio.new()
   pixels = heap.add_kind("pixels", 16_000, step: 1000)
