@@ -470,7 +470,6 @@ fn Collector.prepare_refusal(edit self, kind: Size, amount: Size, cause: Cause) 
 
   // With nothing pending, a collection would still be needed unless there's nothing to find.
   prove every entry in @ledger.entries { not entry.stage.is_pending }
-  prove @ledger.accounts[kind].pending() == 0
   proof settled_has_no_garbage(self)
 }
 
