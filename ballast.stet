@@ -7,7 +7,6 @@
 
 pub module
 
-import hint
 import ./graph { Graph, Load }
 import ./ledger { Entry, Ledger }
 import ./pacer { KindPacer, ObjectPacer, Outcome, Reason, Tally }
@@ -277,7 +276,6 @@ inline fn Collector.finish_object(edit self, handle: Handle, take value: Value) 
 fn Collector.pace_heap(edit self) {
   claim @has_only_collected(old self)
 
-  hint.no_inline()  // It's rare, and would slow every call that makes an object.
   match @heap_pacer.due(@graph.load()) {
     some(scope) => @run_collection(scope, :heap)
     none => @heap_quiet_until = @heap_pacer.young_trigger()
